@@ -1,0 +1,15 @@
+# Notes
+
+## Open questions
+- **Should a child that only ties with the tip be applied?** The spec says that ties favor the current branch. Here that holds even for the tip's own child, so an entry that adds nothing to the score waits for a descendant that does. To have every entry count, put the length in the score, as in `(term, length)`.
+- **May an entry off the chosen branch be declared final?** Here it may, and the follower switches to it whatever it scores. If it or an ancestor fails to apply, the declaration is refused.
+- **Should a declaration wait for an entry that hasn't arrived?** Here it's refused, as it is for an entry whose ancestors are missing, and the caller repeats it later.
+- **Can a score change after its entry has arrived,** as it would with votes? Here it can't. It depends only on the entries of the branch.
+
+## Rules that must always hold
+1. The state always equals a replay of the chosen branch, even after an entry fails halfway through.
+2. A final entry is never unwound, and none of its rivals is chosen afterward.
+3. No valid branch scores better than the chosen one, and a tie never causes a switch.
+4. An entry that fails is ruled out with all its descendants, including those that arrive later, and with nothing else.
+5. An entry that arrives before its parent isn't lost. It competes as soon as its ancestors are there.
+6. Every item that leaves the chosen branch is handed back once, and an item that stays on it never is.

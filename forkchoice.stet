@@ -1,0 +1,3 @@
+// Keeps a state on the best of several competing histories.
+
+pub module
