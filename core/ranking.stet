@@ -1,0 +1,34 @@
+// The entries that could be chosen as the tip, in order of their branches' scores.
+
+import sorted { SortedMap }
+
+// A score, and then the arrival number negated, so that the earlier of two equals ranks higher.
+type Rank<Score> = (Score, Int)
+
+pub type Ranking<Id: Key + Copy + Owned, Score: Key + Ordered + Copy + Owned> {
+  ranks: Map<Id, Rank<Score>>,
+  by_rank: SortedMap<Rank<Score>, Id>,
+}
+
+pub fn Ranking.new() -> Ranking<Id, Score> { Ranking { ranks: Map(), by_rank: SortedMap.new() } }
+
+pub fn Ranking.score(self, id: Id) -> Score? { (try @ranks.get(id)).0 }
+
+// No two entries may have the same arrival number.
+pub fn Ranking.add(edit self, id: Id, take score: Score, arrival: Size) {
+  rank = (score, -arrival)
+  if @ranks.has(id) or @by_rank.has(rank) { panic("an entry or an arrival is ranked twice") }
+  @ranks[id] = rank
+  _ = @by_rank.put(rank, id)
+}
+
+pub fn Ranking.remove(edit self, id: Id) {
+  if @ranks.swap_remove(id) is some(rank) { _ = @by_rank.remove(rank) }
+}
+
+// Returns the entry with the best score. A tie goes to the incumbent, if it's still ranked, and
+// otherwise to the earliest arrival.
+pub fn Ranking.best(self, incumbent: Id) -> Id? {
+  top = try @by_rank.last()
+  if @score(incumbent) == top.key.0 { incumbent } else { top.value }
+}
