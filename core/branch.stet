@@ -6,15 +6,22 @@ import ./machine { EntryOf, Machine }
 type Step<M: Machine> { id: M.Id, journal: List<M.Undo> }
 
 // The steps lead from the root to the tip. The root itself can't be unwound.
-pub type Branch<M: Machine> { pub readonly state: M, root: M.Id, steps: Deque<Step<M>> }
+pub type Branch<M: Machine> {
+  pub readonly state: M,
+  root: M.Id,
+  steps: Deque<Step<M>>,
+  applied: Set<M.Id>,
+}
 
 pub fn Branch.new(take state: M, take root: M.Id) -> Branch<M> {
-  Branch { state, root, steps: Deque() }
+  Branch { state, root, steps: Deque(), applied: Set() }
 }
 
 pub fn Branch.tip(self) -> M.Id {
   if @steps.last() is some(step) { step.id } else { @root }
 }
+
+pub fn Branch.has(self, id: M.Id) -> Bool { id == @root or @applied.has(id) }
 
 // The entries after the root, oldest first.
 pub fn Branch.ids(self) -> List<M.Id> { @steps.map(step => step.id) }
@@ -30,11 +37,13 @@ pub fn Branch.apply(edit self, entry: EntryOf<M>) fails M.Failure {
   }
 
   @steps.push_back(Step { id: entry.id, journal })
+  @applied.add(entry.id)
 }
 
 // Takes the tip off the branch.
 pub fn Branch.unwind(edit self) {
   step = @steps.pop_back() else panic("the root is never unwound")
+  @applied.swap_remove(step.id)
   roll_back(edit @state, step.journal)
 }
 

@@ -8,8 +8,13 @@ pub data Entry<Id, Body> { id: Id, parent: Id, body: Body }
 pub trait Machine: Owned {
   type Id: Key + Copy + Owned
   type Body: Equal + Owned
+  type Score: Key + Ordered + Copy + Owned
   type Undo: Owned
   type Failure
+
+  // Scores the branch that ends with an entry, from the score of the one that ends with its parent.
+  // Higher is better. This sees entries that `apply` hasn't checked yet.
+  score(parent: Self.Score, body: Self.Body) -> Self.Score uses nothing
 
   // Changes the state as an entry says, and pushes a record to the journal for each change that it
   // makes. It may fail at any point, and what it has recorded by then is undone.

@@ -1,15 +1,18 @@
 // A machine for tests, whose state shows exactly what was applied, and in which order.
 
-import ../core/machine { Entry, Machine }
+import forkchoice { Change, Entry, Follower, Machine }
 
-// Each character of the text is typed in turn.
-pub data Line { text: Text }
+// Each character of the text is typed in turn, and the weight is added to the branch's score.
+pub data Line { text: Text, weight: Int }
 
 pub data Typist { typed: Text = "" }
 pub data Jammed { after: Text }
+pub type Report = Change<Text, Jammed>
 
 pub Typist is Machine {
   Id = Text
+
+  fn score(parent: Int, line: Line) -> Int { parent + line.weight }
 
   // A "!" always jams, and a "?" jams if there's an "x" anywhere before it.
   fn apply(edit self, line: Line, edit journal: List<Char>) fails Jammed {
@@ -25,6 +28,13 @@ pub Typist is Machine {
   }
 }
 
-pub fn entry(id: Str, parent: Str, text: Str) -> Entry<Text, Line> {
-  Entry { id, parent, body: Line { text } }
+pub fn entry(id: Str, parent: Str, text: Str, weight: Int = 1) -> Entry<Text, Line> {
+  Entry { id, parent, body: Line { text, weight } }
+}
+
+// Returns a follower that started from "root", and has been given these entries.
+pub fn following(entries: [Entry<Text, Line>]) -> Follower<Typist> {
+  var follower = Follower.new(Typist {}, "root", 0)
+  for one in entries { _ = follower.add(one) }
+  follower
 }

@@ -1,0 +1,78 @@
+import forkchoice { Conflict, Follower, Rejection }
+import ./typist { Jammed, Report, Typist, entry, following }
+
+test "a follower starts at its root" {
+  follower = Follower.new(Typist { typed: "saved" }, "snapshot", 40)
+  expect follower.state().typed == "saved" and follower.tip() == "snapshot"
+  expect follower.score() == 40 and follower.chosen().is_empty()
+  expect follower.status("snapshot") == :final and follower.status("other") == :unknown
+}
+
+test "a better branch is applied from where it forks" {
+  var follower = following([entry("a", "root", "a"), entry("b", "a", "b"), entry("c", "b", "c")])
+  expect follower.add(entry("d", "a", "d")) == Report {}
+  expect follower.add(entry("e", "d", "e", 2))
+    == Report { unwound: ["c", "b"], applied: ["d", "e"] }
+  expect follower.state().typed == "ade" and follower.chosen() == ["a", "d", "e"]
+  expect follower.score() == 4
+  expect follower.status("d") == :chosen and follower.status("b") == :rival
+}
+
+test "a tie stays on the current branch, even if the other came first" {
+  var follower = following([entry("a", "root", "a"), entry("b", "root", "b", 2)])
+  expect follower.add(entry("c", "a", "c")) == Report {}
+  expect follower.tip() == "b"
+}
+
+test "a child that doesn't raise the score is applied once a descendant does" (weight: i8) {
+  var follower = following([entry("a", "root", "a"), entry("b", "a", "b", -Int(weight).abs())])
+  expect follower.tip() == "a"
+  expect follower.add(entry("c", "b", "c", 200)).applied == ["b", "c"]
+}
+
+test "a switch that fails goes back, and reports no move" {
+  var follower =
+    following([entry("a", "root", "a", 3), entry("b", "root", "b"), entry("c", "b", "c!")])
+  expect follower.add(entry("d", "c", "d", 5)) == Report {
+    rejected: [Rejection { id: "c", reason: Jammed { after: "bc" } }],
+    ruled_out: ["c", "d"],
+  }
+
+  expect follower.state().typed == "a"
+  expect follower.status("b") == :rival and follower.status("d") == :ruled_out
+}
+
+test "after a failure, a tie goes to the branch that was current before the switch" {
+  var follower =
+    following([entry("b", "root", "b"), entry("a", "root", "a", 2), entry("c", "b", "c")])
+  expect follower.add(entry("d", "c", "!")).ruled_out == ["d"]
+  expect follower.tip() == "a"
+}
+
+test "an entry is judged by the state of its own branch" {
+  var follower = following([entry("a", "root", "x"), entry("b", "a", "?"), entry("c", "root", "y")])
+  expect follower.status("b") == :ruled_out
+  _ = follower.add(entry("d", "c", "?"))
+  expect follower.state().typed == "y?"
+}
+
+test "a late descendant of a failed entry is ruled out without being tried" {
+  var follower = following([entry("a", "root", "!")])
+  expect follower.add(entry("b", "a", "b", 9)) == Report { ruled_out: ["b"] }
+  expect follower.add(entry("c", "b", "c", 9)) == Report { ruled_out: ["c"] }
+  expect follower.tip() == "root" and follower.entry("c") is none
+}
+
+test "adding an entry again changes nothing" {
+  entries = [entry("a", "root", "a"), entry("b", "root", "b"), entry("c", "a", "!")]
+  var follower = following(entries)
+  for again in entries { expect follower.add(again) == Report {} }
+  expect follower.state().typed == "a"
+}
+
+test "a different entry under a held id is refused" {
+  var follower = following([entry("a", "root", "a"), entry("b", "a", "b")])
+  other = each(entry("b", "root", "b"), entry("b", "a", "other"))
+  expect follower.add(other) fails Conflict { id: "b" }
+  expect follower.entry("b") == entry("b", "a", "b") and follower.state().typed == "ab"
+}
