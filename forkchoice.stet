@@ -46,10 +46,15 @@ pub fn Follower.status(self, id: M.Id) -> Status {
   if status is :rival and @branch.has(id) { :chosen } else { status }
 }
 
-// Returns an entry that's chosen or a rival. The others aren't kept.
+// Returns an entry that's waiting, chosen or a rival. The others aren't kept.
 pub fn Follower.entry(self, id: M.Id) -> read Entry<M.Id, M.Body>? { @tree.entry(id) }
 
-// Takes in an entry, and moves to the best valid branch. Adding an entry again changes nothing.
+// The ids that waiting entries name as their parents, and that haven't arrived, in no particular
+// order. These are the entries to fetch next.
+pub fn Follower.missing(self) -> List<M.Id> { @tree.missing_parents() }
+
+// Takes in an entry, and moves to the best valid branch. If the entry's ancestors haven't all
+// arrived, it waits for them. Adding an entry again changes nothing.
 pub fn Follower.add(edit self, take entry: Entry<M.Id, M.Body>) -> Change<M.Id, M.Failure>
     fails Conflict<M.Id> {
   if @tree.entry(entry.id) is some(held) and held != entry { fail Conflict { id: entry.id } }

@@ -4,18 +4,31 @@ import ./machine { EntryOf, Machine }
 import ./ranking { Ranking }
 
 // Where an entry stands.
-pub type Status =
-  | unknown    // It hasn't been added.
-  | chosen     // It's on the chosen branch.
-  | rival      // It's off the chosen branch. It may never have been applied, so it may be invalid.
-  | final      // It can never be unwound.
-  | ruled_out  // It failed to apply, or an ancestor did.
+pub type Status
+  // It hasn't been added.
+  =
+    | unknown
+    // It's held until its missing ancestors arrive.
+    | waiting
+    // It's on the chosen branch.
+    | chosen
+    // It's off the chosen branch. It may never have been applied, so it may be invalid.
+    | rival
+    // It can never be unwound.
+    | final
+    // It failed to apply, or an ancestor did.
+    | ruled_out
+
+type Held<M: Machine> { entry: EntryOf<M>, arrival: Size }
 
 pub type Tree<M: Machine> {
   root: M.Id,
-  entries: Map<M.Id, EntryOf<M>> = Map(),
+  entries: Map<M.Id, Held<M>> = Map(),
+  // The held entries, by the parent that they name, whether or not it has arrived.
   children: Map<M.Id, Set<M.Id>> = Map(),
-  // The root and its descendants.
+  // The parents that haven't.
+  missing: Set<M.Id> = Set(),
+  // The root and its descendants. An entry that's held and isn't ranked is waiting.
   ranking: Ranking<M.Id, M.Score> = Ranking.new(),
   // The ids of entries that have been dropped, so that their late descendants can be dropped too.
   closed: Set<M.Id> = Set(),
@@ -31,16 +44,19 @@ pub fn Tree.new(root: M.Id, take score: M.Score) -> Tree<M> {
 // The tree doesn't know which branch is chosen, so it calls each descendant of the root a rival.
 pub fn Tree.status(self, id: M.Id) -> Status {
   if id == @root { return :final }
-  if @entries.has(id) { return :rival }
+  if @ranking.has(id) { return :rival }
+  if @entries.has(id) { return :waiting }
   if @closed.has(id) { :ruled_out } else { :unknown }
 }
 
-pub fn Tree.entry(self, id: M.Id) -> read EntryOf<M>? { @entries.get(id) }
+pub fn Tree.entry(self, id: M.Id) -> read EntryOf<M>? { (try @entries.get(id)).entry }
 
 // Returns an entry whose id came from the tree.
 pub fn Tree.held(self, id: M.Id) -> read EntryOf<M> {
-  @entries.get(id) else panic("the tree names only entries that it holds")
+  @entry(id) else panic("the tree names only entries that it holds")
 }
+
+pub fn Tree.missing_parents(self) -> List<M.Id> { @missing.keys() }
 
 pub fn Tree.score(self, id: M.Id) -> M.Score? { @ranking.score(id) }
 
@@ -50,15 +66,32 @@ pub fn Tree.best(self, incumbent: M.Id) -> M.Id {
 
 // Adds an entry that's unknown. Returns the ids of any entries that this rules out.
 pub fn Tree.add(edit self, take entry: EntryOf<M>) -> List<M.Id> {
-  require @status(entry.id) is :unknown, @status(entry.parent) is not :unknown
+  require @status(entry.id) is :unknown
 
   id = copy entry.id
+  parent = copy entry.parent
   @arrivals += 1
-  score = @score(entry.parent).map(parent => M.score(parent, entry.body))
-  @children.get_or_insert(entry.parent, Set()).add(id)
-  @entries[id] = entry
-  @ranking.add(id, score else return @rule_out(id), @arrivals)
+  @entries[id] = Held { entry, arrival: @arrivals }
+  @children.get_or_insert(parent, Set()).add(id)
+  @missing.swap_remove(id)
+
+  match @status(parent) {
+    :unknown => @missing.add(parent)
+    :waiting => {}
+    :chosen | :rival | :final => @connect(id)
+    :ruled_out => return @rule_out(id)
+  }
+
   []
+}
+
+// Ranks an entry whose parent is ranked, and all that were waiting for it.
+fn Tree.connect(edit self, id: M.Id) {
+  for member in @subtree(id) {
+    held = @entries[member]
+    parent_score = @score(held.entry.parent) else panic("a parent is ranked before its children")
+    @ranking.add(member, M.score(parent_score, held.entry.body), held.arrival)
+  }
 }
 
 // Drops an entry and its descendants, and returns their ids, with parents before their children.
@@ -73,6 +106,7 @@ pub fn Tree.rule_out(edit self, id: M.Id) -> List<M.Id> {
 }
 
 // Returns an entry's id and those of its descendants, with parents before their children.
+// Entries can name each other in a cycle, but those wait forever, so no walk starts in one.
 fn Tree.subtree(self, id: M.Id) -> List<M.Id> {
   var ids: List<M.Id> = [id], at = 0
   while at < ids.size {
@@ -87,7 +121,8 @@ fn Tree.subtree(self, id: M.Id) -> List<M.Id> {
 }
 
 fn Tree.remove(edit self, id: M.Id) {
-  entry = @entries.swap_remove(id) else panic("the tree names only entries that it holds")
+  Held { entry, .. } =
+    @entries.swap_remove(id) else panic("the tree names only entries that it holds")
   @ranking.remove(id)
   edit siblings = @children.get(entry.parent) else panic("each entry is listed under its parent")
   siblings.swap_remove(id)
