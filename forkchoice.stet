@@ -6,14 +6,14 @@
 pub module
 
 import ./core/branch { Branch }
-import ./core/change
-import ./core/machine { EntryOf }
+import ./core/change { Draft }
+import ./core/machine
 import ./core/tree { Tree }
 
 pub trait Machine = machine.Machine
 pub type Entry<Id, Body> = machine.Entry<Id, Body>
 pub type Status = tree.Status
-pub type Change<Id, Reason> = change.Change<Id, Reason>
+pub type Change<Id, Item, Reason> = change.Change<Id, Item, Reason>
 pub type Rejection<Id, Reason> = change.Rejection<Id, Reason>
 
 // A different entry with this id is already held. Ignoring one of the two would hide a fork.
@@ -55,26 +55,30 @@ pub fn Follower.missing(self) -> List<M.Id> { @tree.missing_parents() }
 
 // Takes in an entry, and moves to the best valid branch. If the entry's ancestors haven't all
 // arrived, it waits for them. Adding an entry again changes nothing.
-pub fn Follower.add(edit self, take entry: Entry<M.Id, M.Body>) -> Change<M.Id, M.Failure>
+pub fn Follower.add(edit self, take entry: Entry<M.Id, M.Body>) -> Change<M.Id, M.Item, M.Failure>
     fails Conflict<M.Id> {
   if @tree.entry(entry.id) is some(held) and held != entry { fail Conflict { id: entry.id } }
-  var report = Change<M.Id, M.Failure> {}
-  if @tree.status(entry.id) is not :unknown { return report }
+  if @tree.status(entry.id) is not :unknown { return Change {} }
 
+  var report = Draft<M.Id, M.Item, M.Failure>.new()
   report.ruled_out = @tree.add(entry)
   @choose(@tip(), edit report)
-  report
+  report.finish()
 }
 
 // Tries the branches from the best down, until one applies. Each failure drops an entry, and the
 // root can't fail.
-fn Follower.choose(edit self, take incumbent: M.Id, edit report: Change<M.Id, M.Failure>) {
+fn Follower.choose(edit self, take incumbent: M.Id, edit report: Draft<M.Id, M.Item, M.Failure>) {
   while not @move_to(@tree.best(incumbent), edit report) {}
 }
 
 // Makes the target the tip. If an entry on the way fails, this rules it out, stops at its parent
 // and returns false.
-fn Follower.move_to(edit self, take target: M.Id, edit report: Change<M.Id, M.Failure>) -> Bool {
+fn Follower.move_to(
+  edit self,
+  take target: M.Id,
+  edit report: Draft<M.Id, M.Item, M.Failure>,
+) -> Bool {
   var fork = take target, path = List<M.Id>()
   while not @branch.has(fork) {
     path.push(fork)
@@ -82,18 +86,19 @@ fn Follower.move_to(edit self, take target: M.Id, edit report: Change<M.Id, M.Fa
   }
 
   while @tip() != fork {
-    report.note_unwound(@tip())
+    report.note_unwound(@tip(), M.items(@tree.held(@tip()).body))
     @branch.unwind()
   }
 
   for id in reverse path {
-    @branch.apply(@tree.held(id)) catch reason {
+    entry = @tree.held(id)
+    @branch.apply(entry) catch reason {
       report.rejected.push(Rejection { id, reason })
       report.ruled_out.append(@tree.rule_out(id))
       return false
     }
 
-    report.note_applied(id)
+    report.note_applied(id, M.items(entry.body))
   }
 
   true

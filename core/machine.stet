@@ -8,6 +8,7 @@ pub data Entry<Id, Body> { id: Id, parent: Id, body: Body }
 pub trait Machine: Owned {
   type Id: Key + Copy + Owned
   type Body: Equal + Owned
+  type Item: Key + Copy + Owned
   type Score: Key + Ordered + Copy + Owned
   type Undo: Owned
   type Failure
@@ -15,6 +16,10 @@ pub trait Machine: Owned {
   // Scores the branch that ends with an entry, from the score of the one that ends with its parent.
   // Higher is better. This sees entries that `apply` hasn't checked yet.
   score(parent: Self.Score, body: Self.Body) -> Self.Score uses nothing
+
+  // The things in an entry, such as transactions or their ids, that have to be submitted again if
+  // the entry is unwound.
+  items(body: Self.Body) -> List<Self.Item> uses nothing
 
   // Changes the state as an entry says, and pushes a record to the journal for each change that it
   // makes. It may fail at any point, and what it has recorded by then is undone.

@@ -4,20 +4,19 @@ import ./machine { EntryOf, Machine }
 import ./ranking { Ranking }
 
 // Where an entry stands.
-pub type Status
+pub type Status =
   // It hasn't been added.
-  =
-    | unknown
-    // It's held until its missing ancestors arrive.
-    | waiting
-    // It's on the chosen branch.
-    | chosen
-    // It's off the chosen branch. It may never have been applied, so it may be invalid.
-    | rival
-    // It can never be unwound.
-    | final
-    // It failed to apply, or an ancestor did.
-    | ruled_out
+  | unknown
+  // It's held until its missing ancestors arrive.
+  | waiting
+  // It's on the chosen branch.
+  | chosen
+  // It's off the chosen branch. It may never have been applied, so it may be invalid.
+  | rival
+  // It can never be unwound.
+  | final
+  // It failed to apply, or an ancestor did.
+  | ruled_out
 
 type Held<M: Machine> { entry: EntryOf<M>, arrival: Size }
 

@@ -11,8 +11,13 @@ test "a follower starts at its root" {
 test "a better branch is applied from where it forks" {
   var follower = following([entry("a", "root", "a"), entry("b", "a", "b"), entry("c", "b", "c")])
   expect follower.add(entry("d", "a", "d")) == Report {}
-  expect follower.add(entry("e", "d", "e", 2))
-    == Report { unwound: ["c", "b"], applied: ["d", "e"] }
+  expect follower.add(entry("e", "d", "e", 2)) == Report {
+    unwound: ["c", "b"],
+    applied: ["d", "e"],
+    displaced: ['b', 'c'],
+    adopted: ['d', 'e'],
+  }
+
   expect follower.state().typed == "ade" and follower.chosen() == ["a", "d", "e"]
   expect follower.score() == 4
   expect follower.status("d") == :chosen and follower.status("b") == :rival

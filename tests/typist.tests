@@ -7,12 +7,14 @@ pub data Line { text: Text, weight: Int }
 
 pub data Typist { typed: Text = "" }
 pub data Jammed { after: Text }
-pub type Report = Change<Text, Jammed>
+pub type Report = Change<Text, Char, Jammed>
 
 pub Typist is Machine {
   Id = Text
 
   fn score(parent: Int, line: Line) -> Int { parent + line.weight }
+
+  fn items(line: Line) -> List<Char> { line.text.char_list() }
 
   // A "!" always jams, and a "?" jams if there's an "x" anywhere before it.
   fn apply(edit self, line: Line, edit journal: List<Char>) fails Jammed {

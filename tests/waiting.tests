@@ -8,7 +8,8 @@ test "entries wait for their ancestors, and then join in one change" {
   expect follower.add(entry("c", "b", "c")) == Report {}
   expect follower.missing() == ["a"] and follower.state().typed == ""
 
-  expect follower.add(entry("a", "root", "a")) == Report { applied: ["a", "b", "c", "d"] }
+  expect follower.add(entry("a", "root", "a"))
+    == Report { applied: ["a", "b", "c", "d"], adopted: ['a', 'b', 'c', 'd'] }
   expect follower.missing().is_empty() and follower.state().typed == "abcd"
 }
 
