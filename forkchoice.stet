@@ -19,6 +19,31 @@ pub type Rejection<Id, Reason> = change.Rejection<Id, Reason>
 // A different entry with this id is already held. Ignoring one of the two would hide a fork.
 pub data Conflict<Id> { id: Id }
 
+Conflict<Id> is Shown {
+  fn text(self) -> Text { "a different entry with this id is already held" }
+}
+
+// Why an entry couldn't be made final. The first four are its status, and mean that nothing
+// changed. With `failed`, it or an ancestor has just failed to apply, and the Change says which and
+// why.
+pub type NotFinal<Id, Item, Reason> =
+  | unknown
+  | waiting
+  | ruled_out
+  | discarded
+  | failed(Change<Id, Item, Reason>)
+
+NotFinal<Id, Item, Reason> is Shown {
+  fn text(self) -> Text {
+    match self {
+      :unknown => "the entry to be made final hasn't arrived"
+      :waiting => "the entry to be made final is waiting for an ancestor"
+      :ruled_out | :failed(_) => "the entry to be made final, or an ancestor, failed to apply"
+      :discarded => "the entry to be made final competes with one that already is"
+    }
+  }
+}
+
 pub type Follower<M: Machine> { tree: Tree<M>, branch: Branch<M> }
 
 // Starts from an entry that's final, given the state and the score after it. That may be the start
@@ -32,6 +57,9 @@ pub fn Follower.state(self) -> read M { @branch.state }
 
 // The last entry of the chosen branch.
 pub fn Follower.tip(self) -> M.Id { @branch.tip() }
+
+// The latest entry that's final.
+pub fn Follower.last_final(self) -> M.Id { @branch.root }
 
 // The chosen branch's score.
 pub fn Follower.score(self) -> M.Score {
@@ -61,8 +89,47 @@ pub fn Follower.add(edit self, take entry: Entry<M.Id, M.Body>) -> Change<M.Id, 
   if @tree.status(entry.id) is not :unknown { return Change {} }
 
   var report = Draft<M.Id, M.Item, M.Failure>.new()
-  report.ruled_out = @tree.add(entry)
+  id = copy entry.id
+  dropped = @tree.add(entry)
+  if @tree.status(id) is :discarded {
+    report.discarded = dropped
+  } else {
+    report.ruled_out = dropped
+  }
+
   @choose(@tip(), edit report)
+  report.finish()
+}
+
+// Declares an entry and its ancestors final. That drops their undo records and all their rivals. If
+// the entry is off the chosen branch, this switches to the best valid branch that has it, whatever
+// that scores. Declaring an entry final again changes nothing.
+pub fn Follower.finalize(edit self, id: M.Id) -> Change<M.Id, M.Item, M.Failure>
+    fails NotFinal<M.Id, M.Item, M.Failure> {
+  match @tree.status(id) {
+    :unknown => fail :unknown
+    :waiting => fail :waiting
+    :ruled_out => fail :ruled_out
+    :discarded => fail :discarded
+    :final => return Change {}
+    :chosen | :rival => {}
+  }
+
+  // Nothing is discarded until the entry is known to be valid.
+  var report = Draft<M.Id, M.Item, M.Failure>.new()
+  incumbent = @tip()
+  if not @branch.has(id) and not @move_to(id, edit report) {
+    @choose(incumbent, edit report)
+    fail :failed(report.finish())
+  }
+
+  while @branch.root != id {
+    @branch.advance_root()
+    report.finalized.push(@branch.root)
+    report.discarded.append(@tree.advance_root(@branch.root))
+  }
+
+  @choose(incumbent, edit report)
   report.finish()
 }
 

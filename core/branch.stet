@@ -8,7 +8,7 @@ type Step<M: Machine> { id: M.Id, journal: List<M.Undo> }
 // The steps lead from the root to the tip. The root itself can't be unwound.
 pub type Branch<M: Machine> {
   pub readonly state: M,
-  root: M.Id,
+  pub readonly root: M.Id,
   steps: Deque<Step<M>>,
   applied: Set<M.Id>,
 }
@@ -45,6 +45,13 @@ pub fn Branch.unwind(edit self) {
   step = @steps.pop_back() else panic("the root is never unwound")
   @applied.swap_remove(step.id)
   roll_back(edit @state, step.journal)
+}
+
+// Makes the root's child the root, and drops its undo records.
+pub fn Branch.advance_root(edit self) {
+  step = @steps.pop_front() else panic("the root never passes the tip")
+  @applied.swap_remove(step.id)
+  @root = step.id
 }
 
 fn roll_back<M: Machine>(edit state: M, take journal: List<M.Undo>) {

@@ -18,3 +18,12 @@ test "an entry that fails halfway leaves no trace" {
   expect branch.apply(entry("b", "a", "tw!o")) fails Jammed { after: "one tw" }
   expect branch.state.typed == "one " and branch.ids() == ["a"]
 }
+
+test "the root's undo records are dropped as it advances" {
+  var branch = Branch.new(Typist {}, "root")
+  branch.apply(entry("a", "root", "one "))
+  branch.apply(entry("b", "a", "two"))
+  branch.advance_root()
+  expect branch.root == "a" and not branch.has("root")
+  expect branch.steps.map(step => step.journal) == ["two".char_list()]
+}

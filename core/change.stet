@@ -19,6 +19,10 @@ pub data Change<Id, Item, Reason> {
   rejected: List<Rejection<Id, Reason>> = [],
   // Those, and any descendants of a failed entry that were dropped.
   ruled_out: List<Id> = [],
+  // The entries that became final, oldest first.
+  finalized: List<Id> = [],
+  // The entries that were dropped because they compete with a final one.
+  discarded: List<Id> = [],
 }
 
 // An entry may be dropped before the call ends, so its items are noted as it moves.
@@ -30,6 +34,8 @@ pub type Draft<Id: Key + Copy + Owned, Item: Key + Copy + Owned, Reason> {
   applied: List<Move<Id, Item>> = [],
   pub rejected: List<Rejection<Id, Reason>> = [],
   pub ruled_out: List<Id> = [],
+  pub finalized: List<Id> = [],
+  pub discarded: List<Id> = [],
 }
 
 pub fn Draft.new() -> Draft<Id, Item, Reason> { Draft {} }
@@ -49,7 +55,7 @@ pub fn Draft.note_applied(edit self, take id: Id, take items: List<Item>) {
 }
 
 pub fn Draft.finish(take self) -> Change<Id, Item, Reason> {
-  Draft { unwound, applied, rejected, ruled_out } = take self
+  Draft { unwound, applied, rejected, ruled_out, finalized, discarded } = take self
   left = unwound.reversed().flat_map(move => move.items)
   joined = applied.flat_map(move => move.items)
   Change {
@@ -59,6 +65,8 @@ pub fn Draft.finish(take self) -> Change<Id, Item, Reason> {
     adopted: unmatched(joined, left),
     rejected,
     ruled_out,
+    finalized,
+    discarded,
   }
 }
 

@@ -17,10 +17,13 @@ pub type Status =
   | final
   // It failed to apply, or an ancestor did.
   | ruled_out
+  // It competes with an entry that's final.
+  | discarded
 
 type Held<M: Machine> { entry: EntryOf<M>, arrival: Size }
 
 pub type Tree<M: Machine> {
+  // The latest final entry. Only its id and its score are kept.
   root: M.Id,
   entries: Map<M.Id, Held<M>> = Map(),
   // The held entries, by the parent that they name, whether or not it has arrived.
@@ -29,8 +32,9 @@ pub type Tree<M: Machine> {
   missing: Set<M.Id> = Set(),
   // The root and its descendants. An entry that's held and isn't ranked is waiting.
   ranking: Ranking<M.Id, M.Score> = Ranking.new(),
-  // The ids of entries that have been dropped, so that their late descendants can be dropped too.
-  closed: Set<M.Id> = Set(),
+  // What became of each entry that has been dropped, so that a repeat or a late descendant of one
+  // doesn't wait forever.
+  closed: Map<M.Id, Status> = Map(),
   arrivals: Size = 0,
 }
 
@@ -45,7 +49,7 @@ pub fn Tree.status(self, id: M.Id) -> Status {
   if id == @root { return :final }
   if @ranking.has(id) { return :rival }
   if @entries.has(id) { return :waiting }
-  if @closed.has(id) { :ruled_out } else { :unknown }
+  @closed.get(id) else :unknown
 }
 
 pub fn Tree.entry(self, id: M.Id) -> read EntryOf<M>? { (try @entries.get(id)).entry }
@@ -63,7 +67,8 @@ pub fn Tree.best(self, incumbent: M.Id) -> M.Id {
   @ranking.best(incumbent) else panic("the root is always ranked")
 }
 
-// Adds an entry that's unknown. Returns the ids of any entries that this rules out.
+// Adds an entry that's unknown. If its parent can't be built on, this drops it at once with all
+// that were waiting for it, and returns their ids.
 pub fn Tree.add(edit self, take entry: EntryOf<M>) -> List<M.Id> {
   require @status(entry.id) is :unknown
 
@@ -77,7 +82,9 @@ pub fn Tree.add(edit self, take entry: EntryOf<M>) -> List<M.Id> {
   match @status(parent) {
     :unknown => @missing.add(parent)
     :waiting => {}
-    :chosen | :rival | :final => @connect(id)
+    :chosen | :rival => @connect(id)
+    :final if parent == @root => @connect(id)
+    :final | :discarded => return @drop_subtree(id, :discarded)
     :ruled_out => return @rule_out(id)
   }
 
@@ -93,12 +100,30 @@ fn Tree.connect(edit self, id: M.Id) {
   }
 }
 
-// Drops an entry and its descendants, and returns their ids, with parents before their children.
-pub fn Tree.rule_out(edit self, id: M.Id) -> List<M.Id> {
+// Drops an entry that failed and its descendants, and returns their ids.
+pub fn Tree.rule_out(edit self, id: M.Id) -> List<M.Id> { @drop_subtree(id, :ruled_out) }
+
+// Makes a child of the root the new root. Drops its rivals, and returns their ids.
+pub fn Tree.advance_root(edit self, id: M.Id) -> List<M.Id> {
+  require @held(id).parent == @root
+
+  @release(id)
+  former = replace(edit @root, id)
+  @ranking.remove(former)
+  @closed[former] = :final
+
+  var discarded = List<M.Id>()
+  rivals = @children.get(former)?.keys() else []
+  for rival in rivals { discarded.append(@drop_subtree(rival, :discarded)) }
+  discarded
+}
+
+fn Tree.drop_subtree(edit self, id: M.Id, outcome: Status) -> List<M.Id> {
   ids = @subtree(id)
   for member in ids {
-    @remove(member)
-    @closed.add(member)
+    @release(member)
+    @ranking.remove(member)
+    @closed[member] = outcome
   }
 
   ids
@@ -119,10 +144,10 @@ fn Tree.subtree(self, id: M.Id) -> List<M.Id> {
   ids
 }
 
-fn Tree.remove(edit self, id: M.Id) {
+// Stops holding an entry. Its children stay listed under its id.
+fn Tree.release(edit self, id: M.Id) {
   Held { entry, .. } =
     @entries.swap_remove(id) else panic("the tree names only entries that it holds")
-  @ranking.remove(id)
   edit siblings = @children.get(entry.parent) else panic("each entry is listed under its parent")
   siblings.swap_remove(id)
   if siblings.is_empty() { @children.swap_remove(entry.parent) }
