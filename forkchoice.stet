@@ -81,6 +81,8 @@ pub fn Follower.entry(self, id: M.Id) -> read Entry<M.Id, M.Body>? { @tree.entry
 // order. These are the entries to fetch next.
 pub fn Follower.missing(self) -> List<M.Id> { @tree.missing_parents() }
 
+pub fn Follower.waiting_count(self) -> Size { @tree.waiting_count() }
+
 // Takes in an entry, and moves to the best valid branch. If the entry's ancestors haven't all
 // arrived, it waits for them. Adding an entry again changes nothing.
 pub fn Follower.add(edit self, take entry: Entry<M.Id, M.Body>) -> Change<M.Id, M.Item, M.Failure>
@@ -132,6 +134,20 @@ pub fn Follower.finalize(edit self, id: M.Id) -> Change<M.Id, M.Item, M.Failure>
   @choose(incumbent, edit report)
   report.finish()
 }
+
+// Removes the waiting entries that match, and returns them in no particular order. They can be
+// added again. Nothing else removes an entry whose ancestors never arrive.
+pub fn Follower.drop_waiting(
+  edit self,
+  matches: fn(Entry<M.Id, M.Body>) -> Bool,
+) -> List<Entry<M.Id, M.Body>> {
+  @tree.drop_waiting(matches)
+}
+
+// The ids of entries that are final, ruled out or discarded are remembered, in order to recognize
+// their repeats and late descendants. This forgets all but the `keep` that were dropped last, and
+// the rest become unknown. The latest final entry is always remembered.
+pub fn Follower.forget_old_ids(edit self, keep: Size) { @tree.forget_closed(keep) }
 
 // Tries the branches from the best down, until one applies. Each failure drops an entry, and the
 // root can't fail.

@@ -12,6 +12,8 @@ pub type Ranking<Id: Key + Copy + Owned, Score: Key + Ordered + Copy + Owned> {
 
 pub fn Ranking.new() -> Ranking<Id, Score> { Ranking { ranks: Map(), by_rank: SortedMap.new() } }
 
+pub fn Ranking.size(self) -> Size { @ranks.size }
+
 pub fn Ranking.has(self, id: Id) -> Bool { @ranks.has(id) }
 
 pub fn Ranking.score(self, id: Id) -> Score? { (try @ranks.get(id)).0 }

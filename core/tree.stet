@@ -35,6 +35,8 @@ pub type Tree<M: Machine> {
   // What became of each entry that has been dropped, so that a repeat or a late descendant of one
   // doesn't wait forever.
   closed: Map<M.Id, Status> = Map(),
+  // Its keys, oldest first.
+  closed_order: Deque<M.Id> = Deque(),
   arrivals: Size = 0,
 }
 
@@ -60,6 +62,9 @@ pub fn Tree.held(self, id: M.Id) -> read EntryOf<M> {
 }
 
 pub fn Tree.missing_parents(self) -> List<M.Id> { @missing.keys() }
+
+// The root is the only entry that's ranked and isn't held.
+pub fn Tree.waiting_count(self) -> Size { @entries.size - (@ranking.size() - 1) }
 
 pub fn Tree.score(self, id: M.Id) -> M.Score? { @ranking.score(id) }
 
@@ -107,10 +112,10 @@ pub fn Tree.rule_out(edit self, id: M.Id) -> List<M.Id> { @drop_subtree(id, :rul
 pub fn Tree.advance_root(edit self, id: M.Id) -> List<M.Id> {
   require @held(id).parent == @root
 
-  @release(id)
+  _ = @release(id)
   former = replace(edit @root, id)
   @ranking.remove(former)
-  @closed[former] = :final
+  @close(former, :final)
 
   var discarded = List<M.Id>()
   rivals = @children.get(former)?.keys() else []
@@ -118,12 +123,41 @@ pub fn Tree.advance_root(edit self, id: M.Id) -> List<M.Id> {
   discarded
 }
 
+// Removes the waiting entries that match, as if they had never arrived, and returns them.
+pub fn Tree.drop_waiting(edit self, matches: fn(EntryOf<M>) -> Bool) -> List<EntryOf<M>> {
+  var ids = List<M.Id>()
+  for id, held in @entries {
+    if not @ranking.has(id) and matches(held.entry) { ids.push(id) }
+  }
+
+  dropped = ids.map(id => @release(id))
+  for entry in dropped {
+    if @children.has(entry.id) { @missing.add(entry.id) }
+    if not @children.has(entry.parent) { @missing.swap_remove(entry.parent) }
+  }
+
+  dropped
+}
+
+// The oldest have to go first. If a final entry were forgotten before its parent, a repeat of it
+// would be reported as a rival of the final entries.
+pub fn Tree.forget_closed(edit self, keep: Size) {
+  while @closed_order.size > keep and @closed_order.pop_front() is some(id) {
+    @closed.swap_remove(id)
+  }
+}
+
+fn Tree.close(edit self, id: M.Id, outcome: Status) {
+  @closed[id] = outcome
+  @closed_order.push_back(id)
+}
+
 fn Tree.drop_subtree(edit self, id: M.Id, outcome: Status) -> List<M.Id> {
   ids = @subtree(id)
   for member in ids {
-    @release(member)
+    _ = @release(member)
     @ranking.remove(member)
-    @closed[member] = outcome
+    @close(member, outcome)
   }
 
   ids
@@ -145,10 +179,11 @@ fn Tree.subtree(self, id: M.Id) -> List<M.Id> {
 }
 
 // Stops holding an entry. Its children stay listed under its id.
-fn Tree.release(edit self, id: M.Id) {
+fn Tree.release(edit self, id: M.Id) -> EntryOf<M> {
   Held { entry, .. } =
     @entries.swap_remove(id) else panic("the tree names only entries that it holds")
   edit siblings = @children.get(entry.parent) else panic("each entry is listed under its parent")
   siblings.swap_remove(id)
   if siblings.is_empty() { @children.swap_remove(entry.parent) }
+  entry
 }

@@ -1,0 +1,38 @@
+import ./typist { Report, entry, following }
+
+test "a waiting entry that's dropped is missing again if others name it" {
+  var follower = following([entry("a", "root", "a"), entry("c", "b", "c"), entry("d", "c", "d")])
+  expect follower.waiting_count() == 2
+  expect follower.drop_waiting(one => one.id != "d") == [entry("c", "b", "c")]
+  expect follower.missing() == ["c"] and follower.status("c") == :unknown
+  expect follower.waiting_count() == 1 and follower.tip() == "a"
+
+  _ = follower.add(entry("b", "a", "b"))
+  expect follower.add(entry("c", "b", "c")).applied == ["c", "d"]
+}
+
+test "a cycle can be dropped" {
+  var follower = following([entry("self", "self", "s"), entry("a", "b", "a"), entry("b", "a", "b")])
+  expect follower.drop_waiting(_ => true).size == 3
+  expect follower.waiting_count() == 0 and follower.missing().is_empty()
+}
+
+test "a final entry that's forgotten and comes again only waits" {
+  var follower = following([entry("a", "root", "a"), entry("b", "a", "b"), entry("c", "b", "c")])
+  _ = follower.finalize("c")
+  follower.forget_old_ids(keep: 1)
+  expect follower.status("a") == :unknown and follower.status("b") == :final
+
+  expect follower.add(entry("a", "root", "a")) == Report {}
+  expect follower.add(entry("rival", "a", "r", 1000)) == Report {}
+  expect follower.status("rival") == :waiting and follower.state().typed == "abc"
+
+  follower.forget_old_ids(keep: 0)
+  expect follower.status("b") == :unknown and follower.status("c") == :final
+}
+
+test "a failed entry that's forgotten and comes again fails again" {
+  var follower = following([entry("a", "root", "!")])
+  follower.forget_old_ids(keep: 0)
+  expect follower.add(entry("a", "root", "!")).rejected.size == 1
+}
