@@ -1,0 +1,164 @@
+import forkchoice { Entry, Follower, Status }
+import random
+import ./model { Model }
+import ./typist { Line, Report, Typist, entry, following }
+
+// A follower and the model, which are given the same calls.
+type Pair {
+  follower: Follower<Typist> = following([]),
+  model: Model = Model {},
+  has_forgotten: Bool = false,
+}
+
+fn Pair.add(edit self, one: Entry<Text, Line>) {
+  before = copy self
+  @model.add(one)
+  @check(before, @follower.add(one))
+}
+
+fn Pair.finalize(edit self, id: Text) {
+  before = copy self
+  @model.finalize(id)
+  status = @follower.status(id)
+  change = @follower.finalize(id) catch refusal {
+    expect not before.model.can_choose(id)
+    match refusal {
+      :unknown => expect status == :unknown
+      :waiting => expect status == :waiting
+      :ruled_out => expect status == :ruled_out
+      :discarded => expect status == :discarded
+      :failed(attempt) => {
+        expect attempt.ruled_out.has(id)
+        return @check(before, attempt)
+      }
+    }
+
+    return @check(before, Report {})
+  }
+
+  expect @follower.status(id) == :final
+  @check(before, change)
+}
+
+fn Pair.drop_waiting(edit self, id: Text) {
+  was_waiting = @follower.status(id) == :waiting
+  @model.drop_waiting(id)
+  expect @follower.drop_waiting(one => one.id == id).size == Int(was_waiting)
+  @check_statuses()
+}
+
+fn Pair.check(self, before: Pair, change: Report) {
+  expect @follower.tip() == @model.tip and @follower.last_final() == @model.final
+  expect @model.replay(@model.tip) == @follower.state().typed
+  expect @follower.score() == @model.score(@model.tip)
+
+  old_path = before.model.path(before.model.tip)
+  new_path = @model.path(@model.tip)
+  finals = @model.path(@model.final)
+  expect @follower.chosen() == new_path[finals.size..]
+  expect change.unwound == old_path.filter(id => not new_path.has(id)).reversed()
+  expect change.applied == new_path.filter(id => not old_path.has(id))
+  expect change.finalized == finals[before.model.path(before.model.final).size..]
+
+  // A typist's items are what it has typed, so the two states say what was lost and gained.
+  old_items = before.follower.state().typed.char_list()
+  new_items = @follower.state().typed.char_list()
+  expect (old_items + change.adopted).sorted() == (new_items + change.displaced).sorted()
+  expect not change.displaced.any(item => change.adopted.has(item))
+
+  expect change.ruled_out.sorted() == @newly(:ruled_out, before)
+  expect change.discarded.sorted() == @newly(:discarded, before)
+  for rejection in change.rejected {
+    parent = @model.entries.first_where(one => one.id == rejection.id)?.parent else "unknown"
+    expect @model.replay(parent) is not none and change.ruled_out.has(rejection.id)
+  }
+
+  @check_statuses()
+}
+
+fn Pair.newly(self, status: Status, before: Pair) -> List<Text> {
+  ids = @model.entries.map(one => one.id)
+  ids.filter(id => @follower.status(id) == status and before.follower.status(id) != status).sorted()
+}
+
+fn Pair.check_statuses(self) {
+  var missing = Set<Text>(), waiting = 0
+  for one in @model.entries {
+    status = @follower.status(one.id)
+    expect @allowed_statuses(one.id).has(status)
+    if @follower.status(one.parent) == :ruled_out { expect @follower.entry(one.id) is none }
+    if status == :waiting {
+      waiting += 1
+      if @follower.status(one.parent) == :unknown { missing.add(one.parent) }
+    }
+  }
+
+  expect Set.of(@follower.missing()) == missing and @follower.waiting_count() == waiting
+}
+
+// An invalid entry is only found out if it's tried, so it may have either of two statuses.
+fn Pair.allowed_statuses(self, id: Str) -> List<Status> {
+  if @model.history(id) is none { return [:waiting] }
+  if id == @model.final { return [:final] }
+  if @model.can_choose(id) {
+    return [if @model.is_at_or_after(@model.tip, id) { :chosen } else { :rival }]
+  }
+
+  var allowed = List<Status>()
+  if @model.is_at_or_after(@model.final, id) {
+    allowed.push(:final)
+  } else {
+    allowed.push(if @model.is_at_or_after(id, @model.final) { :rival } else { :discarded })
+    if @model.replay(id) is none { allowed.push(:ruled_out) }
+  }
+
+  if @has_forgotten { allowed.append([:unknown, :waiting]) }
+  allowed
+}
+
+// Most entries build on a recent one. A few name any other, which makes cycles and lost parents.
+fn random_log(edit rng: random.Rng, size: Size) -> List<Entry<Text, Line>> {
+  texts = ["", "a", "b", "ab", "ca", "bb", "d", "x", "ax", "c?", "?", "a!"]
+  List.filled_by(size, n => {
+    parent = if rng.below(25) == 0 { rng.below(size + 1) } else { n - 1 - rng.below(4) }
+    text = texts[rng.below(texts.size)]
+    entry("{n}", if parent < 0 { "root" } else { "{parent}" }, text, rng.below(5) - 1)
+  })
+}
+
+test "a follower agrees with the model on shuffled logs" (seed: u32, forgets: Bool) {
+  set_time_limit(120s)
+  var rng = random.new(seed), pair = Pair {}
+  log = random_log(edit rng, 16)
+  for step in 0..48 {
+    // Entries come roughly in order, with repeats, so that forks appear before and after finality.
+    one = log[rng.below(min(log.size, 4 + step / 2))]
+    match rng.below(12) {
+      0 | 1 => pair.finalize(one.id)
+      2 => pair.drop_waiting(one.id)
+      3 if forgets => {
+        pair.follower.forget_old_ids(rng.below(4))
+        pair.has_forgotten = true
+      }
+      else => pair.add(one)
+    }
+  }
+}
+
+test "a follower agrees with the model on every log of three entries, in every order" {
+  set_time_limit(120s)
+  names = ["root", "a", "b", "c"]
+  parents = [each(0..4), each(0..4), each(0..4)]
+  bodies = [("p", 1), ("p", 0), ("q", 2), ("!", 2)]
+  for choice in 0..64 {
+    var pair = Pair {}
+    for n, pick in [choice % 4, choice / 4 % 4, choice / 16] {
+      pair.add(entry(names[n + 1], names[parents[n]], bodies[pick].0, bodies[pick].1))
+    }
+
+    for id in names {
+      var finalized = copy pair
+      finalized.finalize(id)
+    }
+  }
+}

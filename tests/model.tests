@@ -1,0 +1,73 @@
+// A slow follower that's written from the spec, and calls nothing of the package's. It never
+// unwinds or discards anything, and judges each branch by replaying it from the start.
+
+import forkchoice { Entry }
+import ./typist { Line }
+
+pub data Model {
+  // In order of arrival.
+  entries: List<Entry<Text, Line>> = [],
+  final: Text = "root",
+  tip: Text = "root",
+}
+
+pub fn Model.has(self, id: Str) -> Bool { id == "root" or @entries.any(one => one.id == id) }
+
+// The entries from the start of the log to this one, or none if some are missing.
+pub fn Model.history(self, id: Str) -> List<Entry<Text, Line>>? {
+  var history = List<Entry<Text, Line>>(), at: Text = id
+  while at != "root" {
+    if history.size > @entries.size { return none }
+    found = try @entries.first_where(one => one.id == at)
+    history.insert(0, found)
+    at = found.parent
+  }
+
+  history
+}
+
+pub fn Model.path(self, id: Str) -> List<Text> { (@history(id) else []).map(one => one.id) }
+
+pub fn Model.is_at_or_after(self, id: Str, ancestor: Str) -> Bool {
+  @history(id) is not none and (ancestor == "root" or @path(id).any(one => one == ancestor))
+}
+
+// What has been typed after this entry, or none if its branch is incomplete or invalid.
+pub fn Model.replay(self, id: Str) -> Text? {
+  typed = (try @history(id)).map(one => one.body.text).join("")
+  (_, after_x) = typed.cut('x')
+  if typed.has('!') or (after_x else "").has('?') { none } else { typed }
+}
+
+pub fn Model.score(self, id: Str) -> Int { (@history(id) else []).sum(one => one.body.weight) }
+
+pub fn Model.can_choose(self, id: Str) -> Bool {
+  @is_at_or_after(id, @final) and @replay(id) is not none
+}
+
+pub fn Model.add(edit self, entry: Entry<Text, Line>) {
+  if not @has(entry.id) { @entries.push(entry) }
+  @choose()
+}
+
+pub fn Model.finalize(edit self, id: Str) {
+  if @can_choose(id) { @final = id }
+  @choose()
+}
+
+pub fn Model.drop_waiting(edit self, id: Str) {
+  if @history(id) is none { @entries.retain(one => one.id != id) }
+}
+
+fn Model.choose(edit self) {
+  var ids: List<Text> = [@tip, "root"]
+  ids.append(@entries.map(one => one.id))
+  var best: Text? = none
+  for id in ids {
+    if @can_choose(id) and (best is none or best is some(leader) and @score(id) > @score(leader)) {
+      best = id
+    }
+  }
+
+  @tip = best else panic("the final entry can always be chosen")
+}
