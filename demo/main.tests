@@ -1,0 +1,28 @@
+import system { FakeLog, FakeStdout }
+
+test "the lunch payment is handed back, and the rent isn't" {
+  var stdout = FakeStdout.new()
+  code = with Console = edit stdout, Log = FakeLog.new() { main() }
+  expect code == 0
+  expect stdout.out.utf8_lossy() == """
+    a1 arrives
+      applied a1
+      at a1: ann 40, bo 50, cy 10
+    b2 arrives
+      waiting for b1
+      at a1: ann 40, bo 50, cy 10
+    b1 arrives
+      unwound a1
+      applied b1
+      applied b2
+      resubmit payment 2
+      at b2: ann 40, bo 60, cy 0
+    b3 arrives
+      b3 is ruled out, as it overdraws cy
+      at b2: ann 40, bo 60, cy 0
+    b1 is declared final
+      discarded a1
+      at b2: ann 40, bo 60, cy 0
+
+    """
+}
