@@ -1,0 +1,94 @@
+// Runs large logs of awkward shapes. Each is checked for its result, and for how many entries it
+// applied. One that took quadratic time would not finish.
+
+import forkchoice { Entry, Follower, Machine }
+
+const count = 200_000
+
+data Deposit { amount: Int, weight: Int }
+data Negative {}
+
+// `applies` isn't undone, so that it can count the work.
+data Total { sum: Int = 0, applies: Int = 0 }
+
+Total is Machine {
+  Id = Int
+
+  fn score(parent: Int, deposit: Deposit) -> Int { parent + deposit.weight }
+  fn items(deposit: Deposit) -> List<Int> { [deposit.amount] }
+
+  fn apply(edit self, deposit: Deposit, edit journal: List<Int>) fails Negative {
+    @applies += 1
+    if deposit.amount < 0 { fail Negative {} }
+    @sum += deposit.amount
+    journal.push(deposit.amount)
+  }
+
+  fn undo(edit self, take amount: Int) { @sum -= amount }
+}
+
+fn entry(id: Int, parent: Int, amount: Int = 1, weight: Int = 1) -> Entry<Int, Deposit> {
+  Entry { id, parent, body: Deposit { amount, weight } }
+}
+
+fn run<E>(shape: Str, expected: Total, feed: fn(edit Follower<Total>) fails E) fails E {
+  start = Clock.monotonic()
+  var follower = Follower.new(Total {}, 0, 0)
+  feed(edit follower)
+  if follower.state() != expected { panic("{shape} ended with {follower.state()}") }
+  Console.print("{shape}: {Clock.monotonic() - start}")
+}
+
+fn main() {
+  run(
+    "a chain that's made final as it grows",
+    Total { sum: count, applies: count },
+    (edit follower) => {
+      for id in 1..=count {
+        _ = follower.add(entry(id, id - 1))
+        _ = follower.finalize(max(id - 100, follower.last_final()))
+        follower.forget_old_ids(keep: 1000)
+      }
+    },
+  )
+
+  run("a chain that arrives backward", Total { sum: count, applies: count }, (edit follower) => {
+    for id in reverse 1..count + 1 {
+      _ = follower.add(entry(id, id - 1))
+      if follower.missing().size > 1 { panic("only one parent is ever missing") }
+    }
+  })
+
+  run(
+    "a switch of the whole log",
+    Total { sum: 2 * count, applies: 2 * count },
+    (edit follower) => {
+      for id in 1..=count { _ = follower.add(entry(id, id - 1)) }
+      for id in 1..count { _ = follower.add(entry(-id, 1 - id, 2)) }
+      change = follower.add(entry(-count, 1 - count, 2, weight: 2))
+      if change.displaced.size != count { panic("each item is displaced") }
+      if follower.finalize(-count).discarded.size != count { panic("each rival is discarded") }
+    },
+  )
+
+  run("siblings that each take the lead", Total { sum: 1, applies: count }, (edit follower) => {
+    for id in 1..=count { _ = follower.add(entry(id, 0, weight: id)) }
+    _ = follower.finalize(count)
+  })
+
+  // The chain under them is applied once, and not once for each.
+  run(
+    "siblings that all fail in one switch",
+    Total { sum: count, applies: 2 * count },
+    (edit follower) => {
+      for id in 1..=count { _ = follower.add(entry(-id, count, amount: -1)) }
+      for id in reverse 1..count + 1 { _ = follower.add(entry(id, id - 1)) }
+    },
+  )
+
+  run("a chain whose first entry fails", Total { sum: 0, applies: 1 }, (edit follower) => {
+    for id in 2..=count { _ = follower.add(entry(id, id - 1)) }
+    change = follower.add(entry(1, 0, amount: -1))
+    if change.ruled_out.size != count { panic("each descendant is ruled out") }
+  })
+}
