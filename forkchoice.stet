@@ -45,10 +45,15 @@ NotFinal<Id, Item, Reason> is Shown {
 }
 
 pub type Follower<M: Machine> { tree: Tree<M>, branch: Branch<M> }
+  claim every pub method {
+    if (old self).is_on_best() { @is_on_best() }
+  }
 
 // Starts from an entry that's final, given the state and the score after it. That may be the start
 // of the log, or a snapshot.
 pub fn Follower.new(take state: M, root: M.Id, take score: M.Score) -> Follower<M> {
+  claim result.is_on_best()
+
   Follower { tree: Tree<M>.new(root, score), branch: Branch.new(state, root) }
 }
 
@@ -87,6 +92,11 @@ pub fn Follower.waiting_count(self) -> Size { @tree.waiting_count() }
 // arrived, it waits for them. Adding an entry again changes nothing.
 pub fn Follower.add(edit self, take entry: Entry<M.Id, M.Body>) -> Change<M.Id, M.Item, M.Failure>
     fails Conflict<M.Id> {
+  claim if fails { identical(self, old self) }
+
+  // A tie never causes a switch.
+  claim if @tree.is_best((old self).tip()) { @tip() == (old self).tip() }
+
   if @tree.entry(entry.id) is some(held) and held != entry { fail Conflict { id: entry.id } }
   if @tree.status(entry.id) is not :unknown { return Change {} }
 
@@ -108,6 +118,8 @@ pub fn Follower.add(edit self, take entry: Entry<M.Id, M.Body>) -> Change<M.Id, 
 // that scores. Declaring an entry final again changes nothing.
 pub fn Follower.finalize(edit self, id: M.Id) -> Change<M.Id, M.Item, M.Failure>
     fails NotFinal<M.Id, M.Item, M.Failure> {
+  claim if @tree.is_best((old self).tip()) { @tip() == (old self).tip() }
+
   match @tree.status(id) {
     :unknown => fail :unknown
     :waiting => fail :waiting
@@ -152,18 +164,21 @@ pub fn Follower.forget_old_ids(edit self, keep: Size) { @tree.forget_closed(keep
 // Tries the branches from the best down, until one applies. Each failure drops an entry, and the
 // root can't fail.
 fn Follower.choose(edit self, take incumbent: M.Id, edit report: Draft<M.Id, M.Item, M.Failure>) {
+  claim @is_on_best()
+  claim if @tree.is_best(incumbent) { @tip() == incumbent }
+
   while not @move_to(@tree.best(incumbent), edit report) {}
 }
 
 // Makes the target the tip. If an entry on the way fails, this rules it out, stops at its parent
 // and returns false.
-fn Follower.move_to(
-  edit self,
-  take target: M.Id,
-  edit report: Draft<M.Id, M.Item, M.Failure>,
-) -> Bool {
-  var fork = take target, path = List<M.Id>()
+fn Follower.move_to(edit self, target: M.Id, edit report: Draft<M.Id, M.Item, M.Failure>) -> Bool {
+  claim if result { @tip() == target and identical(@tree, old @tree) }
+
+  var fork = copy target, path = List<M.Id>()
   while not @branch.has(fork) {
+    invariant target == (path.first() else fork)
+
     path.push(fork)
     fork = @tree.held(fork).parent
   }
@@ -173,7 +188,9 @@ fn Follower.move_to(
     @branch.unwind()
   }
 
-  for id in reverse path {
+  for at, id in reverse path {
+    invariant @tip() == (path.get(at) else fork) and identical(@tree, old @tree)
+
     entry = @tree.held(id)
     @branch.apply(entry) catch reason {
       report.rejected.push(Rejection { id, reason })
@@ -186,3 +203,6 @@ fn Follower.move_to(
 
   true
 }
+
+// Whether the tip scores as well as any entry that hasn't been dropped and isn't waiting.
+pub spec fn Follower.is_on_best(self) -> Bool { @tree.is_best(@tip()) }

@@ -29,6 +29,7 @@ pub fn Branch.ids(self) -> List<M.Id> { @steps.map(step => step.id) }
 // Applies a child of the tip. If it fails, nothing has changed.
 pub fn Branch.apply(edit self, entry: EntryOf<M>) fails M.Failure {
   require entry.parent == @tip()
+  claim if succeeds { @tip() == entry.id }
 
   var journal = List<M.Undo>()
   @state.apply(entry.body, edit journal) catch reason {

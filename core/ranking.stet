@@ -9,6 +9,9 @@ pub type Ranking<Id: Key + Copy + Owned, Score: Key + Ordered + Copy + Owned> {
   ranks: Map<Id, Rank<Score>>,
   by_rank: SortedMap<Rank<Score>, Id>,
 }
+  claim @by_rank.is_valid()
+  claim every id, rank in @ranks { @by_rank.get(rank) == id }
+  claim every entry in @by_rank.entries() { @ranks.get(entry.value) == entry.key }
 
 pub fn Ranking.new() -> Ranking<Id, Score> { Ranking { ranks: Map(), by_rank: SortedMap.new() } }
 
@@ -20,6 +23,9 @@ pub fn Ranking.score(self, id: Id) -> Score? { (try @ranks.get(id)).0 }
 
 // No two entries may have the same arrival number.
 pub fn Ranking.add(edit self, id: Id, take score: Score, arrival: Size) {
+  claim @score(id) == old score
+  claim every other: Id { other == id or @score(other) == (old self).score(other) }
+
   rank = (score, -arrival)
   if @ranks.has(id) or @by_rank.has(rank) { panic("an entry or an arrival is ranked twice") }
   @ranks[id] = rank
@@ -27,12 +33,24 @@ pub fn Ranking.add(edit self, id: Id, take score: Score, arrival: Size) {
 }
 
 pub fn Ranking.remove(edit self, id: Id) {
+  claim @score(id) is none
+  claim every other: Id { other == id or @score(other) == (old self).score(other) }
+
   if @ranks.swap_remove(id) is some(rank) { _ = @by_rank.remove(rank) }
 }
 
 // Returns the entry with the best score. A tie goes to the incumbent, if it's still ranked, and
 // otherwise to the earliest arrival.
 pub fn Ranking.best(self, incumbent: Id) -> Id? {
+  claim (result is none) == @ranks.is_empty()
+  claim if result is some(id) { @is_best(id) }
+  claim if @is_best(incumbent) { result == incumbent }
+
   top = try @by_rank.last()
   if @score(incumbent) == top.key.0 { incumbent } else { top.value }
+}
+
+// Whether an entry is ranked, and none has a better score.
+pub spec fn Ranking.is_best(self, id: Id) -> Bool {
+  @ranks.get(id) is some(own) and every _, rank in @ranks { rank.0 <= own.0 }
 }

@@ -39,6 +39,7 @@ pub type Tree<M: Machine> {
   closed_order: Deque<M.Id> = Deque(),
   arrivals: Size = 0,
 }
+  claim every id, held in @entries { held.entry.id == id }
 
 pub fn Tree.new(root: M.Id, take score: M.Score) -> Tree<M> {
   var tree = Tree<M> { root }
@@ -58,6 +59,8 @@ pub fn Tree.entry(self, id: M.Id) -> read EntryOf<M>? { (try @entries.get(id)).e
 
 // Returns an entry whose id came from the tree.
 pub fn Tree.held(self, id: M.Id) -> read EntryOf<M> {
+  claim result.id == id
+
   @entry(id) else panic("the tree names only entries that it holds")
 }
 
@@ -69,6 +72,9 @@ pub fn Tree.waiting_count(self) -> Size { @entries.size - (@ranking.size() - 1) 
 pub fn Tree.score(self, id: M.Id) -> M.Score? { @ranking.score(id) }
 
 pub fn Tree.best(self, incumbent: M.Id) -> M.Id {
+  claim @is_best(result)
+  claim if @is_best(incumbent) { result == incumbent }
+
   @ranking.best(incumbent) else panic("the root is always ranked")
 }
 
@@ -187,3 +193,6 @@ fn Tree.release(edit self, id: M.Id) -> EntryOf<M> {
   if siblings.is_empty() { @children.swap_remove(entry.parent) }
   entry
 }
+
+// Whether an entry can be chosen, and no other that can has a better score.
+pub spec fn Tree.is_best(self, id: M.Id) -> Bool { @ranking.is_best(id) }
