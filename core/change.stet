@@ -55,9 +55,20 @@ pub fn Draft.note_applied(edit self, take id: Id, take items: List<Item>) {
 }
 
 pub fn Draft.finish(take self) -> Change<Id, Item, Reason> {
+  // No item is lost or made up, and none is both handed back and adopted.
+  claim every item: Item {
+    copies((old self).unwound, item) + result.adopted.count_of(item)
+      == copies((old self).applied, item) + result.displaced.count_of(item)
+  }
+
+  claim every item: Item {
+    result.displaced.count_of(item) == 0 or result.adopted.count_of(item) == 0
+  }
+
   Draft { unwound, applied, rejected, ruled_out, finalized, discarded } = take self
-  left = unwound.reversed().flat_map(move => move.items)
-  joined = applied.flat_map(move => move.items)
+  left = items_of(unwound.reversed())
+  joined = items_of(applied)
+  prove every item: Item { copies(unwound.reversed(), item) == copies(unwound, item) }
   Change {
     unwound: unwound.map(move => move.id),
     applied: applied.map(move => move.id),
@@ -70,15 +81,50 @@ pub fn Draft.finish(take self) -> Change<Id, Item, Reason> {
   }
 }
 
+fn items_of<Id, Item: Equal + Copy + Owned>(moves: [Move<Id, Item>]) -> List<Item> {
+  claim every item: Item { result.count_of(item) == copies(moves, item) }
+
+  var items = List<Item>()
+  for at, move in moves {
+    invariant every item: Item { items.count_of(item) == copies(moves[..at], item) }
+
+    items.extend(move.items)
+  }
+
+  items
+}
+
 // Returns the items that `others` doesn't account for, in order. Each of the others accounts for
 // one equal item, the earliest that's left, so an item that was submitted twice isn't lost once.
 fn unmatched<Item: Key + Copy + Owned>(items: [Item], others: [Item]) -> List<Item> {
+  claim every item: Item {
+    result.count_of(item) == max(0, items.count_of(item) - others.count_of(item))
+  }
+
   var rest = List<Item>(), spare = Map<Item, Int>()
   if items.is_empty() { return rest }
-  for other in others { spare.increment(other) }
-  for item in items {
+  for at, other in others {
+    invariant every any_item: Item {
+      (spare.get(any_item) else 0) == others[..at].count_of(any_item)
+    }
+
+    spare.increment(other)
+  }
+
+  for at, item in items {
+    invariant every any_item: Item {
+      (spare.get(any_item) else 0)
+          == max(0, others.count_of(any_item) - items[..at].count_of(any_item))
+        and rest.count_of(any_item)
+          == max(0, items[..at].count_of(any_item) - others.count_of(any_item))
+    }
+
     if edit spare.get(item) is some(count) and count > 0 { count -= 1 } else { rest.push(item) }
   }
 
   rest
+}
+
+spec fn copies<Id, Item: Equal>(moves: [Move<Id, Item>], item: Item) -> Int {
+  moves.sum(move => move.items.count_of(item))
 }
