@@ -48,11 +48,15 @@ pub type Follower<M: Machine> { tree: Tree<M>, branch: Branch<M> }
   claim every pub method {
     if (old self).is_on_best() { @is_on_best() }
   }
+  claim every pub method {
+    if (old self).is_replay() { @is_replay() }
+  }
 
 // Starts from an entry that's final, given the state and the score after it. That may be the start
 // of the log, or a snapshot.
 pub fn Follower.new(take state: M, root: M.Id, take score: M.Score) -> Follower<M> {
   claim result.is_on_best()
+  claim result.is_replay() and identical(result.state(), old state) and result.tip() == root
 
   Follower { tree: Tree<M>.new(root, score), branch: Branch.new(state, root) }
 }
@@ -138,6 +142,8 @@ pub fn Follower.finalize(edit self, id: M.Id) -> Change<M.Id, M.Item, M.Failure>
   }
 
   while @branch.root != id {
+    invariant if (old self).is_replay() { @is_replay() }
+
     @branch.advance_root()
     report.finalized.push(@branch.root)
     report.discarded.append(@tree.advance_root(@branch.root))
@@ -165,15 +171,19 @@ pub fn Follower.forget_old_ids(edit self, keep: Size) { @tree.forget_closed(keep
 // root can't fail.
 fn Follower.choose(edit self, take incumbent: M.Id, edit report: Draft<M.Id, M.Item, M.Failure>) {
   claim @is_on_best()
+  claim if (old self).is_replay() { @is_replay() }
   claim if @tree.is_best(incumbent) { @tip() == incumbent }
 
-  while not @move_to(@tree.best(incumbent), edit report) {}
+  while not @move_to(@tree.best(incumbent), edit report) {
+    invariant if (old self).is_replay() { @is_replay() }
+  }
 }
 
 // Makes the target the tip. If an entry on the way fails, this rules it out, stops at its parent
 // and returns false.
 fn Follower.move_to(edit self, target: M.Id, edit report: Draft<M.Id, M.Item, M.Failure>) -> Bool {
   claim if result { @tip() == target and identical(@tree, old @tree) }
+  claim if (old self).is_replay() { @is_replay() }
 
   var fork = copy target, path = List<M.Id>()
   while not @branch.has(fork) {
@@ -184,11 +194,14 @@ fn Follower.move_to(edit self, target: M.Id, edit report: Draft<M.Id, M.Item, M.
   }
 
   while @tip() != fork {
+    invariant if (old self).is_replay() { @is_replay() }
+
     report.note_unwound(@tip(), M.items(@tree.held(@tip()).body))
     @branch.unwind()
   }
 
   for at, id in reverse path {
+    invariant if (old self).is_replay() { @is_replay() }
     invariant @tip() == (path.get(at) else fork) and identical(@tree, old @tree)
 
     entry = @tree.held(id)
@@ -206,3 +219,7 @@ fn Follower.move_to(edit self, target: M.Id, edit report: Draft<M.Id, M.Item, M.
 
 // Whether the tip scores as well as any entry that hasn't been dropped and isn't waiting.
 pub spec fn Follower.is_on_best(self) -> Bool { @tree.is_best(@tip()) }
+
+// Whether the state equals a replay of the entries that lead to the tip, provided that the
+// machine's `undo` is right.
+pub spec fn Follower.is_replay(self) -> Bool { @branch.is_replay() }

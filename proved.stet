@@ -1,6 +1,7 @@
 // This file is only here for its proofs, and the package's users can't import it. Generic code is
 // proved for the types that it's given, so this gives it a machine.
 
+import ./core/machine { is_reversible }
 import ./forkchoice { Change, Entry, Follower, Machine }
 
 // A dial that each entry turns twice. The order of the turns matters, and either can fail.
@@ -40,3 +41,6 @@ pub fn make_call(edit follower: Follower<Dial>, call: Call) {
 }
 
 pub fn start(dial: Dial) -> Follower<Dial> { Follower.new(dial, 0, 0) }
+
+// The claims about replaying only cover a machine whose `undo` is right, and this one's is.
+pub proof fn dial_is_reversible() { claim is_reversible<Dial>() }

@@ -1,6 +1,6 @@
 // The state, and the entries that have been applied to it. No other module can change the state.
 
-import ./machine { EntryOf, Machine }
+import ./machine { EntryOf, Machine, attempt, is_reversible, replay, undone }
 
 // An entry that's applied, and what it takes to unwind it.
 type Step<M: Machine> { id: M.Id, journal: List<M.Undo> }
@@ -11,13 +11,34 @@ pub type Branch<M: Machine> {
   pub readonly root: M.Id,
   steps: Deque<Step<M>>,
   applied: Set<M.Id>,
+  // The state and the root that the branch began with, and all its entries since, even final ones.
+  start: ProofOnly<M>,
+  first_root: ProofOnly<M.Id>,
+  history: ProofOnly<List<EntryOf<M>>>,
 }
+  claim every pub method {
+    if (old self).is_replay() { @is_replay() }
+  }
 
 pub fn Branch.new(take state: M, take root: M.Id) -> Branch<M> {
-  Branch { state, root, steps: Deque(), applied: Set() }
+  claim result.is_replay() and identical(result.state, old state) and result.tip() == old root
+
+  Branch {
+    start: proof_only(state),
+    first_root: proof_only(root),
+    history: proof_only([]),
+    state,
+    root,
+    steps: Deque(),
+    applied: Set(),
+  }
 }
 
 pub fn Branch.tip(self) -> M.Id {
+  claim if @is_replay() {
+    if @history.last() is some(last) { result == last.id } else { result == @first_root }
+  }
+
   if @steps.last() is some(step) { step.id } else { @root }
 }
 
@@ -31,6 +52,7 @@ pub fn Branch.apply(edit self, entry: EntryOf<M>) fails M.Failure {
   require entry.parent == @tip()
   claim if succeeds { @tip() == entry.id }
 
+  proof maps_go_by_entries()
   var journal = List<M.Undo>()
   @state.apply(entry.body, edit journal) catch reason {
     roll_back(edit @state, journal)
@@ -39,13 +61,16 @@ pub fn Branch.apply(edit self, entry: EntryOf<M>) fails M.Failure {
 
   @steps.push_back(Step { id: entry.id, journal })
   @applied.add(entry.id)
+  @history = proof_only(@history + [entry])
 }
 
 // Takes the tip off the branch.
 pub fn Branch.unwind(edit self) {
+  proof maps_go_by_entries()
   step = @steps.pop_back() else panic("the root is never unwound")
   @applied.swap_remove(step.id)
   roll_back(edit @state, step.journal)
+  @history = proof_only(@history[..max(0, @history.size - 1)])
 }
 
 // Makes the root's child the root, and drops its undo records.
@@ -56,6 +81,43 @@ pub fn Branch.advance_root(edit self) {
 }
 
 fn roll_back<M: Machine>(edit state: M, take journal: List<M.Undo>) {
+  claim identical(state, undone(old state, old journal))
+
+  proof maps_go_by_entries()
   var rest = take journal
-  while rest.pop() is some(record) { state.undo(record) }
+  while rest.pop() is some(record) {
+    invariant identical(undone(state, rest), undone(old state, old journal))
+
+    state.undo(record)
+  }
 }
+
+// Whether the history is the path to the tip, and the state is a replay of it. The second part asks
+// nothing of a machine whose `undo` is wrong.
+pub spec fn Branch.is_replay(self) -> Bool {
+  @is_chain()
+    and if is_reversible<M>() {
+      identical(replay(@start, @history), some(@state)) and @has_true_journals()
+    }
+}
+
+// Each entry of the history is a child of the one before, and the steps are those after the root.
+spec fn Branch.is_chain(self) -> Bool {
+  settled = @final_count()
+  settled >= 0
+    and (if settled == 0 { @root == @first_root } else { @root == @history[settled - 1].id })
+    and (@history.size == 0 or @history[0].parent == @first_root)
+    and (every i in 1..@history.size { @history[i].parent == @history[i - 1].id })
+    and every i in 0..@steps.size { @steps[i].id == @history[settled + i].id }
+}
+
+// Each step's journal is the one that its entry writes in a replay.
+spec fn Branch.has_true_journals(self) -> Bool {
+  settled = @final_count()
+  settled >= 0 and every i in 0..@steps.size {
+    replay(@start, @history[..settled + i]) is some(before)
+      and identical(@steps[i].journal, attempt(before, @history[settled + i].body).journal)
+  }
+}
+
+spec fn Branch.final_count(self) -> Int { @history.size - @steps.size }

@@ -5,12 +5,12 @@ pub data Entry<Id, Body> { id: Id, parent: Id, body: Body }
 
 // A state that entries change reversibly. No member may use a port, so an entry's verdict depends
 // only on the branch that it's on, and a failure is never worth retrying.
-pub trait Machine: Owned {
+pub trait Machine: Copy + Owned {
   type Id: Key + Copy + Owned
-  type Body: Equal + Owned
+  type Body: Equal + Copy + Owned
   type Item: Key + Copy + Owned
   type Score: Key + Ordered + Copy + Owned
-  type Undo: Owned
+  type Undo: Copy + Owned
   type Failure
 
   // Scores the branch that ends with an entry, from the score of the one that ends with its parent.
@@ -30,3 +30,40 @@ pub trait Machine: Owned {
 }
 
 pub type EntryOf<M: Machine> = Entry<M.Id, M.Body>
+
+// The claims are written in terms of these definitions, which no code calls.
+
+// What `apply` leaves behind, whether or not it fails.
+pub data Attempt<M: Machine> { state: M, journal: List<M.Undo>, is_valid: Bool }
+
+pub fn attempt<M: Machine>(before: M, body: M.Body) -> Attempt<M> {
+  var state = copy before, journal = List<M.Undo>()
+  state.apply(body, edit journal) catch _ { return Attempt { state, journal, is_valid: false } }
+  Attempt { state, journal, is_valid: true }
+}
+
+pub fn undone_once<M: Machine>(after: M, record: M.Undo) -> M {
+  var state = copy after
+  state.undo(record)
+  state
+}
+
+// The state after undoing a journal's records, newest first.
+pub spec fn undone<M: Machine>(after: M, journal: [M.Undo]) -> M {
+  record = journal.last() else return after
+  undone(undone_once(after, record), journal[..journal.size - 1])
+}
+
+// The user's side of the bargain: undoing a journal restores the state, even if `apply` failed.
+pub spec fn is_reversible<M: Machine>() -> Bool {
+  every state: M, body: M.Body {
+    identical(undone(attempt(state, body).state, attempt(state, body).journal), state)
+  }
+}
+
+// The state after applying entries in order, or none if one of them fails.
+pub spec fn replay<M: Machine>(start: M, entries: [EntryOf<M>]) -> M? {
+  last = entries.last() else return start
+  outcome = attempt(try replay(start, entries[..entries.size - 1]), last.body)
+  if outcome.is_valid { outcome.state } else { none }
+}
