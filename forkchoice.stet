@@ -51,6 +51,8 @@ pub type Follower<M: Machine> { tree: Tree<M>, branch: Branch<M> }
   claim every pub method {
     if (old self).is_replay() { @is_replay() }
   }
+  // A final entry is never unwound.
+  claim every pub method { @branch.keeps_finals(old @branch) }
 
 // Starts from an entry that's final, given the state and the score after it. That may be the start
 // of the log, or a snapshot.
@@ -97,6 +99,7 @@ pub fn Follower.waiting_count(self) -> Size { @tree.waiting_count() }
 pub fn Follower.add(edit self, take entry: Entry<M.Id, M.Body>) -> Change<M.Id, M.Item, M.Failure>
     fails Conflict<M.Id> {
   claim if fails { identical(self, old self) }
+  claim @last_final() == (old self).last_final()
 
   // A tie never causes a switch.
   claim if @tree.is_best((old self).tip()) { @tip() == (old self).tip() }
@@ -122,6 +125,13 @@ pub fn Follower.add(edit self, take entry: Entry<M.Id, M.Body>) -> Change<M.Id, 
 // that scores. Declaring an entry final again changes nothing.
 pub fn Follower.finalize(edit self, id: M.Id) -> Change<M.Id, M.Item, M.Failure>
     fails NotFinal<M.Id, M.Item, M.Failure> {
+  claim if succeeds and (old self).status(id) is not :final {
+    @last_final() == id
+  } else {
+    @last_final() == (old self).last_final()
+  }
+
+  claim if (old self).status(id) is :chosen | :final { succeeds }
   claim if @tree.is_best((old self).tip()) { @tip() == (old self).tip() }
 
   match @tree.status(id) {
@@ -143,6 +153,7 @@ pub fn Follower.finalize(edit self, id: M.Id) -> Change<M.Id, M.Item, M.Failure>
 
   while @branch.root != id {
     invariant if (old self).is_replay() { @is_replay() }
+    invariant @branch.keeps_finals(old @branch)
 
     @branch.advance_root()
     report.finalized.push(@branch.root)
@@ -172,10 +183,12 @@ pub fn Follower.forget_old_ids(edit self, keep: Size) { @tree.forget_closed(keep
 fn Follower.choose(edit self, take incumbent: M.Id, edit report: Draft<M.Id, M.Item, M.Failure>) {
   claim @is_on_best()
   claim if (old self).is_replay() { @is_replay() }
+  claim @branch.has_same_finals(old @branch)
   claim if @tree.is_best(incumbent) { @tip() == incumbent }
 
   while not @move_to(@tree.best(incumbent), edit report) {
     invariant if (old self).is_replay() { @is_replay() }
+    invariant @branch.has_same_finals(old @branch)
   }
 }
 
@@ -184,6 +197,7 @@ fn Follower.choose(edit self, take incumbent: M.Id, edit report: Draft<M.Id, M.I
 fn Follower.move_to(edit self, target: M.Id, edit report: Draft<M.Id, M.Item, M.Failure>) -> Bool {
   claim if result { @tip() == target and identical(@tree, old @tree) }
   claim if (old self).is_replay() { @is_replay() }
+  claim @branch.has_same_finals(old @branch)
 
   var fork = copy target, path = List<M.Id>()
   while not @branch.has(fork) {
@@ -195,6 +209,7 @@ fn Follower.move_to(edit self, target: M.Id, edit report: Draft<M.Id, M.Item, M.
 
   while @tip() != fork {
     invariant if (old self).is_replay() { @is_replay() }
+    invariant @branch.has_same_finals(old @branch)
 
     report.note_unwound(@tip(), M.items(@tree.held(@tip()).body))
     @branch.unwind()
@@ -202,6 +217,7 @@ fn Follower.move_to(edit self, target: M.Id, edit report: Draft<M.Id, M.Item, M.
 
   for at, id in reverse path {
     invariant if (old self).is_replay() { @is_replay() }
+    invariant @branch.has_same_finals(old @branch)
     invariant @tip() == (path.get(at) else fork) and identical(@tree, old @tree)
 
     entry = @tree.held(id)

@@ -51,6 +51,7 @@ pub fn Branch.ids(self) -> List<M.Id> { @steps.map(step => step.id) }
 pub fn Branch.apply(edit self, entry: EntryOf<M>) fails M.Failure {
   require entry.parent == @tip()
   claim if succeeds { @tip() == entry.id }
+  claim @has_same_finals(old self)
 
   proof maps_go_by_entries()
   var journal = List<M.Undo>()
@@ -66,6 +67,8 @@ pub fn Branch.apply(edit self, entry: EntryOf<M>) fails M.Failure {
 
 // Takes the tip off the branch.
 pub fn Branch.unwind(edit self) {
+  claim @has_same_finals(old self)
+
   proof maps_go_by_entries()
   step = @steps.pop_back() else panic("the root is never unwound")
   @applied.swap_remove(step.id)
@@ -75,6 +78,8 @@ pub fn Branch.unwind(edit self) {
 
 // Makes the root's child the root, and drops its undo records.
 pub fn Branch.advance_root(edit self) {
+  claim @keeps_finals(old self)
+
   step = @steps.pop_front() else panic("the root never passes the tip")
   @applied.swap_remove(step.id)
   @root = step.id
@@ -99,6 +104,22 @@ pub spec fn Branch.is_replay(self) -> Bool {
     and if is_reversible<M>() {
       identical(replay(@start, @history), some(@state)) and @has_true_journals()
     }
+}
+
+// Whether this began as an earlier branch did, and all that was final there is still applied and
+// final.
+pub spec fn Branch.keeps_finals(self, earlier: Branch<M>) -> Bool {
+  count = earlier.final_count()
+  identical(@start, earlier.start)
+    and @first_root == earlier.first_root
+    and if count >= 0 {
+      count <= @final_count() and identical(@history[..count], earlier.history[..count])
+    }
+}
+
+// The same, and nothing more has become final.
+pub spec fn Branch.has_same_finals(self, earlier: Branch<M>) -> Bool {
+  @keeps_finals(earlier) and @root == earlier.root
 }
 
 // Each entry of the history is a child of the one before, and the steps are those after the root.

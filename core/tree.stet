@@ -20,6 +20,7 @@ pub type Status =
   // It competes with an entry that's final.
   | discarded
 
+type Outcome = Status where it is :final | :ruled_out | :discarded
 type Held<M: Machine> { entry: EntryOf<M>, arrival: Size }
 
 pub type Tree<M: Machine> {
@@ -34,7 +35,7 @@ pub type Tree<M: Machine> {
   ranking: Ranking<M.Id, M.Score> = Ranking.new(),
   // What became of each entry that has been dropped, so that a repeat or a late descendant of one
   // doesn't wait forever.
-  closed: Map<M.Id, Status> = Map(),
+  closed: Map<M.Id, Outcome> = Map(),
   // Its keys, oldest first.
   closed_order: Deque<M.Id> = Deque(),
   arrivals: Size = 0,
@@ -153,12 +154,12 @@ pub fn Tree.forget_closed(edit self, keep: Size) {
   }
 }
 
-fn Tree.close(edit self, id: M.Id, outcome: Status) {
+fn Tree.close(edit self, id: M.Id, outcome: Outcome) {
   @closed[id] = outcome
   @closed_order.push_back(id)
 }
 
-fn Tree.drop_subtree(edit self, id: M.Id, outcome: Status) -> List<M.Id> {
+fn Tree.drop_subtree(edit self, id: M.Id, outcome: Outcome) -> List<M.Id> {
   ids = @subtree(id)
   for member in ids {
     _ = @release(member)
