@@ -98,7 +98,11 @@ pub fn Follower.waiting_count(self) -> Size { @tree.waiting_count() }
 // arrived, it waits for them. Adding an entry again changes nothing.
 pub fn Follower.add(edit self, take entry: Entry<M.Id, M.Body>) -> Change<M.Id, M.Item, M.Failure>
     fails Conflict<M.Id> {
-  claim if fails { identical(self, old self) }
+  claim fails == ((old self).entry(old entry.id) is some(held) and held != old entry)
+  claim if succeeds { @status(old entry.id) is not :unknown } else { identical(self, old self) }
+
+  // No entry is lost without a record of what became of it.
+  claim @tree.knows_all_of(old @tree)
   claim @last_final() == (old self).last_final()
 
   // A tie never causes a switch.
@@ -182,11 +186,13 @@ pub fn Follower.forget_old_ids(edit self, keep: Size) { @tree.forget_closed(keep
 // root can't fail.
 fn Follower.choose(edit self, take incumbent: M.Id, edit report: Draft<M.Id, M.Item, M.Failure>) {
   claim @is_on_best()
+  claim @tree.knows_all_of(old @tree)
   claim if (old self).is_replay() { @is_replay() }
   claim @branch.has_same_finals(old @branch)
   claim if @tree.is_best(incumbent) { @tip() == incumbent }
 
   while not @move_to(@tree.best(incumbent), edit report) {
+    invariant @tree.knows_all_of(old @tree)
     invariant if (old self).is_replay() { @is_replay() }
     invariant @branch.has_same_finals(old @branch)
   }
@@ -196,6 +202,7 @@ fn Follower.choose(edit self, take incumbent: M.Id, edit report: Draft<M.Id, M.I
 // and returns false.
 fn Follower.move_to(edit self, target: M.Id, edit report: Draft<M.Id, M.Item, M.Failure>) -> Bool {
   claim if result { @tip() == target and identical(@tree, old @tree) }
+  claim @tree.knows_all_of(old @tree)
   claim if (old self).is_replay() { @is_replay() }
   claim @branch.has_same_finals(old @branch)
 

@@ -83,6 +83,7 @@ pub fn Tree.best(self, incumbent: M.Id) -> M.Id {
 // that were waiting for it, and returns their ids.
 pub fn Tree.add(edit self, take entry: EntryOf<M>) -> List<M.Id> {
   require @status(entry.id) is :unknown
+  claim @knows(old entry.id) and @knows_all_of(old self)
 
   id = copy entry.id
   parent = copy entry.parent
@@ -105,7 +106,11 @@ pub fn Tree.add(edit self, take entry: EntryOf<M>) -> List<M.Id> {
 
 // Ranks an entry whose parent is ranked, and all that were waiting for it.
 fn Tree.connect(edit self, id: M.Id) {
+  claim @knows_all_of(old self)
+
   for member in @subtree(id) {
+    invariant @knows_all_of(old self)
+
     held = @entries[member]
     parent_score = @score(held.entry.parent) else panic("a parent is ranked before its children")
     @ranking.add(member, M.score(parent_score, held.entry.body), held.arrival)
@@ -160,8 +165,12 @@ fn Tree.close(edit self, id: M.Id, outcome: Outcome) {
 }
 
 fn Tree.drop_subtree(edit self, id: M.Id, outcome: Outcome) -> List<M.Id> {
+  claim @knows_all_of(old self)
+
   ids = @subtree(id)
   for member in ids {
+    invariant @knows_all_of(old self)
+
     _ = @release(member)
     @ranking.remove(member)
     @close(member, outcome)
@@ -197,3 +206,11 @@ fn Tree.release(edit self, id: M.Id) -> EntryOf<M> {
 
 // Whether an entry can be chosen, and no other that can has a better score.
 pub spec fn Tree.is_best(self, id: M.Id) -> Bool { @ranking.is_best(id) }
+
+pub spec fn Tree.knows(self, id: M.Id) -> Bool {
+  id == @root or @ranking.has(id) or @entries.has(id) or @closed.has(id)
+}
+
+pub spec fn Tree.knows_all_of(self, earlier: Tree<M>) -> Bool {
+  every id: M.Id { @knows(id) or not earlier.knows(id) }
+}
