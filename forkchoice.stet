@@ -156,7 +156,6 @@ pub fn Follower.finalize(edit self, id: M.Id) -> Change<M.Id, M.Item, M.Failure>
   }
 
   while @branch.root != id {
-    invariant if (old self).is_replay() { @is_replay() }
     invariant @branch.keeps_finals(old @branch)
 
     @branch.advance_root()
@@ -191,11 +190,7 @@ fn Follower.choose(edit self, take incumbent: M.Id, edit report: Draft<M.Id, M.I
   claim @branch.has_same_finals(old @branch)
   claim if @tree.is_best(incumbent) { @tip() == incumbent }
 
-  while not @move_to(@tree.best(incumbent), edit report) {
-    invariant @tree.knows_all_of(old @tree)
-    invariant if (old self).is_replay() { @is_replay() }
-    invariant @branch.has_same_finals(old @branch)
-  }
+  while not @move_to(@tree.best(incumbent), edit report) {}
 }
 
 // Makes the target the tip. If an entry on the way fails, this rules it out, stops at its parent
@@ -216,15 +211,12 @@ fn Follower.move_to(edit self, target: M.Id, edit report: Draft<M.Id, M.Item, M.
 
   while @tip() != fork {
     invariant if (old self).is_replay() { @is_replay() }
-    invariant @branch.has_same_finals(old @branch)
 
     report.note_unwound(@tip(), M.items(@tree.held(@tip()).body))
     @branch.unwind()
   }
 
   for at, id in reverse path {
-    invariant if (old self).is_replay() { @is_replay() }
-    invariant @branch.has_same_finals(old @branch)
     invariant @tip() == (path.get(at) else fork) and identical(@tree, old @tree)
 
     entry = @tree.held(id)

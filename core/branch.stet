@@ -53,7 +53,6 @@ pub fn Branch.apply(edit self, entry: EntryOf<M>) fails M.Failure {
   claim if succeeds { @tip() == entry.id }
   claim @has_same_finals(old self)
 
-  proof maps_go_by_entries()
   var journal = List<M.Undo>()
   @state.apply(entry.body, edit journal) catch reason {
     roll_back(edit @state, journal)
@@ -69,7 +68,6 @@ pub fn Branch.apply(edit self, entry: EntryOf<M>) fails M.Failure {
 pub fn Branch.unwind(edit self) {
   claim @has_same_finals(old self)
 
-  proof maps_go_by_entries()
   step = @steps.pop_back() else panic("the root is never unwound")
   @applied.swap_remove(step.id)
   roll_back(edit @state, step.journal)
@@ -88,7 +86,6 @@ pub fn Branch.advance_root(edit self) {
 fn roll_back<M: Machine>(edit state: M, take journal: List<M.Undo>) {
   claim identical(state, undone(old state, old journal))
 
-  proof maps_go_by_entries()
   var rest = take journal
   while rest.pop() is some(record) {
     invariant identical(undone(state, rest), undone(old state, old journal))

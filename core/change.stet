@@ -68,7 +68,6 @@ pub fn Draft.finish(take self) -> Change<Id, Item, Reason> {
   Draft { unwound, applied, rejected, ruled_out, finalized, discarded } = take self
   left = items_of(unwound.reversed())
   joined = items_of(applied)
-  prove every item: Item { copies(unwound.reversed(), item) == copies(unwound, item) }
   Change {
     unwound: unwound.map(move => move.id),
     applied: applied.map(move => move.id),
@@ -85,11 +84,7 @@ fn items_of<Id, Item: Equal + Copy + Owned>(moves: [Move<Id, Item>]) -> List<Ite
   claim every item: Item { result.count_of(item) == copies(moves, item) }
 
   var items = List<Item>()
-  for at, move in moves {
-    invariant every item: Item { items.count_of(item) == copies(moves[..at], item) }
-
-    items.extend(move.items)
-  }
+  for move in moves { items.extend(move.items) }
 
   items
 }

@@ -109,8 +109,6 @@ fn Tree.connect(edit self, id: M.Id) {
   claim @knows_all_of(old self)
 
   for member in @subtree(id) {
-    invariant @knows_all_of(old self)
-
     held = @entries[member]
     parent_score = @score(held.entry.parent) else panic("a parent is ranked before its children")
     @ranking.add(member, M.score(parent_score, held.entry.body), held.arrival)
