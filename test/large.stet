@@ -8,8 +8,9 @@ const count = 200_000
 data Deposit { amount: Int, weight: Int }
 data Negative {}
 
-// `applies` isn't undone, so that it can count the work.
-data Total { sum: Int = 0, applies: Int = 0 }
+// `applies` isn't undone, so that it can count the work. The ballast makes the state too large to
+// copy for each entry.
+data Total { sum: Int = 0, applies: Int = 0, ballast: List<u8> = [] }
 
 Total is Machine {
   Id = Int
@@ -33,9 +34,13 @@ fn entry(id: Int, parent: Int, amount: Int = 1, weight: Int = 1) -> Entry<Int, D
 
 fn run<E>(shape: Str, expected: Total, feed: fn(edit Follower<Total>) fails E) fails E {
   start = Clock.monotonic()
-  var follower = Follower.new(Total {}, 0, 0)
+  var follower = Follower.new(Total { ballast: List.filled(20_000_000, u8(1)) }, 0, 0)
   feed(edit follower)
-  if follower.state() != expected { panic("{shape} ended with {follower.state()}") }
+  total = follower.state()
+  if total.sum != expected.sum or total.applies != expected.applies {
+    panic("{shape} ended with {total.sum}, after {total.applies} applies")
+  }
+
   Console.print("{shape}: {Clock.monotonic() - start}")
 }
 

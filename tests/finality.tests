@@ -1,4 +1,4 @@
-import forkchoice { Follower, Rejection }
+import forkchoice { Follower, NotFinal, Rejection }
 import ./typist { Jammed, Report, Typist, entry, following }
 
 // The chosen branch is a, b, c.
@@ -99,4 +99,14 @@ test "a final entry that's declared or added again changes nothing" {
   expect follower.finalize(id) == Report {}
   expect follower.add(entry(id, "c", "again")) == Report {}
   expect follower.last_final() == "b" and follower.state().typed == "abc"
+}
+
+fn message(refusal: NotFinal<Text, Char, Jammed>) -> Text { "{refusal}" }
+
+test message {
+  :unknown           => "the entry to be made final hasn't arrived"
+  :waiting           => "the entry to be made final is waiting for an ancestor"
+  :ruled_out         => "the entry to be made final, or an ancestor, failed to apply"
+  :failed(Report {}) => "the entry to be made final, or an ancestor, failed to apply"
+  :discarded         => "the entry to be made final competes with one that already is"
 }

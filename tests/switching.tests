@@ -1,4 +1,4 @@
-import forkchoice { Conflict, Follower, Rejection }
+import forkchoice { Conflict, Entry, Follower, Machine, Rejection }
 import ./typist { Jammed, Report, Typist, entry, following }
 
 test "a follower starts at its root" {
@@ -80,4 +80,36 @@ test "a different entry under a held id is refused" {
   other = each(entry("b", "root", "b"), entry("b", "a", "other"))
   expect follower.add(other) fails Conflict { id: "b" }
   expect follower.entry("b") == entry("b", "a", "b") and follower.state().typed == "ab"
+}
+
+// Its `undo` is wrong, as it doesn't restore `used`, so an entry fails the second time it's
+// applied.
+data OneUse { used: Set<Int> = Set() }
+data UsedUp {}
+
+OneUse is Machine {
+  Id = Int
+
+  fn score(parent: Int, _ticket: Int) -> Int { parent + 1 }
+  fn items(ticket: Int) -> List<Int> { [ticket] }
+
+  fn apply(edit self, ticket: Int, edit _journal: List<Int>) fails UsedUp {
+    if @used.has(ticket) { fail UsedUp {} }
+    @used.add(ticket)
+  }
+
+  fn undo(edit self, take _record: Int) {}
+}
+
+test "if the old branch fails on the way back, that's reported and its items are handed back" {
+  var follower = Follower.new(OneUse {}, 0, 0)
+  _ = follower.add(Entry { id: 1, parent: 0, body: 10 })
+  _ = follower.add(Entry { id: 2, parent: 0, body: 20 })
+  change = follower.add(Entry { id: 3, parent: 2, body: 20 })
+  expect change.ruled_out == [3, 1, 2] and change.unwound == [1] and change.displaced == [10]
+  expect follower.tip() == 0
+}
+
+test "a conflict says what's wrong" {
+  expect "{Conflict { id: 1 }}" == "a different entry with this id is already held"
 }
