@@ -82,6 +82,13 @@ test "an entry that fails isn't made final, and nor are its ancestors" {
   expect follower.finalize("child") fails :ruled_out
 }
 
+test "a declaration that fails doesn't leave the current branch for one that ties" {
+  var follower =
+    following([entry("a", "root", "a"), entry("b", "root", "b"), entry("bad", "b", "!", 0)])
+  expect follower.finalize("bad") fails :failed(_)
+  expect follower.tip() == "a"
+}
+
 test "an entry that can't be reached can't be made final" {
   var follower = forked()
   _ = follower.add(entry("orphan", "lost", "o"))
