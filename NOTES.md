@@ -10,6 +10,13 @@
 1. The state always equals a replay of the chosen branch, even after an entry fails halfway through.
 2. A final entry is never unwound, and none of its rivals is chosen afterward.
 3. No valid branch scores better than the chosen one, and a tie never causes a switch.
-4. An entry that fails is ruled out with all its descendants, including those that arrive later, and with nothing else.
+4. An entry that fails is ruled out with all its descendants, including those that arrive later, and with nothing else. If the caller has its id forgotten, later ones wait instead.
 5. An entry that arrives before its parent isn't lost. It competes as soon as its ancestors are there.
-6. Every item that leaves the chosen branch is handed back once, and an item that stays on it never is.
+6. Every item that leaves the chosen branch is handed back once, and an item that the new branch takes over never is.
+
+## Other rules
+- An entry is only applied when its branch is the best, or is declared final. So an invalid entry on a losing branch stays a rival, and isn't reported.
+- Once an entry is final, ruled out or discarded, only its id is kept. Any entry with that id is then taken for a repeat, whatever it holds.
+- Entries that name each other in a cycle wait until they're dropped, and add nothing to `missing()`.
+- Declaring an entry final leaves waiting entries alone, since their ancestry isn't known yet.
+- If an entry that applied before fails when its branch is returned to, which only a wrong `undo` can cause, it's ruled out like any other.

@@ -1,2 +1,108 @@
 # forkchoice
-A Stet package that keeps a state on the best of several competing histories.
+A Stet package that keeps a state on the best of several competing histories. You add entries that name their parents, in any order. It applies the best valid branch, unwinds it when another takes the lead, and hands back the items that were displaced, so that you can submit them again.
+
+Add it to your project with `stet add DIR local/forkchoice`, where DIR is this folder.
+
+```stet
+import local/forkchoice { Entry, Follower, Machine }
+
+// The state. Each entry's body is a list of seats to book.
+data Hall { booked: Set<Int> = Set() }
+data Taken { seat: Int }
+
+Hall is Machine {
+  Id = Text
+
+  // The longest branch wins.
+  fn score(parent: Int, _seats: List<Int>) -> Int { parent + 1 }
+
+  // What to submit again if the entry is unwound.
+  fn items(seats: List<Int>) -> List<Int> { seats }
+
+  // Record each change in the journal. If this fails partway, those changes are undone.
+  fn apply(edit self, seats: List<Int>, edit journal: List<Int>) fails Taken {
+    for seat in seats {
+      if @booked.has(seat) { fail Taken { seat } }
+      @booked.add(seat)
+      journal.push(seat)
+    }
+  }
+
+  fn undo(edit self, take seat: Int) { @booked.swap_remove(seat) }
+}
+
+fn main() {
+  var follower = Follower.new(Hall {}, root: "start", score: 0)
+  arrivals: List<Entry<Text, List<Int>>> = [
+    Entry { id: "a1", parent: "start", body: [1, 2] },
+    Entry { id: "b2", parent: "b1", body: [3] },  // This waits for b1.
+    Entry { id: "b1", parent: "start", body: [2] },
+  ]
+
+  for entry in arrivals {
+    change = follower.add(entry)
+    for seat in change.displaced { Console.print("resubmit seat {seat}") }
+  }
+
+  // This can switch branches too, so it also has displaced items.
+  change = follower.finalize("b1")
+  for seat in change.displaced { Console.print("resubmit seat {seat}") }
+  Console.print("at {follower.tip()}, with seats {follower.state().booked.keys().sorted()}")
+}
+```
+```text
+resubmit seat 1
+at b2, with seats [2, 3]
+```
+demo/main.stet is a longer program, which follows a ledger.
+
+## Your part
+- **`undo` has to reverse a change exactly.** The package can't check that, and the state is only right if it does.
+- **An id has to stand for one entry,** as a hash does. A position in the log won't do, since rivals share it.
+- **`score` sees entries before `apply` has checked them,** so give a weight from outside a type that can't overflow the sum. A score can be any ordered key, such as an Int or `(term, length)`.
+- **A machine can't use ports.** To keep a database in step, write it from each Change.
+
+## Calls
+| Call | What it does |
+|-|-|
+| `Follower.new(state, root, score)` | Starts from a final entry, such as the start of the log or a snapshot. |
+| `add(entry)` | Takes in an entry, moves to the best valid branch, and returns a Change. A repeat changes nothing. It fails only with `Conflict`, if a different entry with that id is held. |
+| `finalize(id)` | Makes an entry and its ancestors final, drops their undo records and rivals, and returns a Change. If the entry is off the chosen branch, it switches first. It fails with `NotFinal` if the entry is unknown, waiting, discarded or invalid, and then nothing is discarded. |
+| `state()`, `tip()`, `score()` | Give the chosen branch's state, last entry and score. |
+| `last_final()`, `chosen()` | Give the latest final entry, and the applied entries after it. |
+| `status(id)` | Is `unknown`, `waiting`, `chosen`, `rival`, `final`, `ruled_out` or `discarded`. |
+| `entry(id)` | Returns an entry that's waiting, chosen or a rival. |
+| `missing()`, `waiting_count()` | Give the parents to fetch, and how many entries wait for them. |
+| `drop_waiting(matches)` | Removes waiting entries, and returns them. |
+| `forget_old_ids(keep)` | Forgets all but the latest `keep` ids of final, ruled-out and discarded entries. |
+
+A branch can end at any entry. It takes the lead only with a strictly better score than the current one, even if it extends that one. Other ties go to the tip that arrived first.
+
+A Change is the net effect of one call, and leaves out branches that were only tried.
+
+| Field | What it lists |
+|-|-|
+| `unwound`, `applied` | The ids that left the chosen branch, newest first, and that joined it, oldest first. |
+| `displaced` | The items of the unwound entries that the applied ones lack, oldest first. Resubmit these. An item that's repeated is counted each time. |
+| `adopted` | The items of the applied entries that the unwound ones lack. Stop resubmitting these. |
+| `rejected` | Each entry that failed to apply, with your own failure as its `reason`. |
+| `ruled_out` | The ids of those entries and their descendants. |
+| `finalized`, `discarded` | The ids that became final, and those dropped for competing with a final entry. |
+
+## Time and memory
+A call's time goes with the entries that it connects, applies, unwinds or drops, and the logarithm of the number held. `drop_waiting` looks at all that are held. The state is never copied. Adding a small entry takes about a microsecond.
+
+There are no built-in limits. A follower that runs for long should call `finalize`, and also `drop_waiting` and `forget_old_ids`, since nothing else removes entries whose ancestors never come, or the ids of dropped entries. An entry that builds on a forgotten id just waits.
+
+## What's proved
+The package is generic, and the proofs are checked for the machines in this folder. They cover calls that return.
+- The state equals a replay of the entries that lead from the first root to the tip, even after one fails partway, provided that `undo` is right. This one is checked for the small machine in proved.stet, whose `undo` is proved right.
+- A final entry is never unwound. `add` makes nothing final, and nor does a `finalize` that fails. An entry on the chosen branch can always be made final.
+- The tip scores as well as any entry in the running, and a tie never causes a switch. Which entries are in the running, and how their scores are added up, is only tested.
+- After `add`, the entry is known, and so is each one that was known before. A `Conflict` changes nothing.
+- `displaced` and `adopted` are exactly the difference between the items that were noted as leaving and joining. The noting is only tested.
+
+That each entry is applied on top of its own parent is checked on every call, and the first proof rests on that check.
+
+## What's tested
+The tests compare each call with a model that replays every branch from the start, on random logs and on every way to link three entries. That covers waiting, ruling out, discarding, forgetting, the choice of branch and the reports. test/large.stet runs six shapes of log, each with 200,000 entries or more.
