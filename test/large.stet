@@ -2,6 +2,7 @@
 // applied. One that took quadratic time would not finish.
 
 import forkchoice { Entry, Follower, Machine }
+import tasks
 
 const count = 200_000
 
@@ -44,7 +45,40 @@ fn run<E>(shape: Str, expected: Total, feed: fn(edit Follower<Total>) fails E) f
   Console.print("{shape}: {Clock.monotonic() - start}")
 }
 
+// Follows a log for a long time, tidying up as README.md advises, and returns the sum at the end.
+// Each round takes every way in and out of the follower, so if any of them left a few bytes behind,
+// this would run out of memory. The winning entries' ids are the multiples of 100.
+fn follow_tidily() -> Int {
+  var follower = Follower.new(Total {}, 0, 0)
+  for round in 1..=count {
+    id = 100 * round
+    parent = id - 100
+    arrivals = [
+      entry(id + 2, id + 1),  // This waits, is applied, is unwound, and is discarded later.
+      entry(id + 1, parent),
+      entry(id, parent, weight: 5),
+      entry(id + 4, id + 3),  // This is ruled out with its parent.
+      entry(id + 3, id, amount: -1),
+      entry(id + 5, id + 3),       // This is ruled out as it arrives.
+      entry(id + 6, id - 700),     // This competes with a final entry.
+      entry(id + 7, id - 90_000),  // Its parent has been forgotten.
+      entry(id + 8, id + 9),       // These two are a cycle.
+      entry(id + 9, id + 8),
+    ]
+
+    for one in arrivals { _ = follower.add(one) }
+    _ = follower.finalize(max(id - 500, 0))
+    _ = follower.drop_waiting(one => one.id < id - 300)
+    follower.forget_old_ids(keep: 100)
+  }
+
+  follower.state().sum
+}
+
 fn main() {
+  sum = tasks.isolated(limits: tasks.Limits { memory: 512 << 10 }, () => follow_tidily())
+  if sum != count { panic("the tidy follower ended with {sum}") }
+
   run(
     "a chain that's made final as it grows",
     Total { sum: count, applies: count },
