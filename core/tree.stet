@@ -1,6 +1,7 @@
 // Every entry that's known, how it's related to the others, and whether it can still be chosen.
 
 import ./machine { EntryOf, Machine }
+import ./pool { Pool }
 import ./ranking { Ranking }
 
 // Where an entry stands.
@@ -21,15 +22,12 @@ pub type Status =
   | discarded
 
 type Outcome = Status where it is :final | :ruled_out | :discarded
-type Held<M: Machine> { entry: EntryOf<M>, arrival: Size }
 
 pub type Tree<M: Machine> {
   // The latest final entry. Only its id and its score are kept.
   root: M.Id,
-  entries: Map<M.Id, Held<M>> = Map(),
-  // The held entries, by the parent that they name, whether or not it has arrived.
-  children: Map<M.Id, Set<M.Id>> = Map(),
-  // The parents that haven't.
+  entries: Pool<M.Id, M.Body> = Pool.new(),
+  // The parents that entries name, and that haven't arrived.
   missing: Set<M.Id> = Set(),
   // The root and its descendants. An entry that's held and isn't ranked is waiting.
   ranking: Ranking<M.Id, M.Score> = Ranking.new(),
@@ -38,9 +36,7 @@ pub type Tree<M: Machine> {
   closed: Map<M.Id, Outcome> = Map(),
   // Its keys, oldest first.
   closed_order: Deque<M.Id> = Deque(),
-  arrivals: Size = 0,
 }
-  claim every id, held in @entries { held.entry.id == id }
 
 pub fn Tree.new(root: M.Id, take score: M.Score) -> Tree<M> {
   var tree = Tree<M> { root }
@@ -56,7 +52,7 @@ pub fn Tree.status(self, id: M.Id) -> Status {
   @closed.get(id) else :unknown
 }
 
-pub fn Tree.entry(self, id: M.Id) -> read EntryOf<M>? { (try @entries.get(id)).entry }
+pub fn Tree.entry(self, id: M.Id) -> read EntryOf<M>? { @entries.get(id) }
 
 // Returns an entry whose id came from the tree.
 pub fn Tree.held(self, id: M.Id) -> read EntryOf<M> {
@@ -68,7 +64,7 @@ pub fn Tree.held(self, id: M.Id) -> read EntryOf<M> {
 pub fn Tree.missing_parents(self) -> List<M.Id> { @missing.keys() }
 
 // The root is the only entry that's ranked and isn't held.
-pub fn Tree.waiting_count(self) -> Size { @entries.size - (@ranking.size() - 1) }
+pub fn Tree.waiting_count(self) -> Size { @entries.size() - (@ranking.size() - 1) }
 
 pub fn Tree.score(self, id: M.Id) -> M.Score? { @ranking.score(id) }
 
@@ -87,9 +83,7 @@ pub fn Tree.add(edit self, take entry: EntryOf<M>) -> List<M.Id> {
 
   id = copy entry.id
   parent = copy entry.parent
-  @arrivals += 1
-  @entries[id] = Held { entry, arrival: @arrivals }
-  @children.get_or_insert(parent, Set()).add(id)
+  @entries.add(entry)
   @missing.swap_remove(id)
 
   match @status(parent) {
@@ -108,10 +102,11 @@ pub fn Tree.add(edit self, take entry: EntryOf<M>) -> List<M.Id> {
 fn Tree.connect(edit self, id: M.Id) {
   claim @knows_all_of(old self)
 
-  for member in @subtree(id) {
-    held = @entries[member]
-    parent_score = @score(held.entry.parent) else panic("a parent is ranked before its children")
-    @ranking.add(member, M.score(parent_score, held.entry.body), held.arrival)
+  for member in @entries.subtree(id) {
+    entry = @held(member)
+    arrival = @entries.arrival(member) else never
+    parent_score = @score(entry.parent) else panic("a parent is ranked before its children")
+    @ranking.add(member, M.score(parent_score, entry.body), arrival)
   }
 }
 
@@ -122,28 +117,24 @@ pub fn Tree.rule_out(edit self, id: M.Id) -> List<M.Id> { @drop_subtree(id, :rul
 pub fn Tree.advance_root(edit self, id: M.Id) -> List<M.Id> {
   require @held(id).parent == @root
 
-  _ = @release(id)
+  _ = @entries.remove(id)
   former = replace(edit @root, id)
   @ranking.remove(former)
   @close(former, :final)
 
   var discarded = List<M.Id>()
-  rivals = @children.get(former)?.keys() else []
+  rivals = @entries.children(former)
   for rival in rivals { discarded.append(@drop_subtree(rival, :discarded)) }
   discarded
 }
 
 // Removes the waiting entries that match, as if they had never arrived, and returns them.
 pub fn Tree.drop_waiting(edit self, matches: fn(EntryOf<M>) -> Bool) -> List<EntryOf<M>> {
-  var ids = List<M.Id>()
-  for id, held in @entries {
-    if not @ranking.has(id) and matches(held.entry) { ids.push(id) }
-  }
-
-  dropped = ids.map(id => @release(id))
+  ids = @entries.ids_where(entry => not @ranking.has(entry.id) and matches(entry))
+  dropped = ids.map(id => @entries.remove(id))
   for entry in dropped {
-    if @children.has(entry.id) { @missing.add(entry.id) }
-    if not @children.has(entry.parent) { @missing.swap_remove(entry.parent) }
+    if @entries.has_children(entry.id) { @missing.add(entry.id) }
+    if not @entries.has_children(entry.parent) { @missing.swap_remove(entry.parent) }
   }
 
   dropped
@@ -165,41 +156,16 @@ fn Tree.close(edit self, id: M.Id, outcome: Outcome) {
 fn Tree.drop_subtree(edit self, id: M.Id, outcome: Outcome) -> List<M.Id> {
   claim @knows_all_of(old self)
 
-  ids = @subtree(id)
+  ids = @entries.subtree(id)
   for member in ids {
     invariant @knows_all_of(old self)
 
-    _ = @release(member)
+    _ = @entries.remove(member)
     @ranking.remove(member)
     @close(member, outcome)
   }
 
   ids
-}
-
-// Returns an entry's id and those of its descendants, with parents before their children.
-// Entries can name each other in a cycle, but those wait forever, so no walk starts in one.
-fn Tree.subtree(self, id: M.Id) -> List<M.Id> {
-  var ids: List<M.Id> = [id], at = 0
-  while at < ids.size {
-    if @children.get(ids[at]) is some(children) {
-      for child in children { ids.push(child) }
-    }
-
-    at += 1
-  }
-
-  ids
-}
-
-// Stops holding an entry. Its children stay listed under its id.
-fn Tree.release(edit self, id: M.Id) -> EntryOf<M> {
-  Held { entry, .. } =
-    @entries.swap_remove(id) else panic("the tree names only entries that it holds")
-  edit siblings = @children.get(entry.parent) else panic("each entry is listed under its parent")
-  siblings.swap_remove(id)
-  if siblings.is_empty() { @children.swap_remove(entry.parent) }
-  entry
 }
 
 // Whether an entry can be chosen, and no other that can has a better score.

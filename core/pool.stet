@@ -1,0 +1,156 @@
+// The entries that are held, by id and by parent. They may be linked in any way, even in cycles.
+
+import ./machine { Entry }
+
+type Held<Id, Body> { entry: Entry<Id, Body>, arrival: Size }
+
+pub type Pool<Id: Key + Copy + Owned, Body: Equal + Copy + Owned> {
+  by_id: Map<Id, Held<Id, Body>> = Map(),
+  // The ids of those, by the parent that they name, whether or not it's held.
+  by_parent: Map<Id, Set<Id>> = Map(),
+  arrivals: Size = 0,
+}
+  claim every id, held in @by_id { held.entry.id == id and 0 < held.arrival <= @arrivals }
+  claim every id, held in @by_id {
+    every other_id, other in @by_id { id == other_id or held.arrival != other.arrival }
+  }
+  // `by_parent` lists each entry under its parent, and holds nothing else.
+  claim every id, held in @by_id {
+    @by_parent.get(held.entry.parent) is some(ids) and ids.has(id)
+  }
+  claim every parent, ids in @by_parent {
+    not ids.is_empty()
+      and every id in ids { @by_id.get(id) is some(held) and held.entry.parent == parent }
+  }
+
+pub fn Pool.new() -> Pool<Id, Body> { Pool {} }
+
+pub fn Pool.size(self) -> Size { @by_id.size }
+
+pub fn Pool.has(self, id: Id) -> Bool { @by_id.has(id) }
+
+pub fn Pool.get(self, id: Id) -> read Entry<Id, Body>? { (try @by_id.get(id)).entry }
+
+// Entries are numbered from 1 as they arrive.
+pub fn Pool.arrival(self, id: Id) -> Size? { (try @by_id.get(id)).arrival }
+
+pub fn Pool.has_children(self, parent: Id) -> Bool {
+  claim result == any id: Id { @is_child(id, parent) }
+
+  prove if @by_parent.get(parent) is some(ids) { @is_child(ids.keys()[0], parent) }
+  @by_parent.has(parent)
+}
+
+pub fn Pool.children(self, parent: Id) -> List<Id> {
+  claim every id: Id { result.has(id) == @is_child(id, parent) }
+  claim result.all_distinct(id => id)
+
+  @by_parent.get(parent)?.keys() else []
+}
+
+pub fn Pool.ids_where(self, matches: fn(Entry<Id, Body>) -> Bool) -> List<Id> {
+  claim every id: Id {
+    result.has(id) == (@get(id) is some(entry) and matches(entry))
+  }
+
+  claim result.all_distinct(id => id)
+
+  var ids = List<Id>()
+  for id, held in @by_id {
+    if matches(held.entry) { ids.push(id) }
+  }
+
+  ids
+}
+
+pub fn Pool.add(edit self, take entry: Entry<Id, Body>) {
+  require not @has(entry.id)
+  claim identical(@get(old entry.id), some(old entry))
+  claim every id: Id { id == old entry.id or @agrees_on(id, old self) }
+
+  id = copy entry.id
+  @arrivals = Size.of(@arrivals + 1) else too_many_arrivals()
+  @by_parent.get_or_insert(entry.parent, Set()).add(id)
+  @by_id[id] = Held { entry, arrival: @arrivals }
+}
+
+// At a million entries a second, this is 2,000 years away.
+fn too_many_arrivals() -> never { panic("more than 2^56 entries have arrived") }
+
+// Stops holding an entry. Its children stay listed under its id.
+pub fn Pool.remove(edit self, id: Id) -> Entry<Id, Body> {
+  require @has(id)
+  claim identical((old self).get(id), some(result))
+  claim not @has(id) and @size() == (old self).size() - 1
+  claim every other: Id { other == id or @agrees_on(other, old self) }
+
+  Held { entry, .. } = @by_id.swap_remove(id) else never
+  edit siblings = @by_parent[entry.parent]
+  siblings.swap_remove(id)
+  if siblings.is_empty() { @by_parent.swap_remove(entry.parent) }
+  entry
+}
+
+// Returns an entry's id and those of its descendants, with parents before their children.
+pub fn Pool.subtree(self, top: Id) -> List<Id> {
+  require @has(top)
+  claim @is_subtree(result, top)
+  claim terminates
+  claim never panics
+
+  var ids: List<Id> = [top], at = 0
+  while at < ids.size {
+    invariant 0 <= at <= ids.size and ids.size > 0 and ids[0] == top
+    invariant ids.all_distinct(id => id)
+    invariant every id in ids { @has(id) }
+    invariant every i in 1..ids.size {
+      @get(ids[i]) is some(entry) and ids[..min(i, at)].has(entry.parent)
+    }
+
+    invariant every id, held in @by_id {
+      if ids[..at].has(held.entry.parent) { ids.has(id) }
+    }
+
+    decreases @by_id.size - at
+
+    proof pigeonhole(ids, id => id, @by_id.keys())
+    spec found = ids
+    if @by_parent.get(ids[at]) is some(children) {
+      prove every child in children { child == top or not ids.has(child) }
+
+      // Each entry has one parent, so a walk that's in a cycle comes back to `top` first.
+      for child in children {
+        invariant found.is_prefix_of(ids)
+        invariant ids.all_distinct(id => id)
+        invariant every i in found.size..ids.size { children.has(ids[i]) and not _rest.has(ids[i]) }
+        invariant every id in children { _rest.has(id) or ids.has(id) }
+
+        if child != top { ids.push(child) }
+      }
+    }
+
+    at += 1
+  }
+
+  ids
+}
+
+pub spec fn Pool.is_child(self, id: Id, parent: Id) -> Bool {
+  @get(id) is some(entry) and entry.parent == parent
+}
+
+pub spec fn Pool.agrees_on(self, id: Id, other: Pool<Id, Body>) -> Bool {
+  identical(@by_id.get(id), other.by_id.get(id))
+}
+
+// Whether a list has an entry and all its descendants, each once and after its parent.
+pub spec fn Pool.is_subtree(self, ids: [Id], top: Id) -> Bool {
+  ids.size > 0
+    and ids[0] == top
+    and ids.all_distinct(id => id)
+    and (every id in ids { @has(id) })
+    and (every i in 1..ids.size { @get(ids[i]) is some(entry) and ids[..i].has(entry.parent) })
+    and every id: Id {
+      if @get(id) is some(entry) and ids.has(entry.parent) { ids.has(id) }
+    }
+}
