@@ -8,11 +8,12 @@ pub module
 import ./core/branch { Branch }
 import ./core/change { Draft }
 import ./core/machine
+import ./core/status as statuses
 import ./core/tree { Tree }
 
 pub trait Machine = machine.Machine
 pub type Entry<Id, Body> = machine.Entry<Id, Body>
-pub type Status = tree.Status
+pub type Status = statuses.Status
 pub type Change<Id, Item, Reason> = change.Change<Id, Item, Reason>
 pub type Rejection<Id, Reason> = change.Rejection<Id, Reason>
 

@@ -1,27 +1,10 @@
 // Every entry that's known, how it's related to the others, and whether it can still be chosen.
 
+import ./closed { Closed, Outcome }
 import ./machine { EntryOf, Machine }
 import ./pool { Pool }
 import ./ranking { Ranking }
-
-// Where an entry stands.
-pub type Status =
-  // It hasn't been added.
-  | unknown
-  // It's held until its missing ancestors arrive.
-  | waiting
-  // It's on the chosen branch.
-  | chosen
-  // It's off the chosen branch. It may never have been applied, so it may be invalid.
-  | rival
-  // It can never be unwound.
-  | final
-  // It failed to apply, or an ancestor did.
-  | ruled_out
-  // It competes with an entry that's final.
-  | discarded
-
-type Outcome = Status where it is :final | :ruled_out | :discarded
+import ./status { Status }
 
 pub type Tree<M: Machine> {
   // The latest final entry. Only its id and its score are kept.
@@ -31,11 +14,7 @@ pub type Tree<M: Machine> {
   missing: Set<M.Id> = Set(),
   // The root and its descendants. An entry that's held and isn't ranked is waiting.
   ranking: Ranking<M.Id, M.Score> = Ranking.new(),
-  // What became of each entry that has been dropped, so that a repeat or a late descendant of one
-  // doesn't wait forever.
-  closed: Map<M.Id, Outcome> = Map(),
-  // Its keys, oldest first.
-  closed_order: Deque<M.Id> = Deque(),
+  closed: Closed<M.Id> = Closed.new(),
 }
 
 pub fn Tree.new(root: M.Id, take score: M.Score) -> Tree<M> {
@@ -120,7 +99,7 @@ pub fn Tree.advance_root(edit self, id: M.Id) -> List<M.Id> {
   _ = @entries.remove(id)
   former = replace(edit @root, id)
   @ranking.remove(former)
-  @close(former, :final)
+  @closed.add(former, :final)
 
   var discarded = List<M.Id>()
   rivals = @entries.children(former)
@@ -140,18 +119,7 @@ pub fn Tree.drop_waiting(edit self, matches: fn(EntryOf<M>) -> Bool) -> List<Ent
   dropped
 }
 
-// The oldest have to go first. If a final entry were forgotten before its parent, a repeat of it
-// would be reported as a rival of the final entries.
-pub fn Tree.forget_closed(edit self, keep: Size) {
-  while @closed_order.size > keep and @closed_order.pop_front() is some(id) {
-    @closed.swap_remove(id)
-  }
-}
-
-fn Tree.close(edit self, id: M.Id, outcome: Outcome) {
-  @closed[id] = outcome
-  @closed_order.push_back(id)
-}
+pub fn Tree.forget_closed(edit self, keep: Size) { @closed.forget(keep) }
 
 fn Tree.drop_subtree(edit self, id: M.Id, outcome: Outcome) -> List<M.Id> {
   claim @knows_all_of(old self)
@@ -162,7 +130,7 @@ fn Tree.drop_subtree(edit self, id: M.Id, outcome: Outcome) -> List<M.Id> {
 
     _ = @entries.remove(member)
     @ranking.remove(member)
-    @close(member, outcome)
+    @closed.add(member, outcome)
   }
 
   ids
@@ -172,7 +140,7 @@ fn Tree.drop_subtree(edit self, id: M.Id, outcome: Outcome) -> List<M.Id> {
 pub spec fn Tree.is_best(self, id: M.Id) -> Bool { @ranking.is_best(id) }
 
 pub spec fn Tree.knows(self, id: M.Id) -> Bool {
-  id == @root or @ranking.has(id) or @entries.has(id) or @closed.has(id)
+  id == @root or @ranking.has(id) or @entries.has(id) or @closed.get(id) is not none
 }
 
 pub spec fn Tree.knows_all_of(self, earlier: Tree<M>) -> Bool {

@@ -12,5 +12,5 @@ test "a tree that's kept pruned holds nothing but its root" {
   _ = tree.drop_waiting(_ => true)
   tree.forget_closed(0)
   expect tree.entries.size() == 0 and tree.missing.is_empty()
-  expect tree.closed.is_empty() and tree.closed_order.is_empty() and tree.ranking.size() == 1
+  expect tree.closed == Closed.new() and tree.ranking.size() == 1
 }

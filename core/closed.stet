@@ -1,0 +1,47 @@
+// What became of the entries that have been dropped, so that a repeat or a late descendant of one
+// doesn't wait forever.
+
+import ./status { Status }
+
+pub type Outcome = Status where it is :final | :ruled_out | :discarded
+
+pub type Closed<Id: Key + Copy + Owned> {
+  outcomes: Map<Id, Outcome> = Map(),
+  // Its keys, oldest first.
+  order: Deque<Id> = Deque(),
+}
+  claim @order.size == @outcomes.size
+  claim @order.items().all_distinct(id => id)
+  claim every id in @order.items() { @outcomes.has(id) }
+
+pub fn Closed.new() -> Closed<Id> { Closed {} }
+
+pub fn Closed.get(self, id: Id) -> Outcome? { @outcomes.get(id) }
+
+pub fn Closed.add(edit self, id: Id, outcome: Outcome) {
+  claim @get(id) == outcome
+  claim every other: Id { other == id or @get(other) == (old self).get(other) }
+
+  if @outcomes.put(id, outcome) is none { @order.push_back(id) }
+}
+
+// The oldest have to go first. If a final entry were forgotten before its parent, a repeat of it
+// would be reported as a rival of the final entries.
+pub fn Closed.forget(edit self, keep: Size) {
+  claim @size() == min((old self).size(), keep)
+  claim every id: Id { @get(id) is none or @get(id) == (old self).get(id) }
+
+  while @order.size > keep {
+    invariant min((old self).size(), keep) <= @size() <= (old self).size()
+    invariant every id: Id { @get(id) is none or @get(id) == (old self).get(id) }
+    decreases @order.size
+
+    spec before = @order.items()
+    oldest = @order.pop_front() else never
+    proof distinct_without(before, 0, id => id)
+    prove @order.items() == before.without(0) and oldest == before[0]
+    @outcomes.swap_remove(oldest)
+  }
+}
+
+pub spec fn Closed.size(self) -> Int { @outcomes.size }

@@ -1,0 +1,18 @@
+// What a caller can be told of an id.
+
+// Where an entry stands.
+pub type Status =
+  // It hasn't been added.
+  | unknown
+  // It's held until its missing ancestors arrive.
+  | waiting
+  // It's on the chosen branch.
+  | chosen
+  // It's off the chosen branch. It may never have been applied, so it may be invalid.
+  | rival
+  // It can never be unwound.
+  | final
+  // It failed to apply, or an ancestor did.
+  | ruled_out
+  // It competes with an entry that's final.
+  | discarded
