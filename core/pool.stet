@@ -8,7 +8,7 @@ pub type Pool<Id: Key + Copy + Owned, Body: Equal + Copy + Owned> {
   by_id: Map<Id, Held<Id, Body>> = Map(),
   // The ids of those, by the parent that they name, whether or not it's held.
   by_parent: Map<Id, Set<Id>> = Map(),
-  arrivals: Size = 0,
+  pub readonly arrivals: Size = 0,
 }
   claim every id, held in @by_id { held.entry.id == id and 0 < held.arrival <= @arrivals }
   claim every id, held in @by_id {
@@ -66,6 +66,7 @@ pub fn Pool.ids_where(self, matches: fn(Entry<Id, Body>) -> Bool) -> List<Id> {
 pub fn Pool.add(edit self, take entry: Entry<Id, Body>) {
   require not @has(entry.id)
   claim identical(@get(old entry.id), some(old entry))
+  claim @arrivals == old @arrivals + 1 and @arrival(old entry.id) == @arrivals
   claim every id: Id { id == old entry.id or @agrees_on(id, old self) }
 
   id = copy entry.id
@@ -81,7 +82,7 @@ fn too_many_arrivals() -> never { panic("more than 2^56 entries have arrived") }
 pub fn Pool.remove(edit self, id: Id) -> Entry<Id, Body> {
   require @has(id)
   claim identical((old self).get(id), some(result))
-  claim not @has(id) and @size() == (old self).size() - 1
+  claim not @has(id) and @size() == (old self).size() - 1 and @arrivals == old @arrivals
   claim every other: Id { other == id or @agrees_on(other, old self) }
 
   Held { entry, .. } = @by_id.swap_remove(id) else never

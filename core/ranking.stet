@@ -23,8 +23,8 @@ pub fn Ranking.score(self, id: Id) -> Score? { (try @ranks.get(id)).0 }
 
 // No two entries may have the same arrival number.
 pub fn Ranking.add(edit self, id: Id, take score: Score, arrival: Size) {
-  claim @score(id) == old score
-  claim every other: Id { other == id or @score(other) == (old self).score(other) }
+  claim @score(id) == old score and @arrival(id) == arrival
+  claim every other: Id { other == id or @agrees_on(other, old self) }
 
   rank = (score, -arrival)
   if @ranks.has(id) or @by_rank.has(rank) { panic("an entry or an arrival is ranked twice") }
@@ -34,7 +34,7 @@ pub fn Ranking.add(edit self, id: Id, take score: Score, arrival: Size) {
 
 pub fn Ranking.remove(edit self, id: Id) {
   claim @score(id) is none
-  claim every other: Id { other == id or @score(other) == (old self).score(other) }
+  claim every other: Id { other == id or @agrees_on(other, old self) }
 
   if @ranks.swap_remove(id) is some(rank) { _ = @by_rank.remove(rank) }
 }
@@ -53,4 +53,10 @@ pub fn Ranking.best(self, incumbent: Id) -> Id? {
 // Whether an entry is ranked, and none has a better score.
 pub spec fn Ranking.is_best(self, id: Id) -> Bool {
   @ranks.get(id) is some(own) and every _, rank in @ranks { rank.0 <= own.0 }
+}
+
+pub spec fn Ranking.arrival(self, id: Id) -> Int? { -(try @ranks.get(id)).1 }
+
+pub spec fn Ranking.agrees_on(self, id: Id, other: Ranking<Id, Score>) -> Bool {
+  @ranks.get(id) == other.ranks.get(id)
 }

@@ -1,26 +1,70 @@
 // Every entry that's known, how it's related to the others, and whether it can still be chosen.
 
 import ./closed { Closed, Outcome }
-import ./machine { EntryOf, Machine }
+import ./machine { Entry, EntryOf, Machine }
 import ./pool { Pool }
 import ./ranking { Ranking }
 import ./status { Status }
 
+type PoolOf<M: Machine> = Pool<M.Id, M.Body>
+type RankingOf<M: Machine> = Ranking<M.Id, M.Score>
+
+// For each entry that's ranked, the entries that lead to it from the first root.
+type Paths<Id: Key, Body> = ProofOnly<SpecMap<Id, ProofOnly<List<Entry<Id, Body>>>>>
+
 pub type Tree<M: Machine> {
   // The latest final entry. Only its id and its score are kept.
-  root: M.Id,
-  entries: Pool<M.Id, M.Body> = Pool.new(),
+  pub readonly root: M.Id,
+  entries: PoolOf<M>,
   // The parents that entries name, and that haven't arrived.
-  missing: Set<M.Id> = Set(),
+  missing: Set<M.Id>,
   // The root and its descendants. An entry that's held and isn't ranked is waiting.
-  ranking: Ranking<M.Id, M.Score> = Ranking.new(),
-  closed: Closed<M.Id> = Closed.new(),
+  ranking: RankingOf<M>,
+  closed: Closed<M.Id>,
+  paths: Paths<M.Id, M.Body>,
 }
+  claim @ranking.has(@root) and not @entries.has(@root) and @closed.get(@root) is none
+  claim every id: M.Id {
+    if @ranking.has(id) { id == @root or @entries.has(id) }
+  }
+  // An entry is ranked just when its parent is, and is never held once its parent has been dropped.
+  claim every id: M.Id {
+    if @entries.get(id) is some(entry) {
+      @ranking.has(id) == @ranking.has(entry.parent)
+        and @closed.get(id) is none
+        and @closed.get(entry.parent) is none
+    }
+  }
+  claim extend_paths(@entries, @ranking, @paths)
+  claim share_arrivals(@entries, @ranking)
+  claim every id: M.Id {
+    if @entries.get(id) is some(entry) {
+      entry.parent == @root or @entries.has(entry.parent) or @missing.has(entry.parent)
+    }
+  }
+  claim every id in @missing {
+    @entries.has_children(id) and id != @root and not @entries.has(id)
+  }
+  // The prover can't read a plain claim on a type that calls `M.score`.
+  claim every pub method {
+    if (old self).is_scored() { @is_scored() }
+  }
 
 pub fn Tree.new(root: M.Id, take score: M.Score) -> Tree<M> {
-  var tree = Tree<M> { root }
-  tree.ranking.add(root, score, 0)
-  tree
+  claim result.root == root and result.score(root) == old score and result.path(root).size == 0
+  claim every id: M.Id { id == root or result.status(id) is :unknown }
+  claim result.is_scored()
+
+  var ranking = RankingOf<M>.new()
+  ranking.add(root, score, 0)
+  Tree {
+    root,
+    entries: Pool.new(),
+    missing: Set(),
+    ranking,
+    closed: Closed.new(),
+    paths: proof_only(SpecMap<M.Id, ProofOnly<List<EntryOf<M>>>>()),
+  }
 }
 
 // The tree doesn't know which branch is chosen, so it calls each descendant of the root a rival.
@@ -59,82 +103,409 @@ pub fn Tree.best(self, incumbent: M.Id) -> M.Id {
 pub fn Tree.add(edit self, take entry: EntryOf<M>) -> List<M.Id> {
   require @status(entry.id) is :unknown
   claim @knows(old entry.id) and @knows_all_of(old self)
+  claim @keeps_ranked(old self)
+  claim match (old self).fate_under(old entry.parent) {
+    some(outcome) => @has_dropped(old entry, result, outcome, old self)
+    none => result.is_empty() and @has_kept(old entry, old self)
+  }
+
+  if @fate_under(entry.parent) is some(outcome) { return @add_and_drop(entry, outcome) }
+  @add_and_keep(entry)
+  []
+}
+
+// What becomes of a new entry with this parent, or none if it's kept.
+pub fn Tree.fate_under(self, parent: M.Id) -> Outcome? {
+  if try @closed.get(parent) is :ruled_out { :ruled_out } else { :discarded }
+}
+
+fn Tree.add_and_keep(edit self, take entry: EntryOf<M>) {
+  proved require @status(entry.id) is :unknown and @closed.get(entry.parent) is none
+  claim @keeps_ranked(old self) and @has_kept(old entry, old self)
+  claim if (old self).is_scored() { @is_scored() }
 
   id = copy entry.id
   parent = copy entry.parent
   @entries.add(entry)
   @missing.swap_remove(id)
 
-  match @status(parent) {
-    :unknown => @missing.add(parent)
-    :waiting => {}
-    :chosen | :rival => @connect(id)
-    :final if parent == @root => @connect(id)
-    :final | :discarded => return @drop_subtree(id, :discarded)
-    :ruled_out => return @rule_out(id)
-  }
-
-  []
-}
-
-// Ranks an entry whose parent is ranked, and all that were waiting for it.
-fn Tree.connect(edit self, id: M.Id) {
-  claim @knows_all_of(old self)
-
-  for member in @entries.subtree(id) {
-    entry = @held(member)
-    arrival = @entries.arrival(member) else never
-    parent_score = @score(entry.parent) else panic("a parent is ranked before its children")
-    @ranking.add(member, M.score(parent_score, entry.body), arrival)
+  prove if (old self).is_scored() { extend_scores<M>(@entries, @ranking) }
+  prove every other in @missing { @entries.has_children(other) }
+  if @ranking.has(parent) {
+    connect<M>(@entries, edit @ranking, edit @paths, id)
+  } else if not @entries.has(parent) {
+    @missing.add(parent)
   }
 }
 
-// Drops an entry that failed and its descendants, and returns their ids.
-pub fn Tree.rule_out(edit self, id: M.Id) -> List<M.Id> { @drop_subtree(id, :ruled_out) }
+fn Tree.add_and_drop(edit self, take entry: EntryOf<M>, outcome: Outcome) -> List<M.Id> {
+  proved require @status(entry.id) is :unknown and @closed.get(entry.parent) is not none
+  claim @keeps_ranked(old self) and @has_dropped(old entry, result, outcome, old self)
+  claim if (old self).is_scored() { @is_scored() }
 
-// Makes a child of the root the new root. Drops its rivals, and returns their ids.
-pub fn Tree.advance_root(edit self, id: M.Id) -> List<M.Id> {
-  require @held(id).parent == @root
+  id = copy entry.id
+  @entries.add(entry)
+  @missing.swap_remove(id)
 
-  _ = @entries.remove(id)
-  former = replace(edit @root, id)
-  @ranking.remove(former)
-  @closed.add(former, :final)
+  dropped = drop_subtree<M>(edit @entries, edit @ranking, edit @closed, id, outcome)
+  prove every i in 0..dropped.size { not (old @ranking).has(dropped[i]) }
+  prove every other: M.Id { @ranking.agrees_on(other, old @ranking) }
+  prove every other in @missing { not dropped.has(other) }
+  prove every other: M.Id {
+    if (old @entries).get(other) is some(held) and @missing.has(held.parent) {
+      @entries.is_child(other, held.parent)
+    }
+  }
 
-  var discarded = List<M.Id>()
-  rivals = @entries.children(former)
-  for rival in rivals { discarded.append(@drop_subtree(rival, :discarded)) }
-  discarded
-}
-
-// Removes the waiting entries that match, as if they had never arrived, and returns them.
-pub fn Tree.drop_waiting(edit self, matches: fn(EntryOf<M>) -> Bool) -> List<EntryOf<M>> {
-  ids = @entries.ids_where(entry => not @ranking.has(entry.id) and matches(entry))
-  dropped = ids.map(id => @entries.remove(id))
-  for entry in dropped {
-    if @entries.has_children(entry.id) { @missing.add(entry.id) }
-    if not @entries.has_children(entry.parent) { @missing.swap_remove(entry.parent) }
+  prove every other: M.Id {
+    if @ranking.has(other) { @entries.agrees_on(other, old @entries) }
   }
 
   dropped
 }
 
+// Ranks an entry whose parent is ranked, and all that were waiting for it.
+fn connect<M: Machine>(
+  entries: PoolOf<M>,
+  edit ranking: RankingOf<M>,
+  edit paths: Paths<M.Id, M.Body>,
+  top: M.Id,
+) {
+  proved require entries.get(top) is some(entry)
+    and ranking.has(entry.parent)
+    and not ranking.has(top)
+  proved require every id: M.Id {
+    if id != top and entries.get(id) is some(entry) { ranking.has(id) == ranking.has(entry.parent) }
+  }
+
+  proved require extend_paths(entries, ranking, paths), share_arrivals(entries, ranking)
+  claim every id: M.Id {
+    if entries.get(id) is some(entry) { ranking.has(id) == ranking.has(entry.parent) }
+  }
+
+  claim every id: M.Id {
+    if ranking.has(id) { (old ranking).has(id) or entries.has(id) }
+  }
+
+  claim every id: M.Id {
+    if (old ranking).has(id) {
+      ranking.agrees_on(id, old ranking) and identical(path_in(paths, id), path_in(old paths, id))
+    }
+  }
+
+  claim extend_paths(entries, ranking, paths), share_arrivals(entries, ranking)
+  claim if extend_scores<M>(entries, old ranking) { extend_scores<M>(entries, ranking) }
+
+  ids = entries.subtree(top)
+  prove every i in 0..ids.size { not ranking.has(ids[i]) }
+  for at, id in ids {
+    invariant every other: M.Id {
+      ranking.has(other) == ((old ranking).has(other) or ids[..at].has(other))
+    }
+
+    invariant every other: M.Id {
+      if (old ranking).has(other) {
+        ranking.agrees_on(other, old ranking)
+          and identical(path_in(paths, other), path_in(old paths, other))
+      }
+    }
+
+    invariant extend_paths(entries, ranking, paths), share_arrivals(entries, ranking)
+    invariant if extend_scores<M>(entries, old ranking) { extend_scores<M>(entries, ranking) }
+
+    entry = entries.get(id) else never
+    arrival = entries.arrival(id) else never
+    prove ranking.has(entry.parent) and not ranking.has(id)
+    parent_score = ranking.score(entry.parent) else never
+    ranking.add(id, M.score(parent_score, entry.body), arrival)
+    paths = proof_only(paths.with_entry(id, path_in(paths, entry.parent) + [entry]))
+  }
+}
+
+// Drops an entry that failed and its descendants, and returns their ids.
+pub fn Tree.rule_out(edit self, id: M.Id) -> List<M.Id> {
+  require @status(id) is :rival
+  claim @root == old @root and @held_count() < (old self).held_count() and @has_paths_of(old self)
+  claim every other: M.Id {
+    result.has(other)
+      == ((old self).entry(other) is some(entry) and (other == id or result.has(entry.parent)))
+  }
+
+  claim every other: M.Id {
+    if result.has(other) { @status(other) is :ruled_out } else { @agrees_on(other, old self) }
+  }
+
+  drop_subtree<M>(edit @entries, edit @ranking, edit @closed, id, :ruled_out)
+}
+
+// Makes a child of the root the new root. Drops its rivals, and returns their ids.
+pub fn Tree.advance_root(edit self, id: M.Id) -> List<M.Id> {
+  require @entry(id)?.parent == @root
+  claim @root == id and @status(old @root) is :final and @has_paths_of(old self)
+  claim @score(id) == (old self).score(id)
+  claim every other: M.Id {
+    result.has(other)
+      == (other != id
+        and (old self).entry(other) is some(entry)
+        and (entry.parent == old @root or result.has(entry.parent)))
+  }
+
+  claim every other: M.Id {
+    if result.has(other) {
+      @status(other) is :discarded
+    } else {
+      other == id or other == old @root or @agrees_on(other, old self)
+    }
+  }
+
+  spec before = self
+  _ = @entries.remove(id)
+  former = replace(edit @root, id)
+  @ranking.remove(former)
+  @closed.add(former, :final)
+  discarded = discard_children<M>(edit @entries, edit @ranking, edit @closed, former)
+  prove every other: M.Id {
+    if @missing.has(other) { not discarded.has(other) and other != former and other != id }
+  }
+
+  prove every other: M.Id {
+    if before.entries.get(other) is some(entry) and @missing.has(entry.parent) {
+      @entries.is_child(other, entry.parent)
+    }
+  }
+
+  discarded
+}
+
+// Removes the waiting entries that match, as if they had never arrived, and returns them.
+pub fn Tree.drop_waiting(edit self, matches: fn(EntryOf<M>) -> Bool) -> List<EntryOf<M>> {
+  claim @root == old @root and @has_paths_of(old self)
+  claim every id: M.Id {
+    if (old self).status(id) is :waiting
+        and (old self).entry(id) is some(entry)
+        and matches(entry) {
+      @status(id) is :unknown
+    } else {
+      @agrees_on(id, old self)
+    }
+  }
+
+  ids = @entries.ids_where(entry => not @ranking.has(entry.id) and matches(entry))
+  var dropped = List<EntryOf<M>>()
+  for at, id in ids {
+    invariant @root == old @root and @has_paths_of(old self)
+    invariant every other: M.Id {
+      if ids[..at].has(other) { @status(other) is :unknown } else { @agrees_on(other, old self) }
+    }
+
+    invariant if (old self).is_scored() { @is_scored() }
+
+    dropped.push(@release_waiting(id))
+  }
+
+  dropped
+}
+
+fn Tree.release_waiting(edit self, id: M.Id) -> EntryOf<M> {
+  proved require @status(id) is :waiting
+  claim @root == old @root and @has_paths_of(old self) and @status(id) is :unknown
+  claim every other: M.Id { other == id or @agrees_on(other, old self) }
+
+  entry = @entries.remove(id)
+  if @entries.has_children(id) { @missing.add(id) }
+  if not @entries.has_children(entry.parent) { @missing.swap_remove(entry.parent) }
+  entry
+}
+
 pub fn Tree.forget_closed(edit self, keep: Size) { @closed.forget(keep) }
 
-fn Tree.drop_subtree(edit self, id: M.Id, outcome: Outcome) -> List<M.Id> {
-  claim @knows_all_of(old self)
+fn discard_children<M: Machine>(
+  edit entries: PoolOf<M>,
+  edit ranking: RankingOf<M>,
+  edit closed: Closed<M.Id>,
+  parent: M.Id,
+) -> List<M.Id> {
+  proved require not entries.has(parent)
+  claim every id: M.Id {
+    result.has(id)
+      == ((old entries).get(id) is some(entry)
+        and (entry.parent == parent or result.has(entry.parent)))
+  }
 
-  ids = @entries.subtree(id)
-  for member in ids {
-    invariant @knows_all_of(old self)
+  claim entries.arrivals == old entries.arrivals
+  claim every id: M.Id {
+    if result.has(id) {
+      not entries.has(id) and not ranking.has(id) and closed.get(id) == :discarded
+    } else {
+      entries.agrees_on(id, old entries)
+        and ranking.agrees_on(id, old ranking)
+        and closed.get(id) == (old closed).get(id)
+    }
+  }
 
-    _ = @entries.remove(member)
-    @ranking.remove(member)
-    @closed.add(member, outcome)
+  var discarded = List<M.Id>()
+  children = entries.children(parent)
+  for at, child in children {
+    invariant entries.arrivals == old entries.arrivals
+    invariant every id: M.Id {
+      discarded.has(id)
+        == ((old entries).get(id) is some(entry)
+          and (children[..at].has(id) or discarded.has(entry.parent)))
+    }
+
+    invariant every id: M.Id {
+      if discarded.has(id) {
+        not entries.has(id) and not ranking.has(id) and closed.get(id) == :discarded
+      } else {
+        entries.agrees_on(id, old entries)
+          and ranking.agrees_on(id, old ranking)
+          and closed.get(id) == (old closed).get(id)
+      }
+    }
+
+    discarded.append(drop_subtree<M>(edit entries, edit ranking, edit closed, child, :discarded))
+  }
+
+  discarded
+}
+
+fn drop_subtree<M: Machine>(
+  edit entries: PoolOf<M>,
+  edit ranking: RankingOf<M>,
+  edit closed: Closed<M.Id>,
+  top: M.Id,
+  outcome: Outcome,
+) -> List<M.Id> {
+  proved require entries.has(top)
+  claim (old entries).is_subtree(result, top)
+  claim every id: M.Id {
+    result.has(id)
+      == ((old entries).get(id) is some(entry) and (id == top or result.has(entry.parent)))
+  }
+
+  claim entries.arrivals == old entries.arrivals and entries.size() < (old entries).size()
+  claim every id: M.Id {
+    if result.has(id) {
+      not entries.has(id) and not ranking.has(id) and closed.get(id) == outcome
+    } else {
+      entries.agrees_on(id, old entries)
+        and ranking.agrees_on(id, old ranking)
+        and closed.get(id) == (old closed).get(id)
+    }
+  }
+
+  ids = entries.subtree(top)
+  for at, member in ids {
+    invariant entries.arrivals == old entries.arrivals
+      and entries.size() == (old entries).size() - at
+    invariant every id: M.Id {
+      if ids[..at].has(id) {
+        not entries.has(id) and not ranking.has(id) and closed.get(id) == outcome
+      } else {
+        entries.agrees_on(id, old entries)
+          and ranking.agrees_on(id, old ranking)
+          and closed.get(id) == (old closed).get(id)
+      }
+    }
+
+    _ = entries.remove(member)
+    ranking.remove(member)
+    closed.add(member, outcome)
   }
 
   ids
 }
+
+// Each ranked entry's score is what the machine makes of its parent's.
+spec fn extend_scores<M: Machine>(entries: PoolOf<M>, ranking: RankingOf<M>) -> Bool {
+  every id: M.Id {
+    if ranking.has(id) and entries.get(id) is some(entry) {
+      ranking.score(entry.parent) is some(score) and ranking.score(id) == M.score(score, entry.body)
+    }
+  }
+}
+
+// Each ranked entry's path is its parent's, followed by the entry. So none is in a cycle.
+spec fn extend_paths<Id: Key + Copy + Owned, Body: Equal + Copy + Owned, Score: Key + Ordered + Copy + Owned>(
+  entries: Pool<Id, Body>,
+  ranking: Ranking<Id, Score>,
+  paths: Paths<Id, Body>,
+) -> Bool {
+  every id: Id {
+    if ranking.has(id) and entries.get(id) is some(entry) {
+      identical(path_in(paths, id), path_in(paths, entry.parent) + [entry])
+    }
+  }
+}
+
+// No entry is ranked by another's arrival number, or by one that's still to be given out.
+spec fn share_arrivals<Id: Key + Copy + Owned, Body: Equal + Copy + Owned, Score: Key + Ordered + Copy + Owned>(
+  entries: Pool<Id, Body>,
+  ranking: Ranking<Id, Score>,
+) -> Bool {
+  every id: Id {
+    if ranking.arrival(id) is some(arrival) {
+      arrival <= entries.arrivals
+        and every other: Id { other == id or entries.arrival(other) != arrival }
+    }
+  }
+}
+
+spec fn path_in<Id: Key, Body>(paths: Paths<Id, Body>, id: Id) -> [Entry<Id, Body>] {
+  paths.get(id) else []
+}
+
+pub spec fn Tree.is_scored(self) -> Bool { extend_scores<M>(@entries, @ranking) }
+
+// The entries that lead from the first root to one that's ranked.
+pub spec fn Tree.path(self, id: M.Id) -> [EntryOf<M>] { path_in(@paths, id) }
+
+pub spec fn Tree.agrees_on(self, id: M.Id, other: Tree<M>) -> Bool {
+  @entries.agrees_on(id, other.entries)
+    and @ranking.agrees_on(id, other.ranking)
+    and @closed.get(id) == other.closed.get(id)
+}
+
+// Whether the root is the same, and all that was ranked still is, with the same score and path.
+pub spec fn Tree.keeps_ranked(self, earlier: Tree<M>) -> Bool {
+  @root == earlier.root and every id: M.Id {
+    if earlier.is_ranked(id) {
+      @agrees_on(id, earlier) and identical(@path(id), earlier.path(id))
+    }
+  }
+}
+
+// Whether this holds one more entry, and has dropped none.
+pub spec fn Tree.has_kept(self, added: EntryOf<M>, earlier: Tree<M>) -> Bool {
+  identical(@entry(added.id), some(added))
+    and identical(@closed, earlier.closed)
+    and every id: M.Id { id == added.id or identical(@entry(id), earlier.entry(id)) }
+}
+
+// Whether this has dropped a new entry and some of its descendants, and nothing else.
+pub spec fn Tree.has_dropped(
+  self,
+  added: EntryOf<M>,
+  ids: [M.Id],
+  outcome: Outcome,
+  earlier: Tree<M>,
+) -> Bool {
+  ids.has(added.id) and every id: M.Id {
+    if ids.has(id) {
+      @status(id) == outcome
+        and (id == added.id or earlier.entry(id) is some(held) and ids.has(held.parent))
+    } else {
+      @agrees_on(id, earlier)
+    }
+  }
+}
+
+// Whether this is the root or one of its descendants.
+pub spec fn Tree.is_ranked(self, id: M.Id) -> Bool { @ranking.has(id) }
+
+pub spec fn Tree.has_paths_of(self, other: Tree<M>) -> Bool { identical(@paths, other.paths) }
+
+pub spec fn Tree.held_count(self) -> Int { @entries.size() }
 
 // Whether an entry can be chosen, and no other that can has a better score.
 pub spec fn Tree.is_best(self, id: M.Id) -> Bool { @ranking.is_best(id) }
