@@ -9,7 +9,7 @@ import ./core/branch { Branch }
 import ./core/change { Draft }
 import ./core/machine
 import ./core/status as statuses
-import ./core/tree { Tree }
+import ./core/tree { Tree, path_in }
 
 pub trait Machine = machine.Machine
 pub type Entry<Id, Body> = machine.Entry<Id, Body>
@@ -46,6 +46,22 @@ NotFinal<Id, Item, Reason> is Shown {
 }
 
 pub type Follower<M: Machine> { tree: Tree<M>, branch: Branch<M> }
+  // The history that the state is a replay of is the tree's path to the tip, and its entries after
+  // the root are the very ones that the tree holds.
+  claim @branch.root == @tree.root
+  claim identical(
+    path_in(@tree.paths, @tree.root),
+    @branch.history[..@branch.history.size - @branch.steps.size],
+  )
+  claim every i in @branch.history.size - @branch.steps.size..@branch.history.size {
+    entry = @branch.history[i]
+    @tree.ranking.has(entry.id)
+      and identical(@tree.entries.get(entry.id), some(entry))
+      and identical(path_in(@tree.paths, entry.id), @branch.history[..i + 1])
+  }
+  claim every pub method {
+    if (old self).is_scored() { @is_scored() }
+  }
   claim every pub method {
     if (old self).is_on_best() { @is_on_best() }
   }
@@ -58,7 +74,9 @@ pub type Follower<M: Machine> { tree: Tree<M>, branch: Branch<M> }
 // Starts from an entry that's final, given the state and the score after it. That may be the start
 // of the log, or a snapshot.
 pub fn Follower.new(take state: M, root: M.Id, take score: M.Score) -> Follower<M> {
-  claim result.is_on_best()
+  claim result.is_on_best() and result.is_scored() and result.score() == old score
+  claim result.history().is_empty()
+    and every id: M.Id { id == root or result.status(id) is :unknown }
   claim result.is_replay() and identical(result.state(), old state) and result.tip() == root
 
   Follower { tree: Tree<M>.new(root, score), branch: Branch.new(state, root) }
@@ -79,7 +97,14 @@ pub fn Follower.score(self) -> M.Score {
 }
 
 // The entries of the chosen branch that aren't final, oldest first.
-pub fn Follower.chosen(self) -> List<M.Id> { @branch.ids() }
+pub fn Follower.chosen(self) -> List<M.Id> {
+  // These are the entries that the state is a replay of, after the final ones.
+  claim @finals().size + result.size == @history().size
+  claim every i, id in result { identical(@entry(id), some(@history()[@finals().size + i])) }
+  claim every id: M.Id { result.has(id) == (@status(id) is :chosen) }
+
+  @branch.ids()
+}
 
 pub fn Follower.status(self, id: M.Id) -> Status {
   status = @tree.status(id)
@@ -157,11 +182,12 @@ pub fn Follower.finalize(edit self, id: M.Id) -> Change<M.Id, M.Item, M.Failure>
   }
 
   while @branch.root != id {
-    invariant @branch.keeps_finals(old @branch)
+    invariant @branch.keeps_finals(old @branch) and @branch.has(id)
+    invariant if (old self).is_replay() { @is_replay() }
+    invariant if (old self).is_scored() { @is_scored() }
+    decreases @branch.steps.size
 
-    @branch.advance_root()
-    report.finalized.push(@branch.root)
-    report.discarded.append(@tree.advance_root(@branch.root))
+    @advance_root(edit report)
   }
 
   @choose(incumbent, edit report)
@@ -182,56 +208,139 @@ pub fn Follower.drop_waiting(
 // the rest become unknown. The latest final entry is always remembered.
 pub fn Follower.forget_old_ids(edit self, keep: Size) { @tree.forget_closed(keep) }
 
+// Makes the oldest chosen entry final, and discards its rivals.
+fn Follower.advance_root(edit self, edit report: Draft<M.Id, M.Item, M.Failure>) {
+  proved require @branch.steps.size > 0
+  claim identical(@branch.history, old @branch.history)
+    and @branch.steps.size == old @branch.steps.size - 1
+  claim @branch.keeps_finals(old @branch)
+  claim if (old self).is_replay() { @is_replay() }
+  claim if (old self).is_scored() { @is_scored() }
+
+  @branch.advance_root()
+  report.finalized.push(@branch.root)
+  discarded = @tree.advance_root(@branch.root)
+  prove every i in @branch.final_count() - 1..@branch.history.size {
+    not discarded.has(@branch.history[i].id)
+  }
+
+  report.discarded.append(discarded)
+}
+
 // Tries the branches from the best down, until one applies. Each failure drops an entry, and the
 // root can't fail.
 fn Follower.choose(edit self, take incumbent: M.Id, edit report: Draft<M.Id, M.Item, M.Failure>) {
   claim @is_on_best()
   claim @tree.knows_all_of(old @tree)
   claim if (old self).is_replay() { @is_replay() }
+  claim if (old self).is_scored() { @is_scored() }
   claim @branch.has_same_finals(old @branch)
   claim if @tree.is_best(incumbent) { @tip() == incumbent }
 
-  while not @move_to(@tree.best(incumbent), edit report) {}
+  while not @move_to(@tree.best(incumbent), edit report) {
+    decreases @tree.held_count()
+  }
 }
 
 // Makes the target the tip. If an entry on the way fails, this rules it out, stops at its parent
 // and returns false.
 fn Follower.move_to(edit self, target: M.Id, edit report: Draft<M.Id, M.Item, M.Failure>) -> Bool {
-  claim if result { @tip() == target and identical(@tree, old @tree) }
+  proved require @tree.is_ranked(target)
+  claim if result {
+    @tip() == target and identical(@tree, old @tree)
+  } else {
+    @tree.held_count() < (old @tree).held_count()
+  }
+
   claim @tree.knows_all_of(old @tree)
   claim if (old self).is_replay() { @is_replay() }
+  claim if (old self).is_scored() { @is_scored() }
   claim @branch.has_same_finals(old @branch)
 
   var fork = copy target, path = List<M.Id>()
   while not @branch.has(fork) {
-    invariant target == (path.first() else fork)
+    invariant target == (path.first() else fork) and @tree.is_ranked(fork)
+    invariant every i in 0..path.size {
+      @tree.is_ranked(path[i]) and @tree.entry(path[i])?.parent == (path.get(i + 1) else fork)
+    }
+
+    decreases @tree.path(fork).size
 
     path.push(fork)
     fork = @tree.held(fork).parent
   }
 
   while @tip() != fork {
+    invariant @branch.has(fork)
+      and @branch.has_same_finals(old @branch)
+      and identical(@tree, old @tree)
     invariant if (old self).is_replay() { @is_replay() }
+    decreases @branch.steps.size
 
-    report.note_unwound(@tip(), M.items(@tree.held(@tip()).body))
-    @branch.unwind()
+    @unwind(edit report)
   }
 
   for at, id in reverse path {
     invariant @tip() == (path.get(at) else fork) and identical(@tree, old @tree)
+    invariant @branch.has_same_finals(old @branch)
+    invariant if (old self).is_replay() { @is_replay() }
 
-    entry = @tree.held(id)
-    @branch.apply(entry) catch reason {
-      report.rejected.push(Rejection { id, reason })
-      report.ruled_out.append(@tree.rule_out(id))
-      return false
-    }
-
-    report.note_applied(id, M.items(entry.body))
+    if not @apply(id, edit report) { return false }
   }
 
   true
 }
+
+fn Follower.unwind(edit self, edit report: Draft<M.Id, M.Item, M.Failure>) {
+  proved require @branch.steps.size > 0
+  claim identical(@branch.history, (old @branch.history)[..old @branch.history.size - 1])
+  claim @branch.has_same_finals(old @branch) and identical(@tree, old @tree)
+  claim if (old self).is_replay() { @is_replay() }
+
+  report.note_unwound(@tip(), M.items(@tree.held(@tip()).body))
+  @branch.unwind()
+}
+
+// Applies a child of the tip. If it fails, this rules it out and returns false.
+fn Follower.apply(edit self, id: M.Id, edit report: Draft<M.Id, M.Item, M.Failure>) -> Bool {
+  proved require @tree.entry(id)?.parent == @tip()
+  claim if result {
+    @tip() == id and identical(@tree, old @tree)
+  } else {
+    @tree.held_count() < (old @tree).held_count()
+  }
+
+  claim @tree.knows_all_of(old @tree)
+  claim @branch.has_same_finals(old @branch)
+  claim if (old self).is_replay() { @is_replay() }
+  claim if (old self).is_scored() { @is_scored() }
+
+  entry = @tree.held(id)
+  prove @tree.is_ranked(@tip()) and identical(@tree.path(@tip()), @branch.history)
+  prove identical(@tree.path(id), @branch.history + [entry]) and not @branch.has(id)
+  @branch.apply(entry) catch reason {
+    report.rejected.push(Rejection { id, reason })
+    ruled_out = @tree.rule_out(id)
+    prove every i in @branch.final_count()..@branch.history.size {
+      not ruled_out.has(@branch.history[i].id)
+    }
+
+    report.ruled_out.append(ruled_out)
+    return false
+  }
+
+  report.note_applied(id, M.items(entry.body))
+  true
+}
+
+// The entries that lead from the first root to the tip, which the state is a replay of.
+pub spec fn Follower.history(self) -> [Entry<M.Id, M.Body>] { @branch.history }
+
+// Those of them that are final.
+pub spec fn Follower.finals(self) -> [Entry<M.Id, M.Body>] { @history()[..@branch.final_count()] }
+
+// Whether each entry in the running has the score that the machine makes of its parent's.
+pub spec fn Follower.is_scored(self) -> Bool { @tree.is_scored() }
 
 // Whether the tip scores as well as any entry that hasn't been dropped and isn't waiting.
 pub spec fn Follower.is_on_best(self) -> Bool { @tree.is_best(@tip()) }

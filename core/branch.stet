@@ -3,25 +3,45 @@
 import ./machine { EntryOf, Machine, attempt, is_reversible, replay, undone }
 
 // An entry that's applied, and what it takes to unwind it.
-type Step<M: Machine> { id: M.Id, journal: List<M.Undo> }
+pub type Step<M: Machine> { id: M.Id, journal: List<M.Undo> }
 
 // The steps lead from the root to the tip. The root itself can't be unwound.
 pub type Branch<M: Machine> {
   pub readonly state: M,
   pub readonly root: M.Id,
-  steps: Deque<Step<M>>,
+  pub readonly steps: Deque<Step<M>>,
   applied: Set<M.Id>,
   // The state and the root that the branch began with, and all its entries since, even final ones.
-  start: ProofOnly<M>,
+  pub readonly start: ProofOnly<M>,
   first_root: ProofOnly<M.Id>,
-  history: ProofOnly<List<EntryOf<M>>>,
+  pub readonly history: ProofOnly<List<EntryOf<M>>>,
 }
+  // Each entry of the history is a child of the one before.
+  claim @history.size == 0 or @history[0].parent == @first_root
+  claim every i in 1..@history.size { @history[i].parent == @history[i - 1].id }
+  // There's a step for each entry after the root, and no other undo records are kept.
+  claim @steps.size <= @history.size
+  claim if @steps.size == @history.size {
+    @root == @first_root
+  } else {
+    @root == @history[@history.size - @steps.size - 1].id
+  }
+  claim every i in 0..@steps.size { @steps[i].id == @history[@history.size - @steps.size + i].id }
+  // `applied` has just their ids.
+  claim every i in @history.size - @steps.size..@history.size { @applied.has(@history[i].id) }
+  claim every id in @applied {
+    any i in @history.size - @steps.size..@history.size { @history[i].id == id }
+  }
+  claim every j in @history.size - @steps.size..@history.size {
+    every i in @history.size - @steps.size..j { @history[i].id != @history[j].id }
+  }
   claim every pub method {
     if (old self).is_replay() { @is_replay() }
   }
 
 pub fn Branch.new(take state: M, take root: M.Id) -> Branch<M> {
   claim result.is_replay() and identical(result.state, old state) and result.tip() == old root
+  claim result.history.size == 0 and identical(result.start, old state)
 
   Branch {
     start: proof_only(state),
@@ -35,9 +55,7 @@ pub fn Branch.new(take state: M, take root: M.Id) -> Branch<M> {
 }
 
 pub fn Branch.tip(self) -> M.Id {
-  claim if @is_replay() {
-    if @history.last() is some(last) { result == last.id } else { result == @first_root }
-  }
+  claim if @history.last() is some(last) { result == last.id } else { result == @first_root }
 
   if @steps.last() is some(step) { step.id } else { @root }
 }
@@ -45,11 +63,16 @@ pub fn Branch.tip(self) -> M.Id {
 pub fn Branch.has(self, id: M.Id) -> Bool { id == @root or @applied.has(id) }
 
 // The entries after the root, oldest first.
-pub fn Branch.ids(self) -> List<M.Id> { @steps.map(step => step.id) }
+pub fn Branch.ids(self) -> List<M.Id> {
+  claim result == @history[@final_count()..].map(entry => entry.id)
+
+  @steps.map(step => step.id)
+}
 
 // Applies a child of the tip. If it fails, nothing has changed.
 pub fn Branch.apply(edit self, entry: EntryOf<M>) fails M.Failure {
-  require entry.parent == @tip()
+  require entry.parent == @tip() and not @has(entry.id)
+  claim identical(@history, if succeeds { old @history + [entry] } else { old @history })
   claim if succeeds { @tip() == entry.id }
   claim @has_same_finals(old self)
 
@@ -66,19 +89,23 @@ pub fn Branch.apply(edit self, entry: EntryOf<M>) fails M.Failure {
 
 // Takes the tip off the branch.
 pub fn Branch.unwind(edit self) {
+  require @steps.size > 0
+  claim identical(@history, (old @history)[..old @history.size - 1])
   claim @has_same_finals(old self)
 
-  step = @steps.pop_back() else panic("the root is never unwound")
+  step = @steps.pop_back() else never
   @applied.swap_remove(step.id)
   roll_back(edit @state, step.journal)
-  @history = proof_only(@history[..max(0, @history.size - 1)])
+  @history = proof_only(@history[..@history.size - 1])
 }
 
 // Makes the root's child the root, and drops its undo records.
 pub fn Branch.advance_root(edit self) {
+  require @steps.size > 0
+  claim identical(@history, old @history) and @final_count() == (old self).final_count() + 1
   claim @keeps_finals(old self)
 
-  step = @steps.pop_front() else panic("the root never passes the tip")
+  step = @steps.pop_front() else never
   @applied.swap_remove(step.id)
   @root = step.id
 }
@@ -94,13 +121,12 @@ fn roll_back<M: Machine>(edit state: M, take journal: List<M.Undo>) {
   }
 }
 
-// Whether the history is the path to the tip, and the state is a replay of it. The second part asks
-// nothing of a machine whose `undo` is wrong.
+// Whether the state is a replay of the history. That asks nothing of a machine whose `undo` is
+// wrong.
 pub spec fn Branch.is_replay(self) -> Bool {
-  @is_chain()
-    and if is_reversible<M>() {
-      identical(replay(@start, @history), some(@state)) and @has_true_journals()
-    }
+  if is_reversible<M>() {
+    identical(replay(@start, @history), some(@state)) and @has_true_journals()
+  }
 }
 
 // Whether this began as an earlier branch did, and all that was final there is still applied and
@@ -109,33 +135,22 @@ pub spec fn Branch.keeps_finals(self, earlier: Branch<M>) -> Bool {
   count = earlier.final_count()
   identical(@start, earlier.start)
     and @first_root == earlier.first_root
-    and if count >= 0 {
-      count <= @final_count() and identical(@history[..count], earlier.history[..count])
-    }
+    and count <= @final_count()
+    and identical(@history[..count], earlier.history[..count])
 }
 
 // The same, and nothing more has become final.
 pub spec fn Branch.has_same_finals(self, earlier: Branch<M>) -> Bool {
-  @keeps_finals(earlier) and @root == earlier.root
-}
-
-// Each entry of the history is a child of the one before, and the steps are those after the root.
-spec fn Branch.is_chain(self) -> Bool {
-  settled = @final_count()
-  settled >= 0
-    and (if settled == 0 { @root == @first_root } else { @root == @history[settled - 1].id })
-    and (@history.size == 0 or @history[0].parent == @first_root)
-    and (every i in 1..@history.size { @history[i].parent == @history[i - 1].id })
-    and every i in 0..@steps.size { @steps[i].id == @history[settled + i].id }
+  @keeps_finals(earlier) and @root == earlier.root and @final_count() == earlier.final_count()
 }
 
 // Each step's journal is the one that its entry writes in a replay.
 spec fn Branch.has_true_journals(self) -> Bool {
   settled = @final_count()
-  settled >= 0 and every i in 0..@steps.size {
+  every i in 0..@steps.size {
     replay(@start, @history[..settled + i]) is some(before)
       and identical(@steps[i].journal, attempt(before, @history[settled + i].body).journal)
   }
 }
 
-spec fn Branch.final_count(self) -> Int { @history.size - @steps.size }
+pub spec fn Branch.final_count(self) -> Int { @history.size - @steps.size }

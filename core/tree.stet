@@ -6,22 +6,22 @@ import ./pool { Pool }
 import ./ranking { Ranking }
 import ./status { Status }
 
-type PoolOf<M: Machine> = Pool<M.Id, M.Body>
-type RankingOf<M: Machine> = Ranking<M.Id, M.Score>
+pub type PoolOf<M: Machine> = Pool<M.Id, M.Body>
+pub type RankingOf<M: Machine> = Ranking<M.Id, M.Score>
 
 // For each entry that's ranked, the entries that lead to it from the first root.
-type Paths<Id: Key, Body> = ProofOnly<SpecMap<Id, ProofOnly<List<Entry<Id, Body>>>>>
+pub type Paths<Id: Key, Body> = ProofOnly<SpecMap<Id, ProofOnly<List<Entry<Id, Body>>>>>
 
 pub type Tree<M: Machine> {
   // The latest final entry. Only its id and its score are kept.
   pub readonly root: M.Id,
-  entries: PoolOf<M>,
+  pub readonly entries: PoolOf<M>,
   // The parents that entries name, and that haven't arrived.
   missing: Set<M.Id>,
   // The root and its descendants. An entry that's held and isn't ranked is waiting.
-  ranking: RankingOf<M>,
+  pub readonly ranking: RankingOf<M>,
   closed: Closed<M.Id>,
-  paths: Paths<M.Id, M.Body>,
+  pub readonly paths: Paths<M.Id, M.Body>,
 }
   claim @ranking.has(@root) and not @entries.has(@root) and @closed.get(@root) is none
   claim every id: M.Id {
@@ -317,7 +317,11 @@ fn Tree.release_waiting(edit self, id: M.Id) -> EntryOf<M> {
   entry
 }
 
-pub fn Tree.forget_closed(edit self, keep: Size) { @closed.forget(keep) }
+pub fn Tree.forget_closed(edit self, keep: Size) {
+  claim identical(self, Tree { ..old self, closed: @closed }) and @closed_count() <= keep
+
+  @closed.forget(keep)
+}
 
 fn discard_children<M: Machine>(
   edit entries: PoolOf<M>,
@@ -451,7 +455,7 @@ spec fn share_arrivals<Id: Key + Copy + Owned, Body: Equal + Copy + Owned, Score
   }
 }
 
-spec fn path_in<Id: Key, Body>(paths: Paths<Id, Body>, id: Id) -> [Entry<Id, Body>] {
+pub spec fn path_in<Id: Key, Body>(paths: Paths<Id, Body>, id: Id) -> [Entry<Id, Body>] {
   paths.get(id) else []
 }
 
@@ -517,3 +521,5 @@ pub spec fn Tree.knows(self, id: M.Id) -> Bool {
 pub spec fn Tree.knows_all_of(self, earlier: Tree<M>) -> Bool {
   every id: M.Id { @knows(id) or not earlier.knows(id) }
 }
+
+pub spec fn Tree.closed_count(self) -> Int { @closed.size() }
