@@ -257,19 +257,7 @@ fn Follower.move_to(edit self, target: M.Id, edit report: Draft<M.Id, M.Item, M.
   claim if (old self).is_scored() { @is_scored() }
   claim @branch.has_same_finals(old @branch)
 
-  var fork = copy target, path = List<M.Id>()
-  while not @branch.has(fork) {
-    invariant target == (path.first() else fork) and @tree.is_ranked(fork)
-    invariant every i in 0..path.size {
-      @tree.is_ranked(path[i]) and @tree.entry(path[i])?.parent == (path.get(i + 1) else fork)
-    }
-
-    decreases @tree.path(fork).size
-
-    path.push(fork)
-    fork = @tree.held(fork).parent
-  }
-
+  (fork, path) = @route_to(target)
   while @tip() != fork {
     invariant @branch.has(fork)
       and @branch.has_same_finals(old @branch)
@@ -291,6 +279,31 @@ fn Follower.move_to(edit self, target: M.Id, edit report: Draft<M.Id, M.Item, M.
   true
 }
 
+// Returns where an entry's branch leaves the chosen one, and its entries after that, newest first.
+fn Follower.route_to(self, target: M.Id) -> (M.Id, List<M.Id>) {
+  proved require @tree.is_ranked(target)
+  claim @branch.has(result.0) and @leads_from(result.0, result.1, target)
+  claim never panics
+  claim terminates
+
+  var fork = copy target, path = List<M.Id>()
+  while not @branch.has(fork) {
+    invariant @tree.is_ranked(fork) and @leads_from(fork, path, target)
+    decreases @tree.path(fork).size
+
+    path.push(fork)
+    fork = @tree.held(fork).parent
+  }
+
+  (fork, path)
+}
+
+spec fn Follower.leads_from(self, fork: M.Id, path: [M.Id], target: M.Id) -> Bool {
+  target == (path.first() else fork)
+    and every i in 0..path.size { @tree.entry(path[i])?.parent == (path.get(i + 1) else fork) }
+}
+
+// Takes the tip off the chosen branch.
 fn Follower.unwind(edit self, edit report: Draft<M.Id, M.Item, M.Failure>) {
   proved require @branch.steps.size > 0
   claim identical(@branch.history, (old @branch.history)[..old @branch.history.size - 1])

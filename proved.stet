@@ -2,7 +2,8 @@
 // proved for the types that it's given, so this gives it a machine.
 
 import ./core/machine { is_reversible }
-import ./forkchoice { Change, Entry, Follower, Machine }
+import ./core/pool { too_many_arrivals }
+import ./forkchoice { Entry, Follower, Machine }
 
 // A dial that each entry turns twice. The order of the turns matters, and either can fail.
 pub data Dial { position: u8 }
@@ -29,9 +30,13 @@ fn Dial.turn(edit self, amount: u8, edit journal: List<u8>) {
   @position = @position / 2 +% amount
 }
 
-pub type Call = add(Entry<Int, Turns>) | finalize(Int) | drop_waiting(Int) | forget_old_ids(Size)
+pub type Call<Id, Body> =
+  | add(Entry<Id, Body>)
+  | finalize(Id)
+  | drop_waiting(Id)
+  | forget_old_ids(Size)
 
-pub fn make_call(edit follower: Follower<Dial>, call: Call) {
+pub fn make_call(edit follower: Follower<Dial>, call: Call<Int, Turns>) {
   match call {
     :add(entry) => _ = follower.add(entry) catch _ { return }
     :finalize(id) => _ = follower.finalize(id) catch _ { return }
@@ -44,3 +49,29 @@ pub fn start(dial: Dial) -> Follower<Dial> { Follower.new(dial, 0, 0) }
 
 // The claims about replaying only cover a machine whose `undo` is right, and this one's is.
 pub proof fn dial_is_reversible() { claim is_reversible<Dial>() }
+
+// Whatever entries a follower has been given, and however they're linked, every call returns.
+//
+// Nothing calls this, so it's proved for a stand-in machine, whose members are only known to
+// return.
+pub fn every_call_returns<M: Machine>(edit follower: Follower<M>, call: Call<M.Id, M.Body>) {
+  claim never panics except [too_many_arrivals]
+  claim terminates
+
+  match call {
+    :add(entry) => _ = follower.add(entry) catch _ { return }
+    :finalize(id) => _ = follower.finalize(id) catch _ { return }
+    :drop_waiting(id) => _ = follower.drop_waiting(entry => entry.id == id)
+    :forget_old_ids(keep) => follower.forget_old_ids(keep)
+  }
+}
+
+// So does starting one, and asking it anything.
+pub fn every_question_returns<M: Machine>(follower: Follower<M>, id: M.Id) {
+  claim never panics
+  claim terminates
+
+  _ = Follower<M>.new(follower.state(), follower.tip(), follower.score())
+  _ = (follower.last_final(), follower.chosen(), follower.missing(), follower.waiting_count())
+  _ = (follower.status(id), follower.entry(id))
+}

@@ -89,11 +89,10 @@ pub fn Branch.apply(edit self, entry: EntryOf<M>) fails M.Failure {
 
 // Takes the tip off the branch.
 pub fn Branch.unwind(edit self) {
-  require @steps.size > 0
   claim identical(@history, (old @history)[..old @history.size - 1])
   claim @has_same_finals(old self)
 
-  step = @steps.pop_back() else never
+  step = @steps.pop_back() else panic("the root is never unwound")
   @applied.swap_remove(step.id)
   roll_back(edit @state, step.journal)
   @history = proof_only(@history[..@history.size - 1])
@@ -101,11 +100,10 @@ pub fn Branch.unwind(edit self) {
 
 // Makes the root's child the root, and drops its undo records.
 pub fn Branch.advance_root(edit self) {
-  require @steps.size > 0
   claim identical(@history, old @history) and @final_count() == (old self).final_count() + 1
   claim @keeps_finals(old self)
 
-  step = @steps.pop_front() else never
+  step = @steps.pop_front() else panic("the root never passes the tip")
   @applied.swap_remove(step.id)
   @root = step.id
 }

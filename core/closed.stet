@@ -31,16 +31,17 @@ pub fn Closed.forget(edit self, keep: Size) {
   claim @size() == min((old self).size(), keep)
   claim every id: Id { @get(id) is none or @get(id) == (old self).get(id) }
 
-  while @order.size > keep {
+  spec var before = @order.items()
+  while @order.size > keep and @order.pop_front() is some(oldest) {
+    invariant before == @order.items()
     invariant min((old self).size(), keep) <= @size() <= (old self).size()
     invariant every id: Id { @get(id) is none or @get(id) == (old self).get(id) }
     decreases @order.size
 
-    spec before = @order.items()
-    oldest = @order.pop_front() else never
     proof distinct_without(before, 0, id => id)
     prove @order.items() == before.without(0) and oldest == before[0]
     @outcomes.swap_remove(oldest)
+    spec before = @order.items()
   }
 }
 

@@ -2,7 +2,8 @@
 
 import ./machine { Entry }
 
-type Held<Id, Body> { entry: Entry<Id, Body>, arrival: Size }
+// Entries are numbered from 1 as they arrive.
+pub data Held<Id, Body> { entry: Entry<Id, Body>, arrival: Size }
 
 pub type Pool<Id: Key + Copy + Owned, Body: Equal + Copy + Owned> {
   by_id: Map<Id, Held<Id, Body>> = Map(),
@@ -31,8 +32,10 @@ pub fn Pool.has(self, id: Id) -> Bool { @by_id.has(id) }
 
 pub fn Pool.get(self, id: Id) -> read Entry<Id, Body>? { (try @by_id.get(id)).entry }
 
-// Entries are numbered from 1 as they arrive.
-pub fn Pool.arrival(self, id: Id) -> Size? { (try @by_id.get(id)).arrival }
+// Returns an entry that's known to be held.
+pub fn Pool.held(self, id: Id) -> read Held<Id, Body> {
+  @by_id.get(id) else panic("only a held entry is looked up")
+}
 
 pub fn Pool.has_children(self, parent: Id) -> Bool {
   claim result == any id: Id { @is_child(id, parent) }
@@ -63,8 +66,8 @@ pub fn Pool.ids_where(self, matches: fn(Entry<Id, Body>) -> Bool) -> List<Id> {
   ids
 }
 
-pub fn Pool.add(edit self, take entry: Entry<Id, Body>) {
-  require not @has(entry.id)
+internal fn Pool.add(edit self, take entry: Entry<Id, Body>) {
+  proved require not @has(entry.id)
   claim identical(@get(old entry.id), some(old entry))
   claim @arrivals == old @arrivals + 1 and @arrival(old entry.id) == @arrivals
   claim every id: Id { id == old entry.id or @agrees_on(id, old self) }
@@ -76,25 +79,25 @@ pub fn Pool.add(edit self, take entry: Entry<Id, Body>) {
 }
 
 // At a million entries a second, this is 2,000 years away.
-fn too_many_arrivals() -> never { panic("more than 2^56 entries have arrived") }
+pub fn too_many_arrivals() -> never { panic("more than 2^56 entries have arrived") }
 
 // Stops holding an entry. Its children stay listed under its id.
-pub fn Pool.remove(edit self, id: Id) -> Entry<Id, Body> {
-  require @has(id)
+internal fn Pool.remove(edit self, id: Id) -> Entry<Id, Body> {
+  proved require @has(id)
   claim identical((old self).get(id), some(result))
   claim not @has(id) and @size() == (old self).size() - 1 and @arrivals == old @arrivals
   claim every other: Id { other == id or @agrees_on(other, old self) }
 
-  Held { entry, .. } = @by_id.swap_remove(id) else never
-  edit siblings = @by_parent[entry.parent]
+  Held { entry, .. } = @by_id.swap_remove(id) else panic("only a held entry is removed")
+  edit siblings = @by_parent.get(entry.parent) else panic("each entry is listed under its parent")
   siblings.swap_remove(id)
   if siblings.is_empty() { @by_parent.swap_remove(entry.parent) }
   entry
 }
 
 // Returns an entry's id and those of its descendants, with parents before their children.
-pub fn Pool.subtree(self, top: Id) -> List<Id> {
-  require @has(top)
+internal fn Pool.subtree(self, top: Id) -> List<Id> {
+  proved require @has(top)
   claim @is_subtree(result, top)
   claim terminates
   claim never panics
@@ -135,6 +138,10 @@ pub fn Pool.subtree(self, top: Id) -> List<Id> {
 
   ids
 }
+
+pub spec fn Pool.arrival(self, id: Id) -> Int? { (try @by_id.get(id)).arrival }
+
+pub spec fn Pool.ids(self) -> [Id] { @by_id.keys() }
 
 pub spec fn Pool.is_child(self, id: Id, parent: Id) -> Bool {
   @get(id) is some(entry) and entry.parent == parent

@@ -9,7 +9,7 @@ pub type Ranking<Id: Key + Copy + Owned, Score: Key + Ordered + Copy + Owned> {
   ranks: Map<Id, Rank<Score>>,
   by_rank: SortedMap<Rank<Score>, Id>,
 }
-  claim @by_rank.is_valid()
+  claim @by_rank.is_valid() and @by_rank.size == @ranks.size
   claim every id, rank in @ranks { @by_rank.get(rank) == id }
   claim every entry in @by_rank.entries() { @ranks.get(entry.value) == entry.key }
 
@@ -22,12 +22,15 @@ pub fn Ranking.has(self, id: Id) -> Bool { @ranks.has(id) }
 pub fn Ranking.score(self, id: Id) -> Score? { (try @ranks.get(id)).0 }
 
 // No two entries may have the same arrival number.
-pub fn Ranking.add(edit self, id: Id, take score: Score, arrival: Size) {
+internal fn Ranking.add(edit self, id: Id, take score: Score, arrival: Size) {
+  require not @has(id)
+  proved require every other: Id { @arrival(other) != arrival }
+  claim never panics
   claim @score(id) == old score and @arrival(id) == arrival
   claim every other: Id { other == id or @agrees_on(other, old self) }
 
   rank = (score, -arrival)
-  if @ranks.has(id) or @by_rank.has(rank) { panic("an entry or an arrival is ranked twice") }
+  prove if @by_rank.get(rank) is some(other) { @arrival(other) == arrival }
   @ranks[id] = rank
   _ = @by_rank.put(rank, id)
 }
@@ -54,6 +57,8 @@ pub fn Ranking.best(self, incumbent: Id) -> Id? {
 pub spec fn Ranking.is_best(self, id: Id) -> Bool {
   @ranks.get(id) is some(own) and every _, rank in @ranks { rank.0 <= own.0 }
 }
+
+pub spec fn Ranking.ids(self) -> [Id] { @ranks.keys() }
 
 pub spec fn Ranking.arrival(self, id: Id) -> Int? { -(try @ranks.get(id)).1 }
 

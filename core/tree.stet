@@ -2,7 +2,7 @@
 
 import ./closed { Closed, Outcome }
 import ./machine { Entry, EntryOf, Machine }
-import ./pool { Pool }
+import ./pool { Held, Pool }
 import ./ranking { Ranking }
 import ./status { Status }
 
@@ -87,7 +87,10 @@ pub fn Tree.held(self, id: M.Id) -> read EntryOf<M> {
 pub fn Tree.missing_parents(self) -> List<M.Id> { @missing.keys() }
 
 // The root is the only entry that's ranked and isn't held.
-pub fn Tree.waiting_count(self) -> Size { @entries.size() - (@ranking.size() - 1) }
+pub fn Tree.waiting_count(self) -> Size {
+  proof pigeonhole(@ranking.ids(), id => id, @entries.ids() + [@root])
+  @entries.size() - (@ranking.size() - 1)
+}
 
 pub fn Tree.score(self, id: M.Id) -> M.Score? { @ranking.score(id) }
 
@@ -213,13 +216,36 @@ fn connect<M: Machine>(
     invariant extend_paths(entries, ranking, paths), share_arrivals(entries, ranking)
     invariant if extend_scores<M>(entries, old ranking) { extend_scores<M>(entries, ranking) }
 
-    entry = entries.get(id) else never
-    arrival = entries.arrival(id) else never
-    prove ranking.has(entry.parent) and not ranking.has(id)
-    parent_score = ranking.score(entry.parent) else never
-    ranking.add(id, M.score(parent_score, entry.body), arrival)
-    paths = proof_only(paths.with_entry(id, path_in(paths, entry.parent) + [entry]))
+    prove entries.get(id) is some(entry) and ranking.has(entry.parent) and not ranking.has(id)
+    rank<M>(entries, edit ranking, edit paths, id)
   }
+}
+
+// Ranks one entry, whose parent is ranked.
+fn rank<M: Machine>(
+  entries: PoolOf<M>,
+  edit ranking: RankingOf<M>,
+  edit paths: Paths<M.Id, M.Body>,
+  id: M.Id,
+) {
+  proved require entries.get(id) is some(entry)
+    and ranking.has(entry.parent)
+    and not ranking.has(id)
+  proved require extend_paths(entries, ranking, paths), share_arrivals(entries, ranking)
+  claim ranking.has(id)
+  claim every other: M.Id {
+    other == id
+      or ranking.agrees_on(other, old ranking)
+        and identical(path_in(paths, other), path_in(old paths, other))
+  }
+
+  claim extend_paths(entries, ranking, paths), share_arrivals(entries, ranking)
+  claim if extend_scores<M>(entries, old ranking) { extend_scores<M>(entries, ranking) }
+
+  Held { entry, arrival } = entries.held(id)
+  parent_score = ranking.score(entry.parent) else panic("a parent is ranked before its children")
+  ranking.add(id, M.score(parent_score, entry.body), arrival)
+  paths = proof_only(paths.with_entry(id, path_in(paths, entry.parent) + [entry]))
 }
 
 // Drops an entry that failed and its descendants, and returns their ids.
@@ -437,7 +463,8 @@ spec fn extend_paths<Id: Key + Copy + Owned, Body: Equal + Copy + Owned, Score: 
 ) -> Bool {
   every id: Id {
     if ranking.has(id) and entries.get(id) is some(entry) {
-      identical(path_in(paths, id), path_in(paths, entry.parent) + [entry])
+      ranking.has(entry.parent)
+        and identical(path_in(paths, id), path_in(paths, entry.parent) + [entry])
     }
   }
 }
