@@ -7,9 +7,11 @@ pub module
 
 import ./core/branch { Branch }
 import ./core/change { Draft }
-import ./core/machine
+import ./core/machine { is_reversible, replay }
 import ./core/status as statuses
 import ./core/tree { Tree, path_in }
+
+part proofs/follower
 
 pub trait Machine = machine.Machine
 pub type Entry<Id, Body> = machine.Entry<Id, Body>
@@ -112,11 +114,32 @@ pub fn Follower.status(self, id: M.Id) -> Status {
 }
 
 // Returns an entry that's waiting, chosen or a rival. The others aren't kept.
-pub fn Follower.entry(self, id: M.Id) -> read Entry<M.Id, M.Body>? { @tree.entry(id) }
+pub fn Follower.entry(self, id: M.Id) -> read Entry<M.Id, M.Body>? {
+  claim (result is not none) == (@status(id) is :waiting | :chosen | :rival)
+
+  // An entry competes as soon as its parent does. None is kept under a parent that's ruled out or
+  // discarded, or that a later entry has followed into finality.
+  claim if result is some(entry) {
+    entry.id == id
+      and if @status(id) is :waiting {
+        @status(entry.parent) is :waiting | :unknown
+      } else {
+        @can_build_on(entry.parent)
+      }
+  }
+
+  @tree.entry(id)
+}
 
 // The ids that waiting entries name as their parents, and that haven't arrived, in no particular
 // order. These are the entries to fetch next.
-pub fn Follower.missing(self) -> List<M.Id> { @tree.missing_parents() }
+pub fn Follower.missing(self) -> List<M.Id> {
+  claim every id: M.Id {
+    result.has(id) == (@status(id) is :unknown and any child: M.Id { @entry(child)?.parent == id })
+  }
+
+  @tree.missing_parents()
+}
 
 pub fn Follower.waiting_count(self) -> Size { @tree.waiting_count() }
 
@@ -129,7 +152,20 @@ pub fn Follower.add(edit self, take entry: Entry<M.Id, M.Body>) -> Change<M.Id, 
 
   // No entry is lost without a record of what became of it.
   claim @tree.knows_all_of(old @tree)
-  claim @last_final() == (old self).last_final()
+  claim @last_final() == (old self).last_final() and identical(@finals(), (old self).finals())
+
+  // Each entry is kept as it came, unless there's a reason to drop it, and no other is made up.
+  claim if (old self).is_replay() {
+    every id: M.Id {
+      if (old self).entry(id) is some(held) {
+        @accounts_for(held)
+      } else if id == old entry.id and (old self).status(id) is :unknown {
+        @accounts_for(old entry)
+      } else {
+        @status(id) == (old self).status(id)
+      }
+    }
+  }
 
   // A tie never causes a switch.
   claim if @tree.is_best((old self).tip()) { @tip() == (old self).tip() }
@@ -140,6 +176,8 @@ pub fn Follower.add(edit self, take entry: Entry<M.Id, M.Body>) -> Change<M.Id, 
   var report = Draft<M.Id, M.Item, M.Failure>.new()
   id = copy entry.id
   dropped = @tree.add(entry)
+  spec taken_in = self
+  spec dropped_at_once = dropped
   if @tree.status(id) is :discarded {
     report.discarded = dropped
   } else {
@@ -147,6 +185,7 @@ pub fn Follower.add(edit self, take entry: Entry<M.Id, M.Body>) -> Change<M.Id, 
   }
 
   @choose(@tip(), edit report)
+  proof adding_is_accounted_for(old self, taken_in, self, old entry, dropped_at_once)
   report.finish()
 }
 
@@ -162,6 +201,16 @@ pub fn Follower.finalize(edit self, id: M.Id) -> Change<M.Id, M.Item, M.Failure>
   }
 
   claim if (old self).status(id) is :chosen | :final { succeeds }
+  claim if (old self).is_replay() {
+    every other: M.Id {
+      if (old self).entry(other) is some(held) {
+        @accounts_for(held)
+      } else {
+        @status(other) == (old self).status(other)
+      }
+    }
+  }
+
   claim if @tree.is_best((old self).tip()) { @tip() == (old self).tip() }
 
   match @tree.status(id) {
@@ -177,20 +226,18 @@ pub fn Follower.finalize(edit self, id: M.Id) -> Change<M.Id, M.Item, M.Failure>
   var report = Draft<M.Id, M.Item, M.Failure>.new()
   incumbent = @tip()
   if not @branch.has(id) and not @move_to(id, edit report) {
+    spec stopped = self
     @choose(incumbent, edit report)
+    proof fairness_carries_over(old self, stopped, self)
+    proof dropping_is_accounted_for(old self, old self, self)
     fail :failed(report.finish())
   }
 
-  while @branch.root != id {
-    invariant @branch.keeps_finals(old @branch) and @branch.has(id)
-    invariant if (old self).is_replay() { @is_replay() }
-    invariant if (old self).is_scored() { @is_scored() }
-    decreases @branch.steps.size
-
-    @advance_root(edit report)
-  }
-
+  prove identical(@tree, old @tree)
+  @settle(id, edit report)
+  spec settled = self
   @choose(incumbent, edit report)
+  proof dropping_is_accounted_for(old self, settled, self)
   report.finish()
 }
 
@@ -200,20 +247,61 @@ pub fn Follower.drop_waiting(
   edit self,
   matches: fn(Entry<M.Id, M.Body>) -> Bool,
 ) -> List<Entry<M.Id, M.Body>> {
+  claim every id: M.Id {
+    if (old self).status(id) is :waiting and (old self).entry(id) is some(held) and matches(held) {
+      @status(id) is :unknown and result.any(entry => identical(entry, held))
+    } else {
+      @status(id) == (old self).status(id) and identical(@entry(id), (old self).entry(id))
+    }
+  }
+
+  claim identical(@branch, old @branch)
+
   @tree.drop_waiting(matches)
 }
 
 // The ids of entries that are final, ruled out or discarded are remembered, in order to recognize
 // their repeats and late descendants. This forgets all but the `keep` that were dropped last, and
 // the rest become unknown. The latest final entry is always remembered.
-pub fn Follower.forget_old_ids(edit self, keep: Size) { @tree.forget_closed(keep) }
+pub fn Follower.forget_old_ids(edit self, keep: Size) {
+  claim @tree.closed_count() <= keep and identical(@branch, old @branch)
+  claim every id: M.Id { identical(@entry(id), (old self).entry(id)) }
+
+  @tree.forget_closed(keep)
+}
+
+// Makes a chosen entry and its ancestors final.
+fn Follower.settle(edit self, id: M.Id, edit report: Draft<M.Id, M.Item, M.Failure>) {
+  proved require @branch.has(id)
+  claim @branch.root == id and identical(@branch.history, old @branch.history)
+  claim @branch.keeps_finals(old @branch) and @tree.only_settles(old @tree)
+  claim if (old self).is_replay() { @is_replay() }
+  claim if (old self).is_scored() { @is_scored() }
+  claim never panics
+  claim terminates
+
+  while @branch.root != id {
+    invariant @branch.has(id) and identical(@branch.history, old @branch.history)
+    invariant @branch.keeps_finals(old @branch) and @tree.only_settles(old @tree)
+    invariant if (old self).is_replay() { @is_replay() }
+    invariant if (old self).is_scored() { @is_scored() }
+    decreases @branch.steps.size
+
+    @advance_root(edit report)
+  }
+}
 
 // Makes the oldest chosen entry final, and discards its rivals.
 fn Follower.advance_root(edit self, edit report: Draft<M.Id, M.Item, M.Failure>) {
   proved require @branch.steps.size > 0
   claim identical(@branch.history, old @branch.history)
     and @branch.steps.size == old @branch.steps.size - 1
-  claim @branch.keeps_finals(old @branch)
+  claim @branch.keeps_finals(old @branch) and @tree.only_settles(old @tree)
+  claim every id: M.Id {
+    if (old @branch).has(id) and id != old @branch.root { @branch.has(id) }
+  }
+
+  claim never panics
   claim if (old self).is_replay() { @is_replay() }
   claim if (old self).is_scored() { @is_scored() }
 
@@ -231,13 +319,16 @@ fn Follower.advance_root(edit self, edit report: Draft<M.Id, M.Item, M.Failure>)
 // root can't fail.
 fn Follower.choose(edit self, take incumbent: M.Id, edit report: Draft<M.Id, M.Item, M.Failure>) {
   claim @is_on_best()
-  claim @tree.knows_all_of(old @tree)
+  claim @rules_out_fairly(old self)
   claim if (old self).is_replay() { @is_replay() }
   claim if (old self).is_scored() { @is_scored() }
   claim @branch.has_same_finals(old @branch)
   claim if @tree.is_best(incumbent) { @tip() == incumbent }
 
   while not @move_to(@tree.best(incumbent), edit report) {
+    invariant @rules_out_fairly(old self) and @branch.has_same_finals(old @branch)
+    invariant if (old self).is_replay() { @is_replay() }
+    invariant if (old self).is_scored() { @is_scored() }
     decreases @tree.held_count()
   }
 }
@@ -252,7 +343,7 @@ fn Follower.move_to(edit self, target: M.Id, edit report: Draft<M.Id, M.Item, M.
     @tree.held_count() < (old @tree).held_count()
   }
 
-  claim @tree.knows_all_of(old @tree)
+  claim @rules_out_fairly(old self)
   claim if (old self).is_replay() { @is_replay() }
   claim if (old self).is_scored() { @is_scored() }
   claim @branch.has_same_finals(old @branch)
@@ -323,7 +414,7 @@ fn Follower.apply(edit self, id: M.Id, edit report: Draft<M.Id, M.Item, M.Failur
     @tree.held_count() < (old @tree).held_count()
   }
 
-  claim @tree.knows_all_of(old @tree)
+  claim @rules_out_fairly(old self)
   claim @branch.has_same_finals(old @branch)
   claim if (old self).is_replay() { @is_replay() }
   claim if (old self).is_scored() { @is_scored() }
@@ -354,6 +445,30 @@ pub spec fn Follower.finals(self) -> [Entry<M.Id, M.Body>] { @history()[..@branc
 
 // Whether each entry in the running has the score that the machine makes of its parent's.
 pub spec fn Follower.is_scored(self) -> Bool { @tree.is_scored() }
+
+// Whether this is the latest final entry, or is in the running.
+pub spec fn Follower.can_build_on(self, id: M.Id) -> Bool {
+  id == @last_final() or @status(id) is :chosen | :rival
+}
+
+// Whether an entry that was taken in is still held as it came, or was dropped for a good reason.
+pub spec fn Follower.accounts_for(self, entry: Entry<M.Id, M.Body>) -> Bool {
+  match @status(entry.id) {
+    :waiting | :chosen | :rival => identical(@entry(entry.id), some(entry))
+    :ruled_out =>
+      @status(entry.parent) is :ruled_out or (@can_build_on(entry.parent) and @is_invalid(entry))
+    :discarded => @status(entry.parent) is :discarded | :final and entry.parent != @last_final()
+    :final => @status(entry.parent) is :final and entry.parent != @last_final()
+    :unknown => false
+  }
+}
+
+// Whether a replay of an entry's branch fails. That can't be told if the machine's `undo` is wrong.
+pub spec fn Follower.is_invalid(self, entry: Entry<M.Id, M.Body>) -> Bool {
+  if is_reversible<M>() {
+    replay(@branch.start, @tree.path(entry.parent) + [entry]) is none
+  }
+}
 
 // Whether the tip scores as well as any entry that hasn't been dropped and isn't waiting.
 pub spec fn Follower.is_on_best(self) -> Bool { @tree.is_best(@tip()) }

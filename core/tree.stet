@@ -84,7 +84,13 @@ pub fn Tree.held(self, id: M.Id) -> read EntryOf<M> {
   @entry(id) else panic("the tree names only entries that it holds")
 }
 
-pub fn Tree.missing_parents(self) -> List<M.Id> { @missing.keys() }
+pub fn Tree.missing_parents(self) -> List<M.Id> {
+  claim every id: M.Id {
+    result.has(id) == (@status(id) is :unknown and @entries.has_children(id))
+  }
+
+  @missing.keys()
+}
 
 // The root is the only entry that's ranked and isn't held.
 pub fn Tree.waiting_count(self) -> Size {
@@ -106,11 +112,7 @@ pub fn Tree.best(self, incumbent: M.Id) -> M.Id {
 pub fn Tree.add(edit self, take entry: EntryOf<M>) -> List<M.Id> {
   require @status(entry.id) is :unknown
   claim @knows(old entry.id) and @knows_all_of(old self)
-  claim @keeps_ranked(old self)
-  claim match (old self).fate_under(old entry.parent) {
-    some(outcome) => @has_dropped(old entry, result, outcome, old self)
-    none => result.is_empty() and @has_kept(old entry, old self)
-  }
+  claim @has_added(old entry, result, old self)
 
   if @fate_under(entry.parent) is some(outcome) { return @add_and_drop(entry, outcome) }
   @add_and_keep(entry)
@@ -251,7 +253,7 @@ fn rank<M: Machine>(
 // Drops an entry that failed and its descendants, and returns their ids.
 pub fn Tree.rule_out(edit self, id: M.Id) -> List<M.Id> {
   require @status(id) is :rival
-  claim @root == old @root and @held_count() < (old self).held_count() and @has_paths_of(old self)
+  claim @only_rules_out(old self) and @held_count() < (old self).held_count()
   claim every other: M.Id {
     result.has(other)
       == ((old self).entry(other) is some(entry) and (other == id or result.has(entry.parent)))
@@ -261,14 +263,16 @@ pub fn Tree.rule_out(edit self, id: M.Id) -> List<M.Id> {
     if result.has(other) { @status(other) is :ruled_out } else { @agrees_on(other, old self) }
   }
 
-  drop_subtree<M>(edit @entries, edit @ranking, edit @closed, id, :ruled_out)
+  dropped = drop_subtree<M>(edit @entries, edit @ranking, edit @closed, id, :ruled_out)
+  prove every i in 0..dropped.size { (old @ranking).has(dropped[i]) }
+  dropped
 }
 
 // Makes a child of the root the new root. Drops its rivals, and returns their ids.
 pub fn Tree.advance_root(edit self, id: M.Id) -> List<M.Id> {
   require @entry(id)?.parent == @root
   claim @root == id and @status(old @root) is :final and @has_paths_of(old self)
-  claim @score(id) == (old self).score(id)
+  claim @score(id) == (old self).score(id) and @only_settles(old self)
   claim every other: M.Id {
     result.has(other)
       == (other != id
@@ -306,6 +310,14 @@ pub fn Tree.advance_root(edit self, id: M.Id) -> List<M.Id> {
 // Removes the waiting entries that match, as if they had never arrived, and returns them.
 pub fn Tree.drop_waiting(edit self, matches: fn(EntryOf<M>) -> Bool) -> List<EntryOf<M>> {
   claim @root == old @root and @has_paths_of(old self)
+  claim every entry in result {
+    identical((old self).entry(entry.id), some(entry)) and @status(entry.id) is :unknown
+  }
+
+  claim every id: M.Id {
+    @agrees_on(id, old self) or result.any(entry => entry.id == id)
+  }
+
   claim every id: M.Id {
     if (old self).status(id) is :waiting
         and (old self).entry(id) is some(entry)
@@ -326,6 +338,9 @@ pub fn Tree.drop_waiting(edit self, matches: fn(EntryOf<M>) -> Bool) -> List<Ent
 
     invariant if (old self).is_scored() { @is_scored() }
 
+    invariant dropped.size == at
+      and every i in 0..at { identical((old self).entry(ids[i]), some(dropped[i])) }
+
     dropped.push(@release_waiting(id))
   }
 
@@ -335,6 +350,7 @@ pub fn Tree.drop_waiting(edit self, matches: fn(EntryOf<M>) -> Bool) -> List<Ent
 fn Tree.release_waiting(edit self, id: M.Id) -> EntryOf<M> {
   proved require @status(id) is :waiting
   claim @root == old @root and @has_paths_of(old self) and @status(id) is :unknown
+  claim identical((old self).entry(id), some(result))
   claim every other: M.Id { other == id or @agrees_on(other, old self) }
 
   entry = @entries.remove(id)
@@ -345,6 +361,9 @@ fn Tree.release_waiting(edit self, id: M.Id) -> EntryOf<M> {
 
 pub fn Tree.forget_closed(edit self, keep: Size) {
   claim identical(self, Tree { ..old self, closed: @closed }) and @closed_count() <= keep
+  claim every id: M.Id {
+    @status(id) == (old self).status(id) or @status(id) is :unknown
+  }
 
   @closed.forget(keep)
 }
@@ -503,6 +522,37 @@ pub spec fn Tree.keeps_ranked(self, earlier: Tree<M>) -> Bool {
     if earlier.is_ranked(id) {
       @agrees_on(id, earlier) and identical(@path(id), earlier.path(id))
     }
+  }
+}
+
+// Whether the only change is that some of the root's descendants have been ruled out.
+pub spec fn Tree.only_rules_out(self, earlier: Tree<M>) -> Bool {
+  @root == earlier.root and @has_paths_of(earlier) and every id: M.Id {
+    @agrees_on(id, earlier) or earlier.status(id) is :rival and @status(id) is :ruled_out
+  }
+}
+
+// Whether the only change is that some entries have become final, and their rivals are discarded.
+pub spec fn Tree.only_settles(self, earlier: Tree<M>) -> Bool {
+  @has_paths_of(earlier)
+    and (@root == earlier.root or earlier.entries.has(@root))
+    and every id: M.Id {
+      if earlier.entry(id) is some(entry) {
+        match @status(id) {
+          :final => @closed.get(entry.parent) == :final
+          :discarded => @closed.get(entry.parent) is some(:final | :discarded)
+          else => @agrees_on(id, earlier)
+        }
+      } else {
+        @status(id) == earlier.status(id)
+      }
+    }
+}
+
+pub spec fn Tree.has_added(self, added: EntryOf<M>, dropped: [M.Id], earlier: Tree<M>) -> Bool {
+  @keeps_ranked(earlier) and match earlier.fate_under(added.parent) {
+    some(outcome) => @has_dropped(added, dropped, outcome, earlier)
+    none => dropped.is_empty() and @has_kept(added, earlier)
   }
 }
 
