@@ -9,7 +9,7 @@ import ./core/branch { Branch }
 import ./core/change { Draft }
 import ./core/machine { is_reversible, replay }
 import ./core/status as statuses
-import ./core/tree { Tree, path_in }
+import ./core/tree { Tree, path_in, settling_carries_over }
 
 part proofs/follower
 
@@ -70,6 +70,8 @@ pub type Follower<M: Machine> { tree: Tree<M>, branch: Branch<M> }
   claim every pub method {
     if (old self).is_replay() { @is_replay() }
   }
+  // An entry keeps its score as it becomes final, and the others' are built on that.
+  claim every pub method { @tree.score(@tree.root) == (old @tree).score(@tree.root) }
   // A final entry is never unwound.
   claim every pub method { @branch.keeps_finals(old @branch) }
 
@@ -200,6 +202,10 @@ pub fn Follower.finalize(edit self, id: M.Id) -> Change<M.Id, M.Item, M.Failure>
     @last_final() == (old self).last_final()
   }
 
+  claim every i in (old self).finals().size..@finals().size {
+    identical((old self).entry(@finals()[i].id), some(@finals()[i]))
+  }
+
   claim if (old self).status(id) is :chosen | :final { succeeds }
   claim if (old self).is_replay() {
     every other: M.Id {
@@ -236,7 +242,9 @@ pub fn Follower.finalize(edit self, id: M.Id) -> Change<M.Id, M.Item, M.Failure>
   prove identical(@tree, old @tree)
   @settle(id, edit report)
   spec settled = self
+  prove @tree.score(id) == (old @tree).score(id)
   @choose(incumbent, edit report)
+  prove @tree.root == id and @tree.score(id) == settled.tree.score(id)
   proof dropping_is_accounted_for(old self, settled, self)
   report.finish()
 }
@@ -287,7 +295,9 @@ fn Follower.settle(edit self, id: M.Id, edit report: Draft<M.Id, M.Item, M.Failu
     invariant if (old self).is_scored() { @is_scored() }
     decreases @branch.steps.size
 
+    spec tree = @tree
     @advance_root(edit report)
+    proof settling_carries_over(old @tree, tree, @tree)
   }
 }
 
@@ -467,6 +477,46 @@ pub spec fn Follower.accounts_for(self, entry: Entry<M.Id, M.Body>) -> Bool {
 pub spec fn Follower.is_invalid(self, entry: Entry<M.Id, M.Body>) -> Bool {
   if is_reversible<M>() {
     replay(@branch.start, @tree.path(entry.parent) + [entry]) is none
+  }
+}
+
+// Whether some entries lead on from the latest final one, and a replay of them doesn't fail.
+pub spec fn Follower.is_valid_branch(self, entries: [Entry<M.Id, M.Body>]) -> Bool {
+  (every i in 0..entries.size {
+    entries[i].parent == if i == 0 { @last_final() } else { entries[i - 1].id }
+  }) and replay(@branch.start, @finals() + entries) is not none
+}
+
+// The score of entries that lead on from the latest final one.
+pub spec fn Follower.score_of(self, entries: [Entry<M.Id, M.Body>]) -> M.Score? {
+  last = entries.last() else return @tree.score(@last_final())
+  M.score(try @score_of(entries[..entries.size - 1]), last.body)
+}
+
+// Rule 3, in terms of whole branches. `add` and `finalize` account for every entry that was held or
+// added, so this covers every branch that can be made of those.
+pub proof fn no_valid_branch_scores_better<M: Machine>(
+  follower: Follower<M>,
+  entries: [Entry<M.Id, M.Body>],
+) {
+  require is_reversible<M>(), follower.is_scored(), follower.is_on_best()
+  require follower.is_valid_branch(entries), every entry in entries { follower.accounts_for(entry) }
+  claim follower.score_of(entries) is some(score) and score <= follower.score()
+
+  valid_branch_is_ranked(follower, entries)
+}
+
+// Rule 2, in terms of whole branches. Whatever can be chosen descends from every final entry.
+pub proof fn no_rival_of_a_final_entry_competes<M: Machine>(follower: Follower<M>, id: M.Id) {
+  require follower.can_build_on(id)
+  decreases follower.tree.path(id).size
+
+  spec path = follower.tree.path(id)
+  spec finals = follower.finals()
+  claim finals.size <= path.size and identical(path[..finals.size], finals)
+
+  if follower.entry(id) is some(entry) {
+    no_rival_of_a_final_entry_competes(follower, entry.parent)
   }
 }
 

@@ -3,7 +3,7 @@
 
 import ./core/machine { is_reversible }
 import ./core/pool { too_many_arrivals }
-import ./forkchoice { Entry, Follower, Machine }
+import ./forkchoice { Entry, Follower, Machine, no_valid_branch_scores_better }
 
 // A dial that each entry turns twice. The order of the turns matters, and either can fail.
 pub data Dial { position: u8 }
@@ -74,4 +74,24 @@ pub fn every_question_returns<M: Machine>(follower: Follower<M>, id: M.Id) {
   _ = Follower<M>.new(follower.state(), follower.tip(), follower.score())
   _ = (follower.last_final(), follower.chosen(), follower.missing(), follower.waiting_count())
   _ = (follower.status(id), follower.entry(id))
+}
+
+// No valid branch is passed over. Take any that can be made of a follower's entries and one more.
+// Once that's added, the follower's own branch scores at least as well.
+pub fn add_passes_over_nothing<M: Machine>(
+  edit follower: Follower<M>,
+  added: Entry<M.Id, M.Body>,
+  branch: [Entry<M.Id, M.Body>],
+) {
+  proved require is_reversible<M>() and follower.is_replay()
+  proved require follower.is_scored() and follower.is_on_best()
+  proved require follower.status(added.id) is :unknown and follower.is_valid_branch(branch)
+  proved require every entry in branch {
+    identical(entry, added) or identical(follower.entry(entry.id), some(entry))
+  }
+
+  claim succeeds and follower.score_of(branch) is some(score) and score <= follower.score()
+
+  _ = follower.add(added)
+  proof no_valid_branch_scores_better(follower, branch)
 }

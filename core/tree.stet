@@ -534,8 +534,10 @@ pub spec fn Tree.only_rules_out(self, earlier: Tree<M>) -> Bool {
 
 // Whether the only change is that some entries have become final, and their rivals are discarded.
 pub spec fn Tree.only_settles(self, earlier: Tree<M>) -> Bool {
+  opaque
   @has_paths_of(earlier)
     and (@root == earlier.root or earlier.entries.has(@root))
+    and @score(@root) == earlier.score(@root)
     and every id: M.Id {
       if earlier.entry(id) is some(entry) {
         match @status(id) {
@@ -553,6 +555,15 @@ pub spec fn Tree.has_added(self, added: EntryOf<M>, dropped: [M.Id], earlier: Tr
   @keeps_ranked(earlier) and match earlier.fate_under(added.parent) {
     some(outcome) => @has_dropped(added, dropped, outcome, earlier)
     none => dropped.is_empty() and @has_kept(added, earlier)
+  }
+}
+
+pub proof fn settling_carries_over<M: Machine>(first: Tree<M>, second: Tree<M>, third: Tree<M>) {
+  require second.only_settles(first), third.only_settles(second)
+  claim third.only_settles(first)
+
+  prove every id: M.Id {
+    if second.closed.get(id) is some(outcome) { third.closed.get(id) == outcome }
   }
 }
 

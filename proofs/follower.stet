@@ -64,3 +64,22 @@ proof fn adding_is_accounted_for<M: Machine>(
 
   dropping_is_accounted_for(second, second, third)
 }
+
+proof fn valid_branch_is_ranked<M: Machine>(follower: Follower<M>, entries: [Entry<M.Id, M.Body>]) {
+  require is_reversible<M>(), follower.is_scored()
+  require follower.is_valid_branch(entries), every entry in entries { follower.accounts_for(entry) }
+  decreases entries.size
+
+  spec end = entries.last()?.id else follower.last_final()
+  claim follower.tree.is_ranked(end) and follower.tree.score(end) == follower.score_of(entries)
+  claim identical(follower.tree.path(end), follower.finals() + entries)
+
+  if entries.last() is some(last) {
+    rest = entries[..entries.size - 1]
+    prove identical(follower.finals() + entries, (follower.finals() + rest) + [last])
+    prove replay(follower.branch.start, follower.finals() + rest) is not none
+    valid_branch_is_ranked(follower, rest)
+    prove follower.tree.is_ranked(last.parent) and follower.accounts_for(last)
+    prove identical(follower.entry(last.id), some(last))
+  }
+}
