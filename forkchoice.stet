@@ -6,8 +6,8 @@
 pub module
 
 import ./core/branch { Branch }
-import ./core/change { Draft }
-import ./core/machine { is_reversible, replay }
+import ./core/change { Draft, Move, copies }
+import ./core/machine { copies_in, is_reversible, items_in, replay }
 import ./core/status as statuses
 import ./core/tree { Tree, path_in, settling_carries_over }
 
@@ -46,6 +46,9 @@ NotFinal<Id, Item, Reason> is Shown {
     }
   }
 }
+
+// A follower as it was when the call began, which only the proofs keep.
+type Before<M: Machine> = ProofOnly<Follower<M>>
 
 pub type Follower<M: Machine> { tree: Tree<M>, branch: Branch<M> }
   // The history that the state is a replay of is the tree's path to the tip, and its entries after
@@ -169,6 +172,8 @@ pub fn Follower.add(edit self, take entry: Entry<M.Id, M.Body>) -> Change<M.Id, 
     }
   }
 
+  claim if succeeds { @is_described_by(result, old self) }
+
   // A tie never causes a switch.
   claim if @tree.is_best((old self).tip()) { @tip() == (old self).tip() }
 
@@ -176,6 +181,7 @@ pub fn Follower.add(edit self, take entry: Entry<M.Id, M.Body>) -> Change<M.Id, 
   if @tree.status(entry.id) is not :unknown { return Change {} }
 
   var report = Draft<M.Id, M.Item, M.Failure>.new()
+  before: Before<M> = proof_only(self)
   id = copy entry.id
   dropped = @tree.add(entry)
   spec taken_in = self
@@ -186,9 +192,9 @@ pub fn Follower.add(edit self, take entry: Entry<M.Id, M.Body>) -> Change<M.Id, 
     report.ruled_out = dropped
   }
 
-  @choose(@tip(), edit report)
+  @choose(@tip(), edit report, before)
   proof adding_is_accounted_for(old self, taken_in, self, old entry, dropped_at_once)
-  report.finish()
+  @finish(report, before)
 }
 
 // Declares an entry and its ancestors final. That drops their undo records and all their rivals. If
@@ -206,6 +212,9 @@ pub fn Follower.finalize(edit self, id: M.Id) -> Change<M.Id, M.Item, M.Failure>
     identical((old self).entry(@finals()[i].id), some(@finals()[i]))
   }
 
+  claim if succeeds { @is_described_by(result, old self) }
+  claim if fails :failed(change) { @is_described_by(change, old self) }
+  claim if fails :unknown | :waiting | :ruled_out | :discarded { identical(self, old self) }
   claim if (old self).status(id) is :chosen | :final { succeeds }
   claim if (old self).is_replay() {
     every other: M.Id {
@@ -230,23 +239,24 @@ pub fn Follower.finalize(edit self, id: M.Id) -> Change<M.Id, M.Item, M.Failure>
 
   // Nothing is discarded until the entry is known to be valid.
   var report = Draft<M.Id, M.Item, M.Failure>.new()
+  before: Before<M> = proof_only(self)
   incumbent = @tip()
-  if not @branch.has(id) and not @move_to(id, edit report) {
+  if not @branch.has(id) and not @move_to(id, edit report, before) {
     spec stopped = self
-    @choose(incumbent, edit report)
+    @choose(incumbent, edit report, before)
     proof fairness_carries_over(old self, stopped, self)
     proof dropping_is_accounted_for(old self, old self, self)
-    fail :failed(report.finish())
+    fail :failed(@finish(report, before))
   }
 
   prove identical(@tree, old @tree)
-  @settle(id, edit report)
+  @settle(id, edit report, before)
   spec settled = self
   prove @tree.score(id) == (old @tree).score(id)
-  @choose(incumbent, edit report)
+  @choose(incumbent, edit report, before)
   prove @tree.root == id and @tree.score(id) == settled.tree.score(id)
   proof dropping_is_accounted_for(old self, settled, self)
-  report.finish()
+  @finish(report, before)
 }
 
 // Removes the waiting entries that match, and returns them in no particular order. They can be
@@ -278,9 +288,40 @@ pub fn Follower.forget_old_ids(edit self, keep: Size) {
   @tree.forget_closed(keep)
 }
 
+fn Follower.finish(
+  self,
+  take report: Draft<M.Id, M.Item, M.Failure>,
+  before: Before<M>,
+) -> Change<M.Id, M.Item, M.Failure> {
+  proved require @is_drafted_in(report, before)
+  claim @is_described_by(result, before)
+
+  spec kept = before.history().size - report.unwound.size
+  prove every item: M.Item {
+    copies(report.applied, item) == copies_in<M>(@history()[kept..], item)
+  } by {
+    moves_have_the_items<M>(report.applied, @history()[kept..], item)
+  }
+
+  prove every item: M.Item {
+    copies(report.unwound, item) == copies_in<M>(before.history()[kept..], item)
+  } by {
+    moves_have_the_items<M>(report.unwound.reversed(), before.history()[kept..], item)
+  }
+
+  report.finish()
+}
+
 // Makes a chosen entry and its ancestors final.
-fn Follower.settle(edit self, id: M.Id, edit report: Draft<M.Id, M.Item, M.Failure>) {
+fn Follower.settle(
+  edit self,
+  id: M.Id,
+  edit report: Draft<M.Id, M.Item, M.Failure>,
+  before: Before<M>,
+) {
   proved require @branch.has(id)
+  proved require @is_drafted_in(report, before)
+  claim @is_drafted_in(report, before)
   claim @branch.root == id and identical(@branch.history, old @branch.history)
   claim @branch.keeps_finals(old @branch) and @tree.only_settles(old @tree)
   claim if (old self).is_replay() { @is_replay() }
@@ -293,17 +334,24 @@ fn Follower.settle(edit self, id: M.Id, edit report: Draft<M.Id, M.Item, M.Failu
     invariant @branch.keeps_finals(old @branch) and @tree.only_settles(old @tree)
     invariant if (old self).is_replay() { @is_replay() }
     invariant if (old self).is_scored() { @is_scored() }
+    invariant @is_drafted_in(report, before)
     decreases @branch.steps.size
 
     spec tree = @tree
-    @advance_root(edit report)
+    @advance_root(edit report, before)
     proof settling_carries_over(old @tree, tree, @tree)
   }
 }
 
 // Makes the oldest chosen entry final, and discards its rivals.
-fn Follower.advance_root(edit self, edit report: Draft<M.Id, M.Item, M.Failure>) {
+fn Follower.advance_root(
+  edit self,
+  edit report: Draft<M.Id, M.Item, M.Failure>,
+  before: Before<M>,
+) {
   proved require @branch.steps.size > 0
+  proved require @is_drafted_in(report, before)
+  claim @is_drafted_in(report, before)
   claim identical(@branch.history, old @branch.history)
     and @branch.steps.size == old @branch.steps.size - 1
   claim @branch.keeps_finals(old @branch) and @tree.only_settles(old @tree)
@@ -327,7 +375,14 @@ fn Follower.advance_root(edit self, edit report: Draft<M.Id, M.Item, M.Failure>)
 
 // Tries the branches from the best down, until one applies. Each failure drops an entry, and the
 // root can't fail.
-fn Follower.choose(edit self, take incumbent: M.Id, edit report: Draft<M.Id, M.Item, M.Failure>) {
+fn Follower.choose(
+  edit self,
+  take incumbent: M.Id,
+  edit report: Draft<M.Id, M.Item, M.Failure>,
+  before: Before<M>,
+) {
+  proved require @is_drafted_in(report, before)
+  claim @is_drafted_in(report, before)
   claim @is_on_best()
   claim @rules_out_fairly(old self)
   claim if (old self).is_replay() { @is_replay() }
@@ -335,18 +390,26 @@ fn Follower.choose(edit self, take incumbent: M.Id, edit report: Draft<M.Id, M.I
   claim @branch.has_same_finals(old @branch)
   claim if @tree.is_best(incumbent) { @tip() == incumbent }
 
-  while not @move_to(@tree.best(incumbent), edit report) {
+  while not @move_to(@tree.best(incumbent), edit report, before) {
     invariant @rules_out_fairly(old self) and @branch.has_same_finals(old @branch)
     invariant if (old self).is_replay() { @is_replay() }
     invariant if (old self).is_scored() { @is_scored() }
+    invariant @is_drafted_in(report, before)
     decreases @tree.held_count()
   }
 }
 
 // Makes the target the tip. If an entry on the way fails, this rules it out, stops at its parent
 // and returns false.
-fn Follower.move_to(edit self, target: M.Id, edit report: Draft<M.Id, M.Item, M.Failure>) -> Bool {
+fn Follower.move_to(
+  edit self,
+  target: M.Id,
+  edit report: Draft<M.Id, M.Item, M.Failure>,
+  before: Before<M>,
+) -> Bool {
   proved require @tree.is_ranked(target)
+  proved require @is_drafted_in(report, before)
+  claim @is_drafted_in(report, before)
   claim if result {
     @tip() == target and identical(@tree, old @tree)
   } else {
@@ -364,17 +427,19 @@ fn Follower.move_to(edit self, target: M.Id, edit report: Draft<M.Id, M.Item, M.
       and @branch.has_same_finals(old @branch)
       and identical(@tree, old @tree)
     invariant if (old self).is_replay() { @is_replay() }
+    invariant @is_drafted_in(report, before)
     decreases @branch.steps.size
 
-    @unwind(edit report)
+    @unwind(edit report, before)
   }
 
   for at, id in reverse path {
     invariant @tip() == (path.get(at) else fork) and identical(@tree, old @tree)
     invariant @branch.has_same_finals(old @branch)
     invariant if (old self).is_replay() { @is_replay() }
+    invariant @is_drafted_in(report, before)
 
-    if not @apply(id, edit report) { return false }
+    if not @apply(id, edit report, before) { return false }
   }
 
   true
@@ -405,8 +470,10 @@ spec fn Follower.leads_from(self, fork: M.Id, path: [M.Id], target: M.Id) -> Boo
 }
 
 // Takes the tip off the chosen branch.
-fn Follower.unwind(edit self, edit report: Draft<M.Id, M.Item, M.Failure>) {
+fn Follower.unwind(edit self, edit report: Draft<M.Id, M.Item, M.Failure>, before: Before<M>) {
   proved require @branch.steps.size > 0
+  proved require @is_drafted_in(report, before)
+  claim @is_drafted_in(report, before)
   claim identical(@branch.history, (old @branch.history)[..old @branch.history.size - 1])
   claim @branch.has_same_finals(old @branch) and identical(@tree, old @tree)
   claim if (old self).is_replay() { @is_replay() }
@@ -416,8 +483,15 @@ fn Follower.unwind(edit self, edit report: Draft<M.Id, M.Item, M.Failure>) {
 }
 
 // Applies a child of the tip. If it fails, this rules it out and returns false.
-fn Follower.apply(edit self, id: M.Id, edit report: Draft<M.Id, M.Item, M.Failure>) -> Bool {
+fn Follower.apply(
+  edit self,
+  id: M.Id,
+  edit report: Draft<M.Id, M.Item, M.Failure>,
+  before: Before<M>,
+) -> Bool {
   proved require @tree.entry(id)?.parent == @tip()
+  proved require @is_drafted_in(report, before)
+  claim @is_drafted_in(report, before)
   claim if result {
     @tip() == id and identical(@tree, old @tree)
   } else {
@@ -434,17 +508,41 @@ fn Follower.apply(edit self, id: M.Id, edit report: Draft<M.Id, M.Item, M.Failur
   prove identical(@tree.path(id), @branch.history + [entry]) and not @branch.has(id)
   @branch.apply(entry) catch reason {
     report.rejected.push(Rejection { id, reason })
-    ruled_out = @tree.rule_out(id)
-    prove every i in @branch.final_count()..@branch.history.size {
-      not ruled_out.has(@branch.history[i].id)
-    }
-
-    report.ruled_out.append(ruled_out)
+    spec failed = self
+    @rule_out(id, edit report, before)
+    proof fairness_carries_over(old self, failed, self)
     return false
   }
 
   report.note_applied(id, M.items(entry.body))
   true
+}
+
+// Drops a child of the tip that has failed to apply, and its descendants.
+fn Follower.rule_out(
+  edit self,
+  id: M.Id,
+  edit report: Draft<M.Id, M.Item, M.Failure>,
+  before: Before<M>,
+) {
+  proved require @tree.entry(id) is some(entry)
+    and entry.parent == @tip()
+    and if @is_replay() { @is_invalid(entry) }
+  proved require @is_drafted_in(report, before)
+  claim @is_drafted_in(report, before)
+  claim @rules_out_fairly(old self) and @tree.held_count() < (old @tree).held_count()
+  claim identical(@branch, old @branch)
+  claim if (old self).is_scored() { @is_scored() }
+  claim never panics
+
+  prove @tree.is_ranked(@tip()) and identical(@tree.path(@tip()), @branch.history)
+  prove @tree.path(id).size > @branch.history.size and not @branch.has(id)
+  ruled_out = @tree.rule_out(id)
+  prove every i in @branch.final_count()..@branch.history.size {
+    not ruled_out.has(@branch.history[i].id)
+  }
+
+  report.ruled_out.append(ruled_out)
 }
 
 // The entries that lead from the first root to the tip, which the state is a replay of.
@@ -478,6 +576,49 @@ pub spec fn Follower.is_invalid(self, entry: Entry<M.Id, M.Body>) -> Bool {
   if is_reversible<M>() {
     replay(@branch.start, @tree.path(entry.parent) + [entry]) is none
   }
+}
+
+// Whether a Change is the difference between an earlier follower and this one.
+pub spec fn Follower.is_described_by(
+  self,
+  change: Change<M.Id, M.Item, M.Failure>,
+  earlier: Follower<M>,
+) -> Bool {
+  kept = earlier.history().size - change.unwound.size
+  if not 0 <= kept <= min(earlier.history().size, @history().size) { return false }
+  left = earlier.history()[kept..]
+  joined = @history()[kept..]
+  identical(earlier.history()[..kept], @history()[..kept])
+    and (left.is_empty() or joined.is_empty() or left[0].id != joined[0].id)
+    and (every i, id in change.unwound { id == left[left.size - 1 - i].id })
+    and change.applied.size == joined.size
+    and (every i, id in change.applied { id == joined[i].id })
+    and (every item: M.Item {
+      change.displaced.count_of(item)
+          == max(0, copies_in<M>(left, item) - copies_in<M>(joined, item))
+        and change.adopted.count_of(item)
+          == max(0, copies_in<M>(joined, item) - copies_in<M>(left, item))
+    })
+    and @has_dropped(change.finalized, change.ruled_out, change.discarded, earlier)
+}
+
+// Whether these are the ids that have become final, been ruled out and been discarded.
+pub spec fn Follower.has_dropped(
+  self,
+  finalized: [M.Id],
+  ruled_out: [M.Id],
+  discarded: [M.Id],
+  earlier: Follower<M>,
+) -> Bool {
+  count = earlier.branch.final_count()
+  @branch.final_count() == count + finalized.size
+    and (every i, id in finalized { id == @history()[count + i].id })
+    and every id: M.Id {
+      now = @tree.status(id)
+      is_new = now != earlier.tree.status(id)
+      ruled_out.has(id) == (is_new and now is :ruled_out)
+        and discarded.has(id) == (is_new and now is :discarded)
+    }
 }
 
 // Whether some entries lead on from the latest final one, and a replay of them doesn't fail.

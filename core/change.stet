@@ -26,12 +26,12 @@ pub data Change<Id, Item, Reason> {
 }
 
 // An entry may be dropped before the call ends, so its items are noted as it moves.
-type Move<Id, Item> { id: Id, items: List<Item> }
+pub data Move<Id, Item> { id: Id, items: List<Item> }
 
 // A Change that's still being made.
 pub type Draft<Id: Key + Copy + Owned, Item: Key + Copy + Owned, Reason> {
-  unwound: List<Move<Id, Item>> = [],
-  applied: List<Move<Id, Item>> = [],
+  pub readonly unwound: List<Move<Id, Item>> = [],
+  pub readonly applied: List<Move<Id, Item>> = [],
   pub rejected: List<Rejection<Id, Reason>> = [],
   pub ruled_out: List<Id> = [],
   pub finalized: List<Id> = [],
@@ -64,6 +64,11 @@ pub fn Draft.finish(take self) -> Change<Id, Item, Reason> {
   claim every item: Item {
     result.displaced.count_of(item) == 0 or result.adopted.count_of(item) == 0
   }
+
+  claim result.unwound == (old self).unwound.map(move => move.id)
+  claim result.applied == (old self).applied.map(move => move.id)
+  claim result.ruled_out == (old self).ruled_out and result.discarded == (old self).discarded
+  claim result.finalized == (old self).finalized
 
   Draft { unwound, applied, rejected, ruled_out, finalized, discarded } = take self
   left = items_of(unwound.reversed())
@@ -120,6 +125,6 @@ fn unmatched<Item: Key + Copy + Owned>(items: [Item], others: [Item]) -> List<It
   rest
 }
 
-spec fn copies<Id, Item: Equal>(moves: [Move<Id, Item>], item: Item) -> Int {
+pub spec fn copies<Id, Item: Equal>(moves: [Move<Id, Item>], item: Item) -> Int {
   moves.sum(move => move.items.count_of(item))
 }

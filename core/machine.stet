@@ -67,3 +67,11 @@ pub spec fn replay<M: Machine>(start: M, entries: [EntryOf<M>]) -> M? {
   outcome = attempt(try replay(start, entries[..entries.size - 1]), last.body)
   if outcome.is_valid { outcome.state } else { none }
 }
+
+// An entry's items. To a proof, this is none if the machine's `items` doesn't return.
+pub fn items_in<M: Machine>(entry: EntryOf<M>) -> List<M.Item>? { M.items(entry.body) }
+
+// How many times some entries have an item.
+pub spec fn copies_in<M: Machine>(entries: [EntryOf<M>], item: M.Item) -> Int {
+  entries.sum(entry => (items_in<M>(entry) else []).count_of(item))
+}

@@ -83,3 +83,51 @@ proof fn valid_branch_is_ranked<M: Machine>(follower: Follower<M>, entries: [Ent
     prove identical(follower.entry(last.id), some(last))
   }
 }
+
+// Whether a Draft has noted all that has happened since the call began.
+spec fn Follower.is_drafted_in(
+  self,
+  report: Draft<M.Id, M.Item, M.Failure>,
+  before: Follower<M>,
+) -> Bool {
+  opaque
+  @has_moved(report.unwound, report.applied, before.history())
+    and @has_dropped(report.finalized, report.ruled_out, report.discarded, before)
+    and every id: M.Id {
+      if @tree.entry(id) is not none { before.tree.status(id) is :unknown | :waiting | :rival }
+    }
+}
+
+spec fn Follower.has_moved(
+  self,
+  unwound: [Move<M.Id, M.Item>],
+  applied: [Move<M.Id, M.Item>],
+  from: [Entry<M.Id, M.Body>],
+) -> Bool {
+  to = @history()
+  kept = from.size - unwound.size
+  kept >= 0
+    and to.size == kept + applied.size
+    and identical(from[..kept], to[..kept])
+    and (unwound.is_empty() or applied.is_empty() or from[kept].id != to[kept].id)
+    and (every i in kept..from.size { is_move_of<M>(unwound[from.size - 1 - i], from[i]) })
+    and (every i in kept..to.size { is_move_of<M>(applied[i - kept], to[i]) })
+    // So an entry that's applied under an unwound one's id is the same entry.
+    and every i in kept..from.size {
+      if @tree.entry(from[i].id) is some(held) { identical(held, from[i]) }
+    }
+}
+
+spec fn is_move_of<M: Machine>(move: Move<M.Id, M.Item>, entry: Entry<M.Id, M.Body>) -> Bool {
+  move.id == entry.id and items_in<M>(entry) == move.items
+}
+
+proof fn moves_have_the_items<M: Machine>(
+  moves: [Move<M.Id, M.Item>],
+  entries: [Entry<M.Id, M.Body>],
+  item: M.Item,
+) {
+  require moves.size == entries.size
+    and every i in 0..moves.size { is_move_of<M>(moves[i], entries[i]) }
+  claim copies(moves, item) == copies_in<M>(entries, item)
+}
