@@ -216,6 +216,7 @@ pub fn Follower.finalize(edit self, id: M.Id) -> Change<M.Id, M.Item, M.Failure>
   claim if fails :failed(change) { @is_described_by(change, old self) }
   claim if fails :unknown | :waiting | :ruled_out | :discarded { identical(self, old self) }
   claim if (old self).status(id) is :chosen | :final { succeeds }
+  claim if (old self).status(id) is :rival { succeeds or @status(id) is :ruled_out }
   claim if (old self).is_replay() {
     every other: M.Id {
       if (old self).entry(other) is some(held) {
@@ -413,7 +414,7 @@ fn Follower.move_to(
   claim if result {
     @tip() == target and identical(@tree, old @tree)
   } else {
-    @tree.held_count() < (old @tree).held_count()
+    @tree.status(target) is :ruled_out and @tree.held_count() < (old @tree).held_count()
   }
 
   claim @rules_out_fairly(old self)
@@ -439,7 +440,10 @@ fn Follower.move_to(
     invariant if (old self).is_replay() { @is_replay() }
     invariant @is_drafted_in(report, before)
 
-    if not @apply(id, edit report, before) { return false }
+    if not @apply(id, edit report, before) {
+      proof failure_reaches_the_target(old self, self, fork, path, target, at)
+      return false
+    }
   }
 
   true
@@ -495,7 +499,7 @@ fn Follower.apply(
   claim if result {
     @tip() == id and identical(@tree, old @tree)
   } else {
-    @tree.held_count() < (old @tree).held_count()
+    @tree.status(id) is :ruled_out and @tree.held_count() < (old @tree).held_count()
   }
 
   claim @rules_out_fairly(old self)
@@ -531,7 +535,7 @@ fn Follower.rule_out(
   proved require @is_drafted_in(report, before)
   claim @is_drafted_in(report, before)
   claim @rules_out_fairly(old self) and @tree.held_count() < (old @tree).held_count()
-  claim identical(@branch, old @branch)
+  claim @tree.status(id) is :ruled_out and identical(@branch, old @branch)
   claim if (old self).is_scored() { @is_scored() }
   claim never panics
 

@@ -131,3 +131,22 @@ proof fn moves_have_the_items<M: Machine>(
     and every i in 0..moves.size { is_move_of<M>(moves[i], entries[i]) }
   claim copies(moves, item) == copies_in<M>(entries, item)
 }
+
+proof fn failure_reaches_the_target<M: Machine>(
+  first: Follower<M>,
+  second: Follower<M>,
+  fork: M.Id,
+  path: [M.Id],
+  target: M.Id,
+  at: Int,
+) {
+  require first.leads_from(fork, path, target), second.tree.only_rules_out(first.tree)
+  require 0 <= at < path.size and second.tree.status(path[at]) is :ruled_out
+  decreases at
+  claim second.tree.status(target) is :ruled_out
+
+  if at > 0 {
+    prove first.tree.entry(path[at - 1])?.parent == path[at]
+    failure_reaches_the_target(first, second, fork, path, target, at - 1)
+  }
+}
