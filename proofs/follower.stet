@@ -1,4 +1,4 @@
-// The lemmas behind Follower's claims.
+// The definitions and lemmas behind Follower's claims.
 
 part of forkchoice
 
@@ -130,6 +130,12 @@ proof fn moves_have_the_items<M: Machine>(
   require moves.size == entries.size
     and every i in 0..moves.size { is_move_of<M>(moves[i], entries[i]) }
   claim copies(moves, item) == copies_in<M>(entries, item)
+}
+
+// Whether a path, newest first, leads from the fork to the target.
+spec fn Follower.leads_from(self, fork: M.Id, path: [M.Id], target: M.Id) -> Bool {
+  target == (path.first() else fork)
+    and every i in 0..path.size { @tree.entry(path[i])?.parent == (path.get(i + 1) else fork) }
 }
 
 proof fn failure_reaches_the_target<M: Machine>(

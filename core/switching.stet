@@ -1,0 +1,262 @@
+// The steps by which a Follower changes its branch. Each keeps the branch, the tree and the report
+// in agreement.
+
+part of forkchoice
+
+// A follower as it was when the call began, which only the proofs keep.
+type Before<M: Machine> = ProofOnly<Follower<M>>
+
+// Makes a chosen entry and its ancestors final.
+fn Follower.settle(
+  edit self,
+  id: M.Id,
+  edit report: Draft<M.Id, M.Item, M.Failure>,
+  before: Before<M>,
+) {
+  proved require @branch.has(id)
+  proved require @is_drafted_in(report, before)
+  claim @is_drafted_in(report, before)
+  claim @branch.root == id and identical(@branch.history, old @branch.history)
+  claim @branch.keeps_finals(old @branch) and @tree.only_settles(old @tree)
+  claim if (old self).is_replay() { @is_replay() }
+  claim if (old self).is_scored() { @is_scored() }
+  claim never panics
+  claim terminates
+
+  while @branch.root != id {
+    invariant @branch.has(id) and identical(@branch.history, old @branch.history)
+    invariant @branch.keeps_finals(old @branch) and @tree.only_settles(old @tree)
+    invariant if (old self).is_replay() { @is_replay() }
+    invariant if (old self).is_scored() { @is_scored() }
+    invariant @is_drafted_in(report, before)
+    decreases @branch.steps.size
+
+    spec tree = @tree
+    @advance_root(edit report, before)
+    proof settling_carries_over(old @tree, tree, @tree)
+  }
+}
+
+// Makes the oldest chosen entry final, and discards its rivals.
+fn Follower.advance_root(
+  edit self,
+  edit report: Draft<M.Id, M.Item, M.Failure>,
+  before: Before<M>,
+) {
+  proved require @branch.steps.size > 0
+  proved require @is_drafted_in(report, before)
+  claim @is_drafted_in(report, before)
+  claim identical(@branch.history, old @branch.history)
+    and @branch.steps.size == old @branch.steps.size - 1
+  claim @branch.keeps_finals(old @branch) and @tree.only_settles(old @tree)
+  claim every id: M.Id {
+    if (old @branch).has(id) and id != old @branch.root { @branch.has(id) }
+  }
+
+  claim never panics
+  claim if (old self).is_replay() { @is_replay() }
+  claim if (old self).is_scored() { @is_scored() }
+
+  @branch.advance_root()
+  report.finalized.push(@branch.root)
+  discarded = @tree.advance_root(@branch.root)
+  prove every i in @branch.final_count() - 1..@branch.history.size {
+    not discarded.has(@branch.history[i].id)
+  }
+
+  report.discarded.append(discarded)
+}
+
+// Tries the branches from the best down, until one applies. Each failure drops an entry, and the
+// root can't fail.
+fn Follower.choose(
+  edit self,
+  take incumbent: M.Id,
+  edit report: Draft<M.Id, M.Item, M.Failure>,
+  before: Before<M>,
+) {
+  proved require @is_drafted_in(report, before)
+  claim @is_drafted_in(report, before)
+  claim @is_on_best()
+  claim @rules_out_fairly(old self)
+  claim if (old self).is_replay() { @is_replay() }
+  claim if (old self).is_scored() { @is_scored() }
+  claim @branch.has_same_finals(old @branch)
+  claim if @tree.is_best(incumbent) { @tip() == incumbent }
+
+  while not @move_to(@tree.best(incumbent), edit report, before) {
+    invariant @rules_out_fairly(old self) and @branch.has_same_finals(old @branch)
+    invariant if (old self).is_replay() { @is_replay() }
+    invariant if (old self).is_scored() { @is_scored() }
+    invariant @is_drafted_in(report, before)
+    decreases @tree.held_count()
+  }
+}
+
+// Makes the target the tip. If an entry on the way fails, this rules it out, stops at its parent
+// and returns false.
+fn Follower.move_to(
+  edit self,
+  target: M.Id,
+  edit report: Draft<M.Id, M.Item, M.Failure>,
+  before: Before<M>,
+) -> Bool {
+  proved require @tree.is_ranked(target)
+  proved require @is_drafted_in(report, before)
+  claim @is_drafted_in(report, before)
+  claim if result {
+    @tip() == target and identical(@tree, old @tree)
+  } else {
+    @tree.status(target) is :ruled_out and @tree.held_count() < (old @tree).held_count()
+  }
+
+  claim @rules_out_fairly(old self)
+  claim if (old self).is_replay() { @is_replay() }
+  claim if (old self).is_scored() { @is_scored() }
+  claim @branch.has_same_finals(old @branch)
+
+  (fork, path) = @route_to(target)
+  while @tip() != fork {
+    invariant @branch.has(fork)
+      and @branch.has_same_finals(old @branch)
+      and identical(@tree, old @tree)
+    invariant if (old self).is_replay() { @is_replay() }
+    invariant @is_drafted_in(report, before)
+    decreases @branch.steps.size
+
+    @unwind(edit report, before)
+  }
+
+  for at, id in reverse path {
+    invariant @tip() == (path.get(at) else fork) and identical(@tree, old @tree)
+    invariant @branch.has_same_finals(old @branch)
+    invariant if (old self).is_replay() { @is_replay() }
+    invariant @is_drafted_in(report, before)
+
+    if not @apply(id, edit report, before) {
+      proof failure_reaches_the_target(old self, self, fork, path, target, at)
+      return false
+    }
+  }
+
+  true
+}
+
+// Returns where an entry's branch leaves the chosen one, and its entries after that, newest first.
+fn Follower.route_to(self, target: M.Id) -> (M.Id, List<M.Id>) {
+  proved require @tree.is_ranked(target)
+  claim @branch.has(result.0) and @leads_from(result.0, result.1, target)
+  claim never panics
+  claim terminates
+
+  var fork = copy target, path = List<M.Id>()
+  while not @branch.has(fork) {
+    invariant @tree.is_ranked(fork) and @leads_from(fork, path, target)
+    decreases @tree.path(fork).size
+
+    path.push(fork)
+    fork = @tree.held(fork).parent
+  }
+
+  (fork, path)
+}
+
+// Takes the tip off the chosen branch.
+fn Follower.unwind(edit self, edit report: Draft<M.Id, M.Item, M.Failure>, before: Before<M>) {
+  proved require @branch.steps.size > 0
+  proved require @is_drafted_in(report, before)
+  claim @is_drafted_in(report, before)
+  claim identical(@branch.history, (old @branch.history)[..old @branch.history.size - 1])
+  claim @branch.has_same_finals(old @branch) and identical(@tree, old @tree)
+  claim if (old self).is_replay() { @is_replay() }
+
+  report.note_unwound(@tip(), M.items(@tree.held(@tip()).body))
+  @branch.unwind()
+}
+
+// Applies a child of the tip. If it fails, this rules it out and returns false.
+fn Follower.apply(
+  edit self,
+  id: M.Id,
+  edit report: Draft<M.Id, M.Item, M.Failure>,
+  before: Before<M>,
+) -> Bool {
+  proved require @tree.entry(id)?.parent == @tip()
+  proved require @is_drafted_in(report, before)
+  claim @is_drafted_in(report, before)
+  claim if result {
+    @tip() == id and identical(@tree, old @tree)
+  } else {
+    @tree.status(id) is :ruled_out and @tree.held_count() < (old @tree).held_count()
+  }
+
+  claim @rules_out_fairly(old self)
+  claim @branch.has_same_finals(old @branch)
+  claim if (old self).is_replay() { @is_replay() }
+  claim if (old self).is_scored() { @is_scored() }
+
+  entry = @tree.held(id)
+  prove @tree.is_ranked(@tip()) and identical(@tree.path(@tip()), @branch.history)
+  prove identical(@tree.path(id), @branch.history + [entry]) and not @branch.has(id)
+  @branch.apply(entry) catch reason {
+    report.rejected.push(Rejection { id, reason })
+    spec failed = self
+    @rule_out(id, edit report, before)
+    proof fairness_carries_over(old self, failed, self)
+    return false
+  }
+
+  report.note_applied(id, M.items(entry.body))
+  true
+}
+
+// Drops a child of the tip that has failed to apply, and its descendants.
+fn Follower.rule_out(
+  edit self,
+  id: M.Id,
+  edit report: Draft<M.Id, M.Item, M.Failure>,
+  before: Before<M>,
+) {
+  proved require @tree.entry(id) is some(entry)
+    and entry.parent == @tip()
+    and if @is_replay() { @is_invalid(entry) }
+  proved require @is_drafted_in(report, before)
+  claim @is_drafted_in(report, before)
+  claim @rules_out_fairly(old self) and @tree.held_count() < (old @tree).held_count()
+  claim @tree.status(id) is :ruled_out and identical(@branch, old @branch)
+  claim if (old self).is_scored() { @is_scored() }
+  claim never panics
+
+  prove @tree.is_ranked(@tip()) and identical(@tree.path(@tip()), @branch.history)
+  prove @tree.path(id).size > @branch.history.size and not @branch.has(id)
+  ruled_out = @tree.rule_out(id)
+  prove every i in @branch.final_count()..@branch.history.size {
+    not ruled_out.has(@branch.history[i].id)
+  }
+
+  report.ruled_out.append(ruled_out)
+}
+
+fn Follower.finish(
+  self,
+  take report: Draft<M.Id, M.Item, M.Failure>,
+  before: Before<M>,
+) -> Change<M.Id, M.Item, M.Failure> {
+  proved require @is_drafted_in(report, before)
+  claim @is_described_by(result, before)
+
+  spec kept = before.history().size - report.unwound.size
+  prove every item: M.Item {
+    copies(report.applied, item) == copies_in<M>(@history()[kept..], item)
+  } by {
+    moves_have_the_items<M>(report.applied, @history()[kept..], item)
+  }
+
+  prove every item: M.Item {
+    copies(report.unwound, item) == copies_in<M>(before.history()[kept..], item)
+  } by {
+    moves_have_the_items<M>(report.unwound.reversed(), before.history()[kept..], item)
+  }
+
+  report.finish()
+}
