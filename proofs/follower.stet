@@ -76,11 +76,8 @@ proof fn valid_branch_is_ranked<M: Machine>(follower: Follower<M>, entries: [Ent
 
   if entries.last() is some(last) {
     rest = entries[..entries.size - 1]
-    prove identical(follower.finals() + entries, (follower.finals() + rest) + [last])
-    prove replay(follower.branch.start, follower.finals() + rest) is not none
     valid_branch_is_ranked(follower, rest)
     prove follower.tree.is_ranked(last.parent) and follower.accounts_for(last)
-    prove identical(follower.entry(last.id), some(last))
   }
 }
 
@@ -152,7 +149,6 @@ proof fn failure_reaches_the_target<M: Machine>(
   claim second.tree.status(target) is :ruled_out
 
   if at > 0 {
-    prove first.tree.entry(path[at - 1])?.parent == path[at]
     failure_reaches_the_target(first, second, fork, path, target, at - 1)
   }
 }
