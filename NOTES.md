@@ -13,6 +13,8 @@
 4. An entry that fails is ruled out with all its descendants, including those that arrive later, and with nothing else. If the caller has its id forgotten, later ones wait instead.
 5. An entry that arrives before its parent isn't lost. It competes as soon as its ancestors are there.
 6. Every item that leaves the chosen branch is handed back once, and an item that the new branch takes over never is.
+7. No order or linking of entries makes a call panic or run forever, even if peers reuse an id.
+8. Nothing piles up in a follower whose caller finalizes, drops waiting entries and forgets old ids.
 
 ## Other rules
 - An entry is only applied when its branch is the best, or is declared final. So an invalid entry on a losing branch stays a rival, and isn't reported.

@@ -95,14 +95,27 @@ A call's time goes with the entries that it connects, applies, unwinds or drops,
 There are no built-in limits. A follower that runs for long should call `finalize`, and also `drop_waiting` and `forget_old_ids`, since nothing else removes entries whose ancestors never come, or the ids of dropped entries. An entry that builds on a forgotten id just waits.
 
 ## What's proved
-The package is generic, and the proofs are checked for the machines in this folder. They cover calls that return.
-- The state equals a replay of the entries that lead from the first root to the tip, even after one fails partway, provided that `undo` is right. This one is checked for the small machine in proved.stet, whose `undo` is proved right.
-- A final entry is never unwound. `add` makes nothing final, and nor does a `finalize` that fails. An entry on the chosen branch can always be made final.
-- The tip scores as well as any entry in the running, and a tie never causes a switch. Which entries are in the running, and how their scores are added up, is only tested.
-- After `add`, the entry is known, and so is each one that was known before. A `Conflict` changes nothing.
-- `displaced` and `adopted` are exactly the difference between the items that were noted as leaving and joining. The noting is only tested.
+The package is generic. Its claims are proved for a stand-in machine, about which nothing is known except that `score`, `items`, `apply` and `undo` return, and again for the machines in this folder. An entry is *in the running* if it's chosen or a rival.
 
-That each entry is applied on top of its own parent is checked on every call, and the first proof rests on that check.
+- **Every call returns.** No order or linking of entries, including cycles and reused ids, makes a call panic or loop forever. The exception is the panic after 2^56 entries. This doesn't cover running out of memory, or a panic in your own machine, such as a score that overflows. For `drop_waiting` it's proved with one simple `matches`.
+- **An entry is in the running just when its parent is, or is the latest final entry.** Its score is what your `score` makes of its parent's. `missing()` is exactly the unknown ids that held entries name.
+- **The tip scores as well as any entry in the running,** and a tie never causes a switch.
+- **A final entry is never unwound, and its rivals are gone.** Every entry in the running descends from all the final ones. `add` makes nothing final, and nor does a `finalize` that fails. An entry in the running is only refused finality if it's then ruled out, and a chosen one never is.
+- **`add` and `finalize` keep each entry as it came, or drop it for a reason.** One is only discarded if its parent is discarded, or is final and not the latest. No entry is held under a parent that's ruled out or discarded. A `Conflict` changes nothing, and `drop_waiting` removes just the waiting entries that match.
+- **A Change is the difference that its call made.** `unwound` and `applied` are the entries that left and joined the chosen branch, and `finalized` those that became final, in order. `displaced` and `adopted` have each item as many times as one side has it more than the other. `ruled_out` and `discarded` have just the ids that took that status.
+- **Nothing is kept without a use.** There's one journal for each chosen entry, the indexes name only the entries that are held, their parents and the latest final one, and `forget_old_ids` leaves at most `keep` ids. This is about what's stored, and not about bytes.
 
-## What's tested
-The tests compare each call with a model that replays every branch from the start, on random logs and on every way to link three entries. That covers waiting, ruling out, discarding, forgetting, the choice of branch and the reports. test/large.stet runs six shapes of log, each with 200,000 entries or more.
+These also assume that your `undo` is right. It's proved right for the small machine in proved.stet, and is wrong on purpose in test/large.stet, so there `stet prove` notes that they say nothing.
+- **The state is a replay** of the final entries and then those in `chosen()`, as you added them, even after one fails partway.
+- **An entry is only ruled out if a replay of its branch fails, or its parent is ruled out.**
+- **So no valid branch scores better than the chosen one,** among all that can be made of the entries that you've added and not dropped, and that descend from the latest final one.
+
+`stet add` still counts some calls of `panic`, guards and loops, since it doesn't use claims. They stay as run-time checks, and the first proof shows that no entry can trip them. `stet prove deps` checks the claims again in your project.
+
+## What's only tested
+- Which of two new branches wins a tie, and which ids `forget_old_ids` keeps.
+- The order of `displaced` and `adopted`, what `rejected` lists, that no id is listed twice in `ruled_out` or `discarded`, and `waiting_count()`.
+- That a cycle of waiting entries is left alone.
+- Time and memory. test/large.stet runs six shapes of log, each with 200,000 entries or more, and takes a follower that's tidied as advised above through two million entries in 512 KB.
+
+The tests also compare each call with a model that replays every branch from the start, on random logs and on every way to link three entries. Another gives a follower a few ids again and again, and rebuilds its state from the reports alone.

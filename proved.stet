@@ -1,5 +1,6 @@
 // This file is only here for its proofs, and the package's users can't import it. Generic code is
-// proved for the types that it's given, so this gives it a machine.
+// proved for the types that it's given, so this gives it a machine, and also calls it with a
+// stand-in about which nothing is known.
 
 import ./core/machine { is_reversible }
 import ./core/pool { too_many_arrivals }

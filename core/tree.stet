@@ -37,6 +37,7 @@ pub type Tree<M: Machine> {
   }
   claim extend_paths(@entries, @ranking, @paths)
   claim share_arrivals(@entries, @ranking)
+  // `missing` has each parent that hasn't arrived, and nothing else.
   claim every id: M.Id {
     if @entries.get(id) is some(entry) {
       entry.parent == @root or @entries.has(entry.parent) or @missing.has(entry.parent)
@@ -169,7 +170,8 @@ fn Tree.add_and_drop(edit self, take entry: EntryOf<M>, outcome: Outcome) -> Lis
   dropped
 }
 
-// Ranks an entry whose parent is ranked, and all that were waiting for it.
+// Ranks an entry whose parent is ranked, and all that were waiting for it. Like the other helpers,
+// it takes a tree's parts, since the tree's claims don't hold partway through a change.
 fn connect<M: Machine>(
   entries: PoolOf<M>,
   edit ranking: RankingOf<M>,
@@ -368,6 +370,7 @@ pub fn Tree.forget_closed(edit self, keep: Size) {
   @closed.forget(keep)
 }
 
+// Drops all that descend from an entry that's no longer held, and returns their ids.
 fn discard_children<M: Machine>(
   edit entries: PoolOf<M>,
   edit ranking: RankingOf<M>,
@@ -418,6 +421,7 @@ fn discard_children<M: Machine>(
   discarded
 }
 
+// Drops an entry and its descendants, and returns their ids.
 fn drop_subtree<M: Machine>(
   edit entries: PoolOf<M>,
   edit ranking: RankingOf<M>,
@@ -510,6 +514,7 @@ pub spec fn Tree.is_scored(self) -> Bool { extend_scores<M>(@entries, @ranking) 
 // The entries that lead from the first root to one that's ranked.
 pub spec fn Tree.path(self, id: M.Id) -> [EntryOf<M>] { path_in(@paths, id) }
 
+// Whether two trees know the same about an id.
 pub spec fn Tree.agrees_on(self, id: M.Id, other: Tree<M>) -> Bool {
   @entries.agrees_on(id, other.entries)
     and @ranking.agrees_on(id, other.ranking)
@@ -551,6 +556,7 @@ pub spec fn Tree.only_settles(self, earlier: Tree<M>) -> Bool {
     }
 }
 
+// Whether this has taken in one entry, and kept it or dropped it as its parent dictates.
 pub spec fn Tree.has_added(self, added: EntryOf<M>, dropped: [M.Id], earlier: Tree<M>) -> Bool {
   @keeps_ranked(earlier) and match earlier.fate_under(added.parent) {
     some(outcome) => @has_dropped(added, dropped, outcome, earlier)
