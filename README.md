@@ -108,7 +108,7 @@ The package is generic. Its claims are proved for a stand-in machine, about whic
 These also assume that your `undo` is right. It's proved right for the small machine in proved.stet, and is wrong on purpose in test/large.stet, so there `stet prove` notes that they say nothing.
 - **The state is a replay** of the final entries and then those in `chosen()`, as you added them, even after one fails partway.
 - **An entry is only ruled out if a replay of its branch fails, or its parent is ruled out.**
-- **So no valid branch scores better than the chosen one,** among all that can be made of the entries that you've added and not dropped, and that descend from the latest final one.
+- **So no valid branch scores better than the chosen one,** among all that lead on from the latest final entry, and are made of entries that were held when the call began, or that it added.
 
 `stet add` still counts some calls of `panic`, guards and loops, since it doesn't use claims. They stay as run-time checks, and the first proof shows that no entry can trip them. `stet prove deps` checks the claims again in your project.
 
