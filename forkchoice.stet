@@ -152,6 +152,11 @@ pub fn Follower.add(edit self, take entry: Entry<M.Id, M.Body>) -> Change<M.Id, 
   claim fails == ((old self).entry(old entry.id) is some(held) and held != old entry)
   claim if succeeds { @status(old entry.id) is not :unknown } else { identical(self, old self) }
 
+  // A peer can always send an entry again.
+  claim if identical((old self).entry(old entry.id), some(old entry)) {
+    succeeds and identical(self, old self)
+  }
+
   // No entry is lost without a record of what became of it.
   claim @tree.knows_all_of(old @tree)
   claim @last_final() == (old self).last_final() and identical(@finals(), (old self).finals())

@@ -8,8 +8,10 @@ import ./forkchoice { Entry, Follower, Machine, no_valid_branch_scores_better }
 
 // A dial that each entry turns twice. The order of the turns matters, and either can fail.
 pub data Dial { position: u8 }
-pub data Turns { first: u8, second: u8, weight: Int }
 pub data Stuck {}
+
+// The stand-in's bodies are always `==` to themselves. The float covers those that aren't.
+pub data Turns { first: u8, second: u8, weight: Int, speed: F64 }
 
 pub Dial is Machine {
   Id = Int
