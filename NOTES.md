@@ -19,6 +19,7 @@
 ## Other rules
 - An entry is only applied when its branch is the best, or is declared final. So an invalid entry on a losing branch stays a rival, and isn't reported.
 - Once an entry is final, ruled out or discarded, only its id is kept. Any entry with that id is then taken for a repeat, whatever it holds.
+- Two bodies that each hold a NaN can't be compared. If their entries have the same id and parent, the second is taken for a repeat.
 - Entries that name each other in a cycle wait until they're dropped, and add nothing to `missing()`.
 - Declaring an entry final leaves waiting entries alone, since their ancestry isn't known yet.
 - If an entry that applied before fails when its branch is returned to, which only a wrong `undo` can cause, it's ruled out like any other.

@@ -149,7 +149,7 @@ pub fn Follower.waiting_count(self) -> Size { @tree.waiting_count() }
 // arrived, it waits for them. Adding an entry again changes nothing.
 pub fn Follower.add(edit self, take entry: Entry<M.Id, M.Body>) -> Change<M.Id, M.Item, M.Failure>
     fails Conflict<M.Id> {
-  claim fails == ((old self).entry(old entry.id) is some(held) and held != old entry)
+  claim fails == ((old self).entry(old entry.id) is some(held) and are_different(held, old entry))
   claim if succeeds { @status(old entry.id) is not :unknown } else { identical(self, old self) }
 
   // A peer can always send an entry again.
@@ -179,7 +179,10 @@ pub fn Follower.add(edit self, take entry: Entry<M.Id, M.Body>) -> Change<M.Id, 
   // A tie never causes a switch.
   claim if @tree.is_best((old self).tip()) { @tip() == (old self).tip() }
 
-  if @tree.entry(entry.id) is some(held) and held != entry { fail Conflict { id: entry.id } }
+  if @tree.entry(entry.id) is some(held) and are_different(held, entry) {
+    fail Conflict { id: entry.id }
+  }
+
   if @tree.status(entry.id) is not :unknown { return Change {} }
 
   var report = Draft<M.Id, M.Item, M.Failure>.new()
@@ -197,6 +200,15 @@ pub fn Follower.add(edit self, take entry: Entry<M.Id, M.Body>) -> Change<M.Id, 
   @choose(@tip(), edit report, before)
   proof adding_is_accounted_for(old self, taken_in, self, old entry, dropped_at_once)
   @finish(report, before)
+}
+
+// Whether two entries with one id are known to differ. A body that holds a NaN isn't `==` even to
+// itself, so there's no telling two such bodies apart.
+fn are_different<Id: Key, Body: Equal>(a: Entry<Id, Body>, b: Entry<Id, Body>) -> Bool {
+  claim if a == a or b == b { result == (a != b) }
+  claim if a.parent != b.parent { result }
+
+  a != b and (a.parent != b.parent or a == a or b == b)
 }
 
 // Declares an entry and its ancestors final. That drops their undo records and all their rivals. If

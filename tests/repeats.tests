@@ -1,6 +1,6 @@
 // A body that holds a NaN isn't `==` to anything, even itself.
 
-import forkchoice { Change, Entry, Follower, Machine }
+import forkchoice { Change, Conflict, Entry, Follower, Machine }
 
 data Gauge { readings: List<F64> = [] }
 data OffScale {}
@@ -30,4 +30,13 @@ test "an entry that holds a NaN can be added again" {
   var follower = Follower.new(Gauge {}, 0, 0)
   _ = follower.add(entry(1, 0, [20.5, nan]))
   expect follower.add(entry(1, 0, [20.5, nan])) == Change {}
+}
+
+test "a NaN doesn't hide another parent, or a body that has none" {
+  with_nan = entry(1, 0, [nan])
+  other = each(entry(1, 2, [nan]), entry(1, 0, [20.5]))
+  (first, second) = each((with_nan, other), (other, with_nan))
+  var follower = Follower.new(Gauge {}, 0, 0)
+  _ = follower.add(first)
+  expect follower.add(second) fails Conflict { id: 1 }
 }
