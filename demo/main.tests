@@ -26,3 +26,13 @@ test "the lunch payment is handed back, and the rent isn't" {
 
     """
 }
+
+test "an account that was emptied on a losing branch is listed where it was" {
+  ledger = Ledger { balances: Map.of_pairs([("ann", 100), ("bo", 5)]) }
+  everything = Payment { number: 1, from: "ann", to: "bo", amount: 100 }
+  var follower = Follower.new(ledger, "start", 0)
+  _ = follower.add(block("a1", "start", [everything]))
+  _ = follower.add(block("b1", "start", []))
+  _ = follower.add(block("b2", "b1", []))
+  expect follower.state().balances.keys() == ["ann", "bo"]
+}
