@@ -36,3 +36,22 @@ test "an account that was emptied on a losing branch is listed where it was" {
   _ = follower.add(block("b2", "b1", []))
   expect follower.state().balances.keys() == ["ann", "bo"]
 }
+
+// Small, so that payments often meet in an account, empty it or overdraw it.
+type Small = u32 where it <= 3
+
+// `==` ignores the order of a Map, so this compares lists of its entries.
+test "undoing any block restores the ledger exactly" (
+  balances: List<Small>,
+  transfers: List<(Small, Small, Small)>,
+) {
+  var ledger = Ledger { balances: Map() }, journal = List<Ledger.Undo>()
+  for account, balance in balances { ledger.balances["{account}"] = balance }
+  payments =
+    transfers.map(((from, to, amount)) => Payment { number: 0, from: "{from}", to: "{to}", amount })
+
+  before = ledger.balances.entry_list()
+  ledger.apply(Block { payments }, edit journal) catch _ {}  // One that fails is undone too.
+  for record in journal.reversed() { ledger.undo(record) }
+  expect ledger.balances.entry_list() == before
+}
