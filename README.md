@@ -57,7 +57,7 @@ at b2, with seats [2, 3]
 demo/main.stet is a longer program, which follows a ledger.
 
 ## Your part
-- **`undo` has to reverse a change exactly.** The package can't check that, and the state is only right if it does.
+- **`undo` has to reverse a change exactly.** The package can't check that, and the state is only right if it does. That includes the order of a Map or a Set, in which a key that's removed and put back moves to the end.
 - **An id has to stand for one entry,** as a hash does. A position in the log won't do, since rivals share it.
 - **`score` sees entries before `apply` has checked them,** so give a weight from outside a type that can't overflow the sum. A score can be any ordered key, such as an Int or `(term, length)`.
 - **A machine can't use ports.** To keep a database in step, write it from each Change.

@@ -8,6 +8,9 @@ data Block { payments: List<Payment> }
 data Ledger { balances: Map<Text, Int> }
 data Overdrawn { account: Text }
 
+// What an account held before a change, or none if the change opened it.
+data Earlier { account: Text, balance: Int? }
+
 Ledger is Machine {
   Id = Text
 
@@ -17,25 +20,29 @@ Ledger is Machine {
   fn items(block: Block) -> List<Payment> { block.payments }
 
   // If the third payment fails, the follower undoes the first two from the journal.
-  fn apply(edit self, block: Block, edit journal: List<Payment>) fails Overdrawn {
+  fn apply(edit self, block: Block, edit journal: List<Earlier>) fails Overdrawn {
     for payment in block.payments {
       if @balance(payment.from) < payment.amount { fail Overdrawn { account: payment.from } }
-      @transfer(payment.from, payment.to, payment.amount)
-      journal.push(payment)
+      @set_balance(payment.from, @balance(payment.from) - payment.amount, edit journal)
+      @set_balance(payment.to, @balance(payment.to) + payment.amount, edit journal)
     }
   }
 
-  fn undo(edit self, take payment: Payment) { @transfer(payment.to, payment.from, payment.amount) }
+  // This restores the Map's order too. Records come back newest first, so an account that's removed
+  // is always the last.
+  fn undo(edit self, take earlier: Earlier) {
+    match earlier.balance {
+      some(balance) => @balances[earlier.account] = balance
+      none => _ = @balances.swap_remove(earlier.account)
+    }
+  }
 }
 
 fn Ledger.balance(self, account: Str) -> Int { @balances.get(account) else 0 }
 
-// An empty account is removed, so that undoing its first payment leaves no trace of it.
-fn Ledger.transfer(edit self, from: Str, to: Str, amount: Int) {
-  for (account, gain) in [(from, -amount), (to, amount)] {
-    @balances.get_or_insert(account, 0) += gain
-    if @balances[account] == 0 { @balances.swap_remove(account) }
-  }
+fn Ledger.set_balance(edit self, account: Str, balance: Int, edit journal: List<Earlier>) {
+  journal.push(Earlier { account, balance: @balances.get(account) })
+  @balances[account] = balance
 }
 
 fn block(id: Str, parent: Str, payments: [Payment]) -> Entry<Text, Block> {
