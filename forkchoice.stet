@@ -229,8 +229,16 @@ pub fn Follower.finalize(edit self, id: M.Id) -> Change<M.Id, M.Item, M.Failure>
   claim if succeeds { @is_described_by(result, old self) }
   claim if fails :failed(change) { @is_described_by(change, old self) }
   claim if fails :unknown | :waiting | :ruled_out | :discarded { identical(self, old self) }
-  claim if (old self).status(id) is :chosen | :final { succeeds }
-  claim if (old self).status(id) is :rival { succeeds or @status(id) is :ruled_out }
+  claim match (old self).status(id) {
+    :unknown => fails :unknown
+    :waiting => fails :waiting
+    :ruled_out => fails :ruled_out
+    :discarded => fails :discarded
+    :final => succeeds and identical(self, old self)
+    :chosen => succeeds
+    :rival => succeeds or (fails :failed(_) and @status(id) is :ruled_out)
+  }
+
   claim if (old self).is_replay() {
     every other: M.Id {
       if (old self).entry(other) is some(held) {
@@ -297,7 +305,12 @@ pub fn Follower.drop_waiting(
 // their repeats and late descendants. This forgets all but the `keep` that were dropped last, and
 // the rest become unknown. The latest final entry is always remembered.
 pub fn Follower.forget_old_ids(edit self, keep: Size) {
-  claim @tree.closed_count() <= keep and identical(@branch, old @branch)
+  claim @tree.closed_count() == min((old @tree).closed_count(), keep)
+  claim every id: M.Id {
+    @status(id) == (old self).status(id) or @status(id) is :unknown
+  }
+
+  claim identical(@branch, old @branch)
   claim every id: M.Id { identical(@entry(id), (old self).entry(id)) }
 
   @tree.forget_closed(keep)
@@ -376,7 +389,8 @@ pub spec fn Follower.has_dropped(
     and every id: M.Id {
       now = @tree.status(id)
       is_new = now != earlier.tree.status(id)
-      ruled_out.has(id) == (is_new and now is :ruled_out)
+      finalized.has(id) == (is_new and now is :final)
+        and ruled_out.has(id) == (is_new and now is :ruled_out)
         and discarded.has(id) == (is_new and now is :discarded)
     }
 }

@@ -362,7 +362,8 @@ fn Tree.release_waiting(edit self, id: M.Id) -> EntryOf<M> {
 }
 
 pub fn Tree.forget_closed(edit self, keep: Size) {
-  claim identical(self, Tree { ..old self, closed: @closed }) and @closed_count() <= keep
+  claim identical(self, Tree { ..old self, closed: @closed })
+  claim @closed_count() == min((old self).closed_count(), keep)
   claim every id: M.Id {
     @status(id) == (old self).status(id) or @status(id) is :unknown
   }
