@@ -65,15 +65,30 @@ fn Pair.check(self, before: Pair, change: Report) {
   new_items = @follower.state().typed.char_list()
   expect (old_items + change.adopted).sorted() == (new_items + change.displaced).sorted()
   expect not change.displaced.any(item => change.adopted.has(item))
+  expect change.displaced == crossed_off(old_items, new_items)
+  expect change.adopted == crossed_off(new_items, old_items)
 
   expect change.ruled_out.sorted() == @newly(:ruled_out, before)
   expect change.discarded.sorted() == @newly(:discarded, before)
-  for rejection in change.rejected {
-    parent = @model.entries.first_where(one => one.id == rejection.id)?.parent else "unknown"
-    expect @model.replay(parent) is not none and change.ruled_out.has(rejection.id)
-  }
+
+  // Of the entries that are ruled out, those with a valid parent are the ones that failed.
+  failed = @model.entries.filter(
+    one => change.ruled_out.has(one.id) and @model.replay(one.parent) is not none
+  )
+  expect change.rejected.map(rejection => rejection.id).sorted()
+    == failed.map(one => one.id).sorted()
 
   @check_statuses()
+}
+
+// What's left of some items once each of the others has crossed off the first that equals it.
+fn crossed_off(items: [Char], others: [Char]) -> List<Char> {
+  var left = copy items
+  for other in others {
+    if left.find(other) is some(at) { _ = left.remove(at) }
+  }
+
+  left
 }
 
 fn Pair.newly(self, status: Status, before: Pair) -> List<Text> {

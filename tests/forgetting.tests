@@ -36,3 +36,17 @@ test "a failed entry that's forgotten and comes again fails again" {
   follower.forget_old_ids(keep: 0)
   expect follower.add(entry("a", "root", "!")).rejected.size == 1
 }
+
+test "the ids that were dropped last are kept, whatever became of them" {
+  var follower = following([entry("a", "root", "a"), entry("early", "a", "!")])
+  _ = follower.finalize("a")
+  for one in [entry("rival", "root", "r"), entry("b", "a", "b")] { _ = follower.add(one) }
+  _ = follower.finalize("b")
+  _ = follower.add(entry("late", "b", "!"))
+
+  newest_first: List<Text> = ["late", "a", "rival", "root", "early"]
+  keep = each(0..=6)
+  follower.forget_old_ids(keep)
+  expect newest_first.filter(id => follower.status(id) != :unknown)
+    == newest_first.first_items(keep)
+}

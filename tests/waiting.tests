@@ -39,6 +39,12 @@ test "a tie between new branches goes to the tip that arrived first" {
   expect follower.tip() == "deep"
 }
 
+test "a child that ties with its parent is applied only if it arrived first" {
+  parent = entry("a", "root", "a")
+  child = entry("b", "a", "b", 0)
+  expect following([parent, child]).tip() == "a" and following([child, parent]).tip() == "b"
+}
+
 test "entries that were waiting for a failed entry's child are ruled out with it" {
   var follower = following([entry("a", "root", "!"), entry("c", "b", "c"), entry("d", "c", "d")])
   expect follower.add(entry("b", "a", "b")) == Report { ruled_out: ["b", "c", "d"] }
