@@ -1,10 +1,14 @@
 # Notes
 
 ## Open questions
-- **Should a child that only ties with the tip be applied?** The spec says that ties favor the current branch. Here that holds even for the tip's own child, so an entry that adds nothing to the score waits for a descendant that does. To have every entry count, put the length in the score, as in `(term, length)`.
+- **Should a child that only ties with the tip be applied?** The spec says that ties favor the current branch. Here that holds even for the tip's own child, so an entry that adds nothing to the score waits for a descendant that does. But if it arrives before its parent, it's applied with it, as the earlier of two new tips. To have every entry count, put the length in the score, as in `(term, length)`.
 - **May an entry off the chosen branch be declared final?** Here it may, and the follower switches to it whatever it scores. If it or an ancestor fails to apply, the declaration is refused.
 - **Should a declaration wait for an entry that hasn't arrived?** Here it's refused, as it is for an entry whose ancestors are missing, and the caller repeats it later.
 - **Can a score change after its entry has arrived,** as it would with votes? Here it can't. It depends only on the entries of the branch.
+- **Should the work that invalid entries cause be limited?** Here it isn't. Each one that would take the lead costs a switch, so 4,000 of them on two branches of 4,000 entries cost 16 million applies, which can all fall in one call. A limit on a switch's depth would stop that, but could pass over the best branch.
+- **Should `score` be able to refuse an entry?** Here it can't, and it runs before `apply`, so one invalid entry whose weight overflows it causes a panic. If it could fail, that entry would be ruled out.
+- **Should the follower know an entry's age?** Here it doesn't, so it can't tell a forgotten id from one that's yet to come, and `missing()` asks for both. If entries gave their height, it could discard the old ones.
+- **Does `drop_waiting` have to be cheap enough to call after each entry?** Here it looks at all that are held, which adds up while nothing becomes final. An index of the waiting entries would avoid that, at some cost for each that waits.
 
 ## Rules that must always hold
 1. The state always equals a replay of the chosen branch, even after an entry fails halfway through.

@@ -60,6 +60,7 @@ demo/main.stet is a longer program, which follows a ledger.
 - **`undo` has to reverse a change exactly.** The package can't check that, and the state is only right if it does. That includes the order of a Map or a Set, in which a key that's removed and put back moves to the end.
 - **An id has to stand for one entry,** as a hash does. A position in the log won't do, since rivals share it.
 - **`score` sees entries before `apply` has checked them,** so give a weight from outside a type that can't overflow the sum. A score can be any ordered key, such as an Int or `(term, length)`.
+- **Check what earns an entry its score,** such as its signature or its work, before you add it. Trying a branch unwinds the chosen one back to the fork, even if the branch then fails.
 - **A machine can't use ports.** To keep a database in step, write it from each Change.
 
 ## Calls
@@ -90,22 +91,24 @@ A Change is the net effect of one call, and leaves out branches that were only t
 | `finalized`, `discarded` | The ids that became final, and those dropped for competing with a final entry. |
 
 ## Time and memory
-A call's time goes with the entries that it connects, applies, unwinds or drops, and the logarithm of the number held. `drop_waiting` looks at all that are held. The state is never copied. Adding a small entry takes about a microsecond.
+A call's time goes with the entries that it connects, applies, unwinds or drops, and the logarithm of the number held. The state is never copied. Adding a small entry takes about a microsecond. But branches are tried from the best down, so many invalid tips on two long branches can make one call apply those branches many times.
 
-There are no built-in limits. A follower that runs for long should call `finalize`, and also `drop_waiting` and `forget_old_ids`, since nothing else removes entries whose ancestors never come, or the ids of dropped entries. An entry that builds on a forgotten id just waits.
+There are no built-in limits. A follower that runs for long should call `finalize`, and also `drop_waiting` and `forget_old_ids`, since nothing else removes entries whose ancestors never come, or the ids of dropped entries. `drop_waiting` looks at every entry that's held, so call it when `waiting_count()` passes your limit, and not after each entry.
+
+An entry that builds on a forgotten id, or on one from before the root, just waits, and `missing()` lists that id. Don't add an entry that you can tell is older than the latest final one, or fetching parents will lead back through the whole log.
 
 ## What's proved
-The package is generic. Its claims are proved for a stand-in machine, about which nothing is known except that `score`, `items`, `apply` and `undo` return, and again for the machines in this folder. An entry is *in the running* if it's chosen or a rival.
+The package is generic. Its claims are proved for a stand-in machine, about which nothing is known except that `score`, `items`, `apply` and `undo` return, and that its values equal themselves. They're proved again for the machines in this folder, one of whose bodies can hold a NaN. An entry is *in the running* if it's chosen or a rival.
 
 - **Every call returns.** No order or linking of entries, including cycles and reused ids, makes a call panic or loop forever. The exception is the panic after 2^56 entries. This doesn't cover running out of memory, or a panic in your own machine, such as a score that overflows. For `drop_waiting` it's proved with one simple `matches`.
 - **An entry is in the running just when its parent is, or is the latest final entry.** Its score is what your `score` makes of its parent's. `missing()` is exactly the unknown ids that held entries name.
 - **The tip scores as well as any entry in the running,** and a tie never causes a switch.
-- **A final entry is never unwound, and its rivals are gone.** Every entry in the running descends from all the final ones. `add` makes nothing final, and nor does a `finalize` that fails. An entry in the running is only refused finality if it's then ruled out, and a chosen one never is.
-- **`add` and `finalize` keep each entry as it came, or drop it for a reason.** One is only discarded if its parent is discarded, or is final and not the latest. No entry is held under a parent that's ruled out or discarded. A `Conflict` changes nothing, and `drop_waiting` removes just the waiting entries that match.
+- **A final entry is never unwound, and its rivals are gone.** Every entry in the running descends from all the final ones. `add` makes nothing final, and nor does a `finalize` that fails. An entry in the running is only refused finality if it's then ruled out, and a chosen one never is. Any other refusal gives the entry's status, and changes nothing.
+- **`add` and `finalize` keep each entry as it came, or drop it for a reason.** One is only discarded if its parent is discarded, or is final and not the latest. No entry is held under a parent that's ruled out or discarded. Adding a held entry again succeeds and changes nothing, and a `Conflict` changes nothing. `drop_waiting` removes just the waiting entries that match, for each `matches` in this folder's programs.
 - **A Change is the difference that its call made.** `unwound` and `applied` are the entries that left and joined the chosen branch, and `finalized` those that became final, in order. `displaced` and `adopted` have each item as many times as one side has it more than the other. `ruled_out` and `discarded` have just the ids that took that status.
-- **Nothing is kept without a use.** There's one journal for each chosen entry, the indexes name only the entries that are held, their parents and the latest final one, and `forget_old_ids` leaves at most `keep` ids. This is about what's stored, and not about bytes.
+- **Nothing is kept without a use.** There's one journal for each chosen entry, the indexes name only the entries that are held, their parents and the latest final one, and `forget_old_ids` leaves `keep` ids, or all of them if there are fewer. This is about what's stored, and not about bytes.
 
-These also assume that your `undo` is right. It's proved right for the small machine in proved.stet, and is wrong on purpose in test/large.stet, so there `stet prove` notes that they say nothing.
+These also assume that your `undo` is right, for every state and body that your types allow. It's proved right for the small machine in proved.stet, is only tested for the demo's, and is wrong on purpose in test/large.stet, so there `stet prove` notes that they say nothing.
 - **The state is a replay** of the final entries and then those in `chosen()`, as you added them, even after one fails partway.
 - **An entry is only ruled out if a replay of its branch fails, or its parent is ruled out.**
 - **So no valid branch scores better than the chosen one,** among all that lead on from the latest final entry, and are made of entries that were held when the call began, or that it added.
