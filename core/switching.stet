@@ -64,6 +64,16 @@ fn Follower.advance_root(
     not discarded.has(@branch.history[i].id)
   }
 
+  // Without this step, the proof needs the longer search.
+  prove every id: M.Id {
+    was = (old @tree).status(id)
+    if id == @tree.root or discarded.has(id) {
+      was is :rival | :waiting
+    } else {
+      @tree.status(id) == was
+    }
+  }
+
   report.discarded.append(discarded)
 }
 
