@@ -7,8 +7,8 @@ pub data Held<Id, Body> { entry: Entry<Id, Body>, arrival: Size }
 
 pub type Pool<Id: Key + Copy + Owned, Body: Equal + Copy + Owned> {
   by_id: Map<Id, Held<Id, Body>> = Map(),
-  // The ids of those, by the parent that they name, whether or not it's held.
-  by_parent: Map<Id, Set<Id>> = Map(),
+  // The ids of those, by the parent that they name, whether or not it's held, and then by arrival.
+  by_parent: Map<Id, Map<Size, Id>> = Map(),
   pub readonly arrivals: Size = 0,
 }
   claim every id, held in @by_id { held.entry.id == id and 0 < held.arrival <= @arrivals }
@@ -17,11 +17,12 @@ pub type Pool<Id: Key + Copy + Owned, Body: Equal + Copy + Owned> {
   }
   // `by_parent` lists each entry under its parent, and holds nothing else.
   claim every id, held in @by_id {
-    @by_parent.get(held.entry.parent) is some(ids) and ids.has(id)
+    @by_parent.get(held.entry.parent) is some(ids) and ids.get(held.arrival) == id
   }
   claim every parent, ids in @by_parent {
-    not ids.is_empty()
-      and every id in ids { @by_id.get(id) is some(held) and held.entry.parent == parent }
+    not ids.is_empty() and every arrival, id in ids {
+      @by_id.get(id) is some(held) and held.entry.parent == parent and held.arrival == arrival
+    }
   }
 
 pub fn Pool.new() -> Pool<Id, Body> { Pool {} }
@@ -40,15 +41,19 @@ pub fn Pool.held(self, id: Id) -> read Held<Id, Body> {
 pub fn Pool.has_children(self, parent: Id) -> Bool {
   claim result == any id: Id { @is_child(id, parent) }
 
-  prove if @by_parent.get(parent) is some(ids) { @is_child(ids.keys()[0], parent) }
+  prove if @by_parent.get(parent) is some(ids) { @is_child(ids.value_at(0), parent) }
   @by_parent.has(parent)
 }
 
+// Siblings come in order of arrival. That decides the order in which their ids are forgotten, so it
+// has to be one that a checkpoint records.
 pub fn Pool.children(self, parent: Id) -> List<Id> {
   claim every id: Id { result.has(id) == @is_child(id, parent) }
   claim result.all_distinct(id => id)
 
-  @by_parent.get(parent)?.keys() else []
+  var children = (@by_parent.get(parent) else return []).entry_list()
+  children.sort_by_int(child => child.key)
+  children.map(child => child.value)
 }
 
 pub fn Pool.ids_where(self, matches: fn(Entry<Id, Body>) -> Bool) -> List<Id> {
@@ -74,7 +79,7 @@ internal fn Pool.add(edit self, take entry: Entry<Id, Body>) {
 
   id = copy entry.id
   @arrivals = Size.of(@arrivals + 1) else too_many_arrivals()
-  @by_parent.get_or_insert(entry.parent, Set()).add(id)
+  @by_parent.get_or_insert(entry.parent, Map()).put(@arrivals, id)
   @by_id[id] = Held { entry, arrival: @arrivals }
 }
 
@@ -88,9 +93,9 @@ internal fn Pool.remove(edit self, id: Id) -> Entry<Id, Body> {
   claim not @has(id) and @size() == (old self).size() - 1 and @arrivals == old @arrivals
   claim every other: Id { other == id or @agrees_on(other, old self) }
 
-  Held { entry, .. } = @by_id.swap_remove(id) else panic("only a held entry is removed")
+  Held { entry, arrival } = @by_id.swap_remove(id) else panic("only a held entry is removed")
   edit siblings = @by_parent.get(entry.parent) else panic("each entry is listed under its parent")
-  siblings.swap_remove(id)
+  siblings.swap_remove(arrival)
   if siblings.is_empty() { @by_parent.swap_remove(entry.parent) }
   entry
 }
@@ -118,19 +123,10 @@ internal fn Pool.subtree(self, top: Id) -> List<Id> {
     decreases @by_id.size - at
 
     proof pigeonhole(ids, id => id, @by_id.keys())
-    spec found = ids
-    if @by_parent.get(ids[at]) is some(children) {
-      prove every child in children { child == top or not ids.has(child) }
 
-      // Each entry has one parent, so a walk that's in a cycle comes back to `top` first.
-      for child in children {
-        invariant found.is_prefix_of(ids)
-        invariant ids.all_distinct(id => id)
-        invariant every i in found.size..ids.size { children.has(ids[i]) and not _rest.has(ids[i]) }
-        invariant every id in children { _rest.has(id) or ids.has(id) }
-
-        if child != top { ids.push(child) }
-      }
+    // Each entry has one parent, so a walk that's in a cycle comes back to `top` first.
+    for child in take @children(ids[at]) {
+      if child != top { ids.push(child) }
     }
 
     at += 1

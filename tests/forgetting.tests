@@ -50,3 +50,19 @@ test "the ids that were dropped last are kept, whatever became of them" {
   expect newest_first.filter(id => follower.status(id) != :unknown)
     == newest_first.first_items(keep)
 }
+
+test "siblings that are dropped together are forgotten in order of arrival" {
+  // They're either the rivals of the entry that's made final, or the children of one.
+  parent = each("root", "rival")
+  var follower = following([entry("gone", parent, "!", 0), entry("a", "root", "a", 5)])
+  for id in ["x", "y", "z"] { _ = follower.add(entry(id, parent, "")) }
+  if parent == "rival" { _ = follower.add(entry("rival", "root", "")) }
+  expect follower.add(entry("lure", "gone", "", 9)).ruled_out == ["gone", "lure"]
+  _ = follower.finalize("a")
+
+  newest_first: List<Text> = ["z", "y", "x"]
+  keep = each(0..=3)
+  follower.forget_old_ids(keep)
+  expect newest_first.filter(id => follower.status(id) != :unknown)
+    == newest_first.first_items(keep)
+}
