@@ -1,7 +1,7 @@
 # Notes
 
 ## Open questions
-None.
+- **Should `drop_waiting` ask about entries in order of arrival?** Here it asks in the order of the list that it returns, which promises none and may differ after a resume. So a `matches` that keeps a count, to drop the first ten that it sees, may then drop another ten. Sorting them first would stop that, but made a call that drops few of 200,000 waiting entries three to seven times slower, and no call is to get slower.
 
 ## Rules that must always hold
 1. The state always equals a replay of the chosen branch, even after an entry fails halfway through.
@@ -20,7 +20,6 @@ None.
 - A child that only ties with the tip stays unapplied. But if it arrives before its parent, it's applied with it, as the earlier of two new tips.
 - A score never changes in a running follower, and `score` can't refuse an entry.
 - When entries are dropped together, a parent's id is forgotten before its children's, and siblings' in order of arrival.
-- `drop_waiting` asks about the waiting entries in order of arrival.
 - A checkpoint is checked before any of it is scored or applied.
 - An entry is only applied when its branch is the best, or is declared final. So an invalid entry on a losing branch stays a rival, and isn't reported.
 - Once an entry is final, ruled out or discarded, only its id is kept. Any entry with that id is then taken for a repeat, whatever it holds.

@@ -283,7 +283,8 @@ pub fn Follower.finalize(edit self, id: M.Id) -> Change<M.Id, M.Item, M.Failure>
 }
 
 // Removes the waiting entries that match, and returns them in no particular order. They can be
-// added again. Nothing else removes an entry whose ancestors never arrive.
+// added again. Nothing else removes an entry whose ancestors never arrive. `matches` is asked in no
+// particular order either, so it should judge each entry by itself.
 pub fn Follower.drop_waiting(
   edit self,
   matches: fn(Entry<M.Id, M.Body>) -> Bool,
