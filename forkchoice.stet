@@ -7,17 +7,23 @@ pub module
 
 import ./core/branch { Branch }
 import ./core/change { Draft, Move, copies }
+import ./core/checkpoint as checkpoints
+import ./core/closed
 import ./core/machine { copies_in, is_reversible, items_in, replay }
 import ./core/status as statuses
 import ./core/tree { Tree, path_in, settling_carries_over }
 
 part core/switching, proofs/follower
 
+pub type Outcome = closed.Outcome
+
 pub trait Machine = machine.Machine
 pub type Entry<Id, Body> = machine.Entry<Id, Body>
 pub type Status = statuses.Status
 pub type Change<Id, Item, Reason> = change.Change<Id, Item, Reason>
 pub type Rejection<Id, Reason> = change.Rejection<Id, Reason>
+pub type Checkpoint<M: Machine> = checkpoints.Checkpoint<M>
+pub type OldId<Id> = closed.OldId<Id>
 
 // A different entry with this id is already held. Ignoring one of the two would hide a fork.
 pub data Conflict<Id> { id: Id }
@@ -315,6 +321,19 @@ pub fn Follower.forget_old_ids(edit self, keep: Size) {
   claim every id: M.Id { identical(@entry(id), (old self).entry(id)) }
 
   @tree.forget_closed(keep)
+}
+
+// Returns all that it takes to resume this follower. This copies the state once, and unwinds the
+// copy to the latest final entry.
+pub fn Follower.checkpoint(self) -> Checkpoint<M> {
+  Checkpoint {
+    last_final: @last_final(),
+    state: @branch.state_at_root(),
+    score: @tree.score(@last_final()) else panic("the root is always ranked"),
+    tip: @tip(),
+    entries: @tree.entries.in_arrival_order(),
+    old_ids: @tree.old_ids(),
+  }
 }
 
 // The claims are written in terms of the definitions below, which no code calls.

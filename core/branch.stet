@@ -69,6 +69,14 @@ pub fn Branch.ids(self) -> List<M.Id> {
   @steps.map(step => step.id)
 }
 
+// A copy of the state as it was just after the root.
+pub fn Branch.state_at_root(self) -> M {
+  var state = copy @state
+  for at in reverse 0..@steps.size { roll_back(edit state, @steps[at].journal) }
+
+  state
+}
+
 // Applies a child of the tip. If it fails, nothing has changed.
 pub fn Branch.apply(edit self, entry: EntryOf<M>) fails M.Failure {
   require entry.parent == @tip() and not @has(entry.id)

@@ -5,6 +5,9 @@ import ./status { Status }
 
 pub type Outcome = Status where it is :final | :ruled_out | :discarded
 
+// An id that's remembered, and what became of its entry.
+pub data OldId<Id> { id: Id, status: Outcome }
+
 pub type Closed<Id: Key + Copy + Owned> {
   outcomes: Map<Id, Outcome> = Map(),
   // Its keys, oldest first.
@@ -17,6 +20,10 @@ pub type Closed<Id: Key + Copy + Owned> {
 pub fn Closed.new() -> Closed<Id> { Closed {} }
 
 pub fn Closed.get(self, id: Id) -> Outcome? { @outcomes.get(id) }
+
+pub fn Closed.oldest_first(self) -> List<OldId<Id>> {
+  @order.map(id => OldId { id, status: @outcomes[id] })
+}
 
 pub fn Closed.add(edit self, id: Id, outcome: Outcome) {
   claim @get(id) == outcome

@@ -56,6 +56,13 @@ pub fn Pool.children(self, parent: Id) -> List<Id> {
   children.map(child => child.value)
 }
 
+pub fn Pool.in_arrival_order(self) -> List<Entry<Id, Body>> {
+  // Sorting positions leaves each body to be copied just once.
+  var positions = List.filled_by(@by_id.size, position => position)
+  positions.sort_by_int(position => @by_id.value_at(position).arrival)
+  positions.map(position => @by_id.value_at(position).entry)
+}
+
 pub fn Pool.ids_where(self, matches: fn(Entry<Id, Body>) -> Bool) -> List<Id> {
   claim every id: Id {
     result.has(id) == (@get(id) is some(entry) and matches(entry))

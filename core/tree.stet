@@ -1,6 +1,6 @@
 // Every entry that's known, how it's related to the others, and whether it can still be chosen.
 
-import ./closed { Closed, Outcome }
+import ./closed { Closed, OldId, Outcome }
 import ./machine { Entry, EntryOf, Machine }
 import ./pool { Held, Pool }
 import ./ranking { Ranking }
@@ -98,6 +98,8 @@ pub fn Tree.waiting_count(self) -> Size {
   proof pigeonhole(@ranking.ids(), id => id, @entries.ids() + [@root])
   @entries.size() - (@ranking.size() - 1)
 }
+
+pub fn Tree.old_ids(self) -> List<OldId<M.Id>> { @closed.oldest_first() }
 
 pub fn Tree.score(self, id: M.Id) -> M.Score? { @ranking.score(id) }
 

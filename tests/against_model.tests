@@ -81,6 +81,18 @@ fn Pair.check(self, before: Pair, change: Report) {
   @check_statuses()
 }
 
+fn Pair.check_checkpoint(self) {
+  saved = @follower.checkpoint()
+  expect saved.last_final == @model.final and saved.tip == @model.tip
+  expect @model.replay(@model.final) == saved.state.typed
+  expect saved.score == @model.score(@model.final)
+
+  // An entry that's forgotten can arrive again, which the model doesn't notice.
+  if not @has_forgotten {
+    expect saved.entries == @model.entries.filter(one => @follower.entry(one.id) is not none)
+  }
+}
+
 // What's left of some items once each of the others has crossed off the first that equals it.
 fn crossed_off(items: [Char], others: [Char]) -> List<Char> {
   var left = copy items
@@ -157,6 +169,8 @@ test "a follower agrees with the model on shuffled logs" (seed: u32, forgets: Bo
       }
       else => pair.add(one)
     }
+
+    pair.check_checkpoint()
   }
 }
 
