@@ -23,6 +23,7 @@ pub type Status = statuses.Status
 pub type Change<Id, Item, Reason> = change.Change<Id, Item, Reason>
 pub type Rejection<Id, Reason> = change.Rejection<Id, Reason>
 pub type Checkpoint<M: Machine> = checkpoints.Checkpoint<M>
+pub type BadCheckpoint<Id> = checkpoints.BadCheckpoint<Id>
 pub type OldId<Id> = closed.OldId<Id>
 
 // A different entry with this id is already held. Ignoring one of the two would hide a fork.
@@ -334,6 +335,22 @@ pub fn Follower.checkpoint(self) -> Checkpoint<M> {
     entries: @tree.entries.in_arrival_order(),
     old_ids: @tree.old_ids(),
   }
+}
+
+// Rebuilds a follower from a checkpoint, under rules that may have changed since. It scores the
+// entries afresh, applies what it can of the saved chosen branch, and then moves to the best valid
+// branch. The Change is the difference from the saved chosen branch.
+pub fn Follower.resume(take saved: Checkpoint<M>) -> (Follower<M>, Change<M.Id, M.Item, M.Failure>)
+    fails BadCheckpoint<M.Id> {
+  checkpoints.check(saved)
+  Checkpoint { last_final, state, score, tip, entries, old_ids } = take saved
+  var follower = Follower {
+    tree: Tree<M>.restore(last_final, score, entries, old_ids),
+    branch: Branch.new(state, last_final),
+  }
+
+  change = follower.return_to(tip)
+  (follower, change)
 }
 
 // The claims are written in terms of the definitions below, which no code calls.

@@ -77,6 +77,20 @@ fn Follower.advance_root(
   report.discarded.append(discarded)
 }
 
+// Takes a follower that has applied nothing as far along its saved branch as it can go, and then to
+// the best branch. Returns the difference from the saved one.
+fn Follower.return_to(edit self, saved_tip: M.Id) -> Change<M.Id, M.Item, M.Failure> {
+  // The caller last saw the saved branch, so its entries count as unwound until they apply again.
+  var report = Draft<M.Id, M.Item, M.Failure>.new()
+  before: Before<M> = proof_only(self)
+  (_, path) = @route_to(saved_tip)
+  for id in path { report.note_unwound(id, M.items(@tree.held(id).body)) }
+
+  _ = @move_to(saved_tip, edit report, before)
+  @choose(@tip(), edit report, before)
+  @finish(report, before)
+}
+
 // Tries the branches from the best down, until one applies. Each failure drops an entry, and the
 // root can't fail.
 fn Follower.choose(

@@ -68,6 +68,20 @@ pub fn Tree.new(root: M.Id, take score: M.Score) -> Tree<M> {
   }
 }
 
+// Rebuilds a tree from the parts of a checkpoint that has been checked, and scores its entries.
+pub fn Tree.restore(
+  root: M.Id,
+  take score: M.Score,
+  take entries: List<EntryOf<M>>,
+  old_ids: [OldId<M.Id>],
+) -> Tree<M> {
+  var tree = Tree<M>.new(root, score)
+  for old_id in old_ids { tree.closed.add(old_id.id, old_id.status) }
+  for entry in take entries { tree.add_and_keep(entry) }
+
+  tree
+}
+
 // The tree doesn't know which branch is chosen, so it calls each descendant of the root a rival.
 pub fn Tree.status(self, id: M.Id) -> Status {
   if id == @root { return :final }

@@ -1,4 +1,4 @@
-import forkchoice { Checkpoint, OldId }
+import forkchoice { Checkpoint, Follower, OldId }
 import ./hall { Hall, entry, following, one_of_each }
 
 test "a checkpoint has the state at the final entry, and the follower keeps its own" {
@@ -27,4 +27,9 @@ test "the order of arrival is saved, even once an entry has been dropped" {
   _ = follower.drop_waiting(_ => true)
   saved = follower.checkpoint()
   expect saved.entries.map(one => one.id) == ["a1", "a2", "b1", "c2", "b2"]
+
+  var (resumed, _) = Follower.resume(saved)
+  _ = resumed.add(entry("d2", "b1"))
+  _ = resumed.finalize("b1")
+  expect resumed.tip() == "c2"
 }
