@@ -2,11 +2,13 @@
 // follower can't tell. The model assumes that rule, so these tests judge a follower only by what it
 // accepted and what it reported.
 
-import forkchoice { Entry, Follower }
+import forkchoice { Checkpoint, Entry, Follower, OldId, Outcome }
 import random
+import ./model { Model, refusals }
 import ./typist { Line, Report, Typist, entry, following }
 
 const ids: List<Text> = ["root", "a", "b", "c", "d", "e", "f"]
+const texts: List<Text> = ["", "p", "q", "pq", "qq", "p!"]
 
 // A follower, and a caller's own records of it, which are kept from its reports alone.
 type Audit {
@@ -85,22 +87,89 @@ fn Audit.branch_to(self, id: Str) -> List<Entry<Text, Line>>? {
 
 fn typed_by(entries: [Entry<Text, Line>]) -> Text { entries.map(one => one.body.text).join("") }
 
+fn Audit.make_random_call(edit self, edit rng: random.Rng) {
+  id = ids[rng.below(ids.size)]
+  match rng.below(10) {
+    0 | 1 => @finalize(id)
+    2 => _ = @follower.drop_waiting(one => one.id <= id)
+    3 | 4 => @follower.forget_old_ids(rng.below(3))
+    else => {
+      parent = if rng.below(3) == 0 { @follower.tip() } else { ids[rng.below(ids.size)] }
+      @add(entry(id, parent, texts[rng.below(texts.size)], rng.below(4) - 1))
+    }
+  }
+
+  @check()
+}
+
 test "the rules hold when a few ids are used again and again, linked in any way" (seed: u32) {
   set_time_limit(120s)
-  texts = ["", "p", "q", "pq", "qq", "p!"]
   var rng = random.new(seed), audit = Audit {}
-  for _ in 0..150 {
-    id = ids[rng.below(ids.size)]
-    match rng.below(10) {
-      0 | 1 => audit.finalize(id)
-      2 => _ = audit.follower.drop_waiting(one => one.id <= id)
-      3 | 4 => audit.follower.forget_old_ids(rng.below(3))
-      else => {
-        parent = if rng.below(3) == 0 { audit.follower.tip() } else { ids[rng.below(ids.size)] }
-        audit.add(entry(id, parent, texts[rng.below(texts.size)], rng.below(4) - 1))
-      }
+  for _ in 0..150 { audit.make_random_call(edit rng) }
+}
+
+// No follower made this. Its entries may be invalid, its tip is seldom the best, and now and then
+// an id is swapped for any other.
+fn made_up_checkpoint(edit rng: random.Rng) -> Checkpoint<Typist> {
+  outcomes: List<Outcome> = [:final, :ruled_out, :discarded]
+  count = rng.below(ids.size)
+  var entries = List<Entry<Text, Line>>(), old_ids = List<OldId<Text>>()
+  for at in 1..ids.size {
+    id = usually(at, edit rng)
+    if at <= count {
+      parent = usually(rng.below(at), edit rng)
+      entries.push(entry(id, parent, texts[rng.below(texts.size)], rng.below(3) - 1))
+    } else if rng.below(2) == 0 {
+      old_ids.push(OldId { id, status: outcomes[rng.below(3)] })
+    }
+  }
+
+  rng.shuffle(edit entries)
+  tip = usually(rng.below(count + 1), edit rng)
+  Checkpoint { last_final: "root", state: Typist {}, score: 0, tip, entries, old_ids }
+}
+
+fn usually(at: Int, edit rng: random.Rng) -> Text {
+  ids[if rng.below(10) == 0 { rng.below(ids.size) } else { at }]
+}
+
+test "any checkpoint is rightly refused, or gives a follower that keeps the rules" (seed: u32) {
+  set_time_limit(120s)
+  var rng = random.new(seed)
+  for _ in 0..20 {
+    saved = made_up_checkpoint(edit rng)
+    (follower, change) = Follower.resume(saved) catch refusal {
+      expect refusals(saved).has(refusal)
+      continue
     }
 
+    // Until the next call, no id has been reused, so the model can judge the choice.
+    expect refusals(saved).is_empty()
+    var model = Model { entries: saved.entries, tip: saved.tip }
+    chosen = model.history(saved.tip) else panic("the tip leads back")
+    model.resume()
+    expect follower.tip() == model.tip
+    expect not change.unwound.any(id => change.applied.has(id))
+    expect change.finalized.is_empty() and change.discarded.is_empty()
+
+    dropped = saved.entries.filter(one => follower.status(one.id) == :ruled_out)
+    failed = dropped.filter(one => model.replay(one.parent) is not none)
+    expect dropped.all(one => model.replay(one.id) is none)
+    expect chosen.all(one => dropped.has(one) or model.replay(one.id) is not none)
+    expect change.ruled_out.sorted() == dropped.map(one => one.id).sorted()
+    expect change.rejected.map(one => one.id).sorted() == failed.map(one => one.id).sorted()
+    expect follower.checkpoint() == Checkpoint {
+      ..saved,
+      tip: model.tip,
+      entries: saved.entries.filter(one => not dropped.has(one)),
+      old_ids: saved.old_ids + change.ruled_out.map(id => OldId { id, status: :ruled_out }),
+    }
+
+    // The caller's records are of the saved branch.
+    accepted = Map.of(saved.entries, one => (one.id, one))
+    var audit = Audit { follower, accepted, chosen, items: typed_by(chosen).char_list() }
+    audit.follow(change)
     audit.check()
+    for _ in 0..8 { audit.make_random_call(edit rng) }
   }
 }

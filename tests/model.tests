@@ -1,8 +1,8 @@
 // A slow follower that's written from the spec, and calls nothing of the package's. It never
 // unwinds or discards anything, and judges each branch by replaying it from the start.
 
-import forkchoice { Entry }
-import ./typist { Line }
+import forkchoice { BadCheckpoint, Checkpoint, Entry }
+import ./typist { Line, Typist }
 
 pub data Model {
   // In order of arrival.
@@ -57,6 +57,26 @@ pub fn Model.finalize(edit self, id: Str) {
 
 pub fn Model.drop_waiting(edit self, id: Str) {
   if @history(id) is none { @entries.retain(one => one.id != id) }
+}
+
+// What's left of the saved branch is the current one, and then the best is chosen as usual.
+pub fn Model.resume(edit self) {
+  @tip = @path(@tip).last_where(id => @replay(id) is not none) else "root"
+  @choose()
+}
+
+// Each refusal that would be right for a checkpoint whose final entry is "root".
+pub fn refusals(saved: Checkpoint<Typist>) -> List<BadCheckpoint<Text>> {
+  old_ids = saved.old_ids.map(one => one.id)
+  ids = saved.entries.map(one => one.id) + old_ids + [saved.last_final]
+  repeated = ids.filter(id => ids.count(other => other == id) > 1)
+  if not repeated.is_empty() { return repeated.map(id => :repeated_id(id)) }
+
+  late = saved.entries.filter(one => old_ids.has(one.parent))
+  if not late.is_empty() { return late.map(one => :old_parent(one.id)) }
+
+  model = Model { entries: saved.entries }
+  if model.history(saved.tip) is none { [:unconnected_tip(saved.tip)] } else { [] }
 }
 
 fn Model.choose(edit self) {

@@ -1,0 +1,77 @@
+// A follower that never stops, and one that's saved and resumed now and then, get the same calls.
+
+import forkchoice { Conflict, Entry, Follower }
+import random
+import ./typist { Line, Report, Typist, entry, following }
+
+const id_count = 24
+
+type Twins { steady: Follower<Typist> = following([]), resumed: Follower<Typist> = following([]) }
+
+fn Twins.restart(edit self) {
+  (follower, change) = Follower.resume(@resumed.checkpoint())
+  expect change == Report {}
+  @resumed = follower
+}
+
+fn Twins.add(edit self, one: Entry<Text, Line>) {
+  change = @steady.add(one) catch _ {
+    expect @resumed.add(one) fails Conflict { .. }
+    return
+  }
+
+  expect @resumed.add(one) == change
+}
+
+fn Twins.finalize(edit self, id: Text) {
+  change = @steady.finalize(id) catch refusal {
+    _ = @resumed.finalize(id) catch other {
+      expect other == refusal
+      return
+    }
+
+    panic("only the resumed follower made {id} final")
+  }
+
+  expect @resumed.finalize(id) == change
+}
+
+fn Twins.drop_waiting(edit self, id: Text) {
+  expect @resumed.drop_waiting(one => one.id == id) == @steady.drop_waiting(one => one.id == id)
+}
+
+fn Twins.forget_old_ids(edit self, keep: Size) {
+  @steady.forget_old_ids(keep)
+  @resumed.forget_old_ids(keep)
+}
+
+fn Twins.check(self) {
+  expect @resumed.checkpoint() == @steady.checkpoint()
+  expect @resumed.state() == @steady.state() and @resumed.score() == @steady.score()
+  expect @resumed.chosen() == @steady.chosen()
+  expect @resumed.missing().sorted() == @steady.missing().sorted()
+  expect @resumed.waiting_count() == @steady.waiting_count()
+  for n in 0..id_count { expect @resumed.status("{n}") == @steady.status("{n}") }
+}
+
+test "a resumed follower answers every call as the saved one would have" (seed: u32) {
+  set_time_limit(120s)
+  texts = ["", "a", "ab", "x", "?", "a!"]
+  var rng = random.new(seed), twins = Twins {}
+  for _ in 0..150 {
+    id = "{rng.below(id_count)}"
+    match rng.below(16) {
+      0 | 1 => twins.restart()
+      2 | 3 => twins.finalize(id)
+      4 | 5 => twins.drop_waiting(id)
+      6 => twins.forget_old_ids(rng.below(6))
+      else => {
+        // Many entries are siblings, since their order is the easiest thing to lose.
+        parents = [twins.steady.tip(), twins.steady.last_final(), "{rng.below(id_count)}"]
+        twins.add(entry(id, parents[rng.below(3)], texts[rng.below(texts.size)], rng.below(4) - 1))
+      }
+    }
+
+    twins.check()
+  }
+}
