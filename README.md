@@ -13,8 +13,8 @@ data Taken { seat: Int }
 Hall is Machine {
   Id = Text
 
-  // The longest branch wins.
-  fn score(parent: Int, _seats: List<Int>) -> Int { parent + 1 }
+  // The longest branch wins. A damaged checkpoint can hold any score, so this mustn't overflow.
+  fn score(parent: Int, _seats: List<Int>) -> Int { parent.saturating_add(1) }
 
   // What to submit again if the entry is unwound.
   fn items(seats: List<Int>) -> List<Int> { seats }
@@ -59,7 +59,7 @@ demo/main.stet is a longer program, which follows a ledger.
 ## Your part
 - **`undo` has to reverse a change exactly.** The package can't check that, and the state is only right if it does. That includes the order of a Map or a Set, in which a key that's removed and put back moves to the end.
 - **An id has to stand for one entry,** as a hash does. A position in the log won't do, since rivals share it.
-- **`score` sees entries before `apply` has checked them,** so give a weight from outside a type that can't overflow the sum. A score can be any ordered key, such as an Int or `(term, length)`.
+- **`score` sees entries before `apply` has checked them,** so give a weight from outside a type that can't overflow the sum. It also gets a checkpoint's score unchecked. A score can be any ordered key, such as an Int or `(term, length)`.
 - **Check what earns an entry its score,** such as its signature or its work, before you add it. Trying a branch unwinds the chosen one back to the fork, even if the branch then fails.
 - **A machine can't use ports.** To keep a database in step, write it from each Change.
 
@@ -74,8 +74,10 @@ demo/main.stet is a longer program, which follows a ledger.
 | `status(id)` | Is `unknown`, `waiting`, `chosen`, `rival`, `final`, `ruled_out` or `discarded`. |
 | `entry(id)` | Returns an entry that's waiting, chosen or a rival. |
 | `missing()`, `waiting_count()` | Give the parents to fetch, and how many entries wait for them. |
-| `drop_waiting(matches)` | Removes waiting entries, and returns them. |
+| `drop_waiting(matches)` | Removes waiting entries, and returns them. It asks about them in no particular order. |
 | `forget_old_ids(keep)` | Forgets all but the latest `keep` ids of final, ruled-out and discarded entries. |
+| `checkpoint()` | Returns a Checkpoint, and changes nothing. |
+| `Follower.resume(checkpoint)` | Returns a follower and a Change, or fails with `BadCheckpoint`. |
 
 A branch can end at any entry. It takes the lead only with a strictly better score than the current one, even if it extends that one. Other ties go to the tip that arrived first.
 
@@ -89,6 +91,54 @@ A Change is the net effect of one call, and leaves out branches that were only t
 | `rejected` | Each entry that failed to apply, with your own failure as its `reason`. |
 | `ruled_out` | The ids of those entries and their descendants. |
 | `finalized`, `discarded` | The ids that became final, and those dropped for competing with a final entry. |
+
+## Saving and resuming
+A Checkpoint is plain data, which you can inspect and build. Storing it is up to you. To turn it into text and back, put it in a record of your own that has a format. This uses the hall above:
+
+```stet
+import json { Json }
+import local/forkchoice { Checkpoint, Entry, Follower, Machine }
+
+data Saved is Json { checkpoint: Checkpoint<Hall> }
+
+fn main() {
+  var original = Follower.new(Hall {}, root: "start", score: 0)
+  _ = original.add(Entry { id: "a1", parent: "start", body: [1, 2] })
+  _ = original.add(Entry { id: "a2", parent: "a1", body: [3] })
+  _ = original.finalize("a1")
+  text = json.encode(Saved { checkpoint: original.checkpoint() })
+  Console.print(text)
+
+  // After a restart. If the rules have changed, this can displace items too.
+  var (follower, change) = Follower.resume(json.decode<Saved>(text).checkpoint)
+  for seat in change.displaced { Console.print("resubmit seat {seat}") }
+  _ = follower.add(Entry { id: "a3", parent: "a2", body: [4] })
+  Console.print("at {follower.tip()}, with seats {follower.state().booked.keys().sorted()}")
+}
+```
+```text
+{"checkpoint":{"last_final":"a1","state":{"booked":[1,2]},"score":1,"tip":"a2","entries":[{"id":"a2","parent":"a1","body":[3]}],"old_ids":[{"id":"start","status":"final"}]}}
+at a3, with seats [1, 2, 3, 4]
+```
+
+| Field | What it holds |
+|-|-|
+| `last_final`, `state`, `score` | The latest final entry's id, and the state and the score just after it. |
+| `tip` | The id of the chosen branch's last entry. |
+| `entries` | Every chosen, rival and waiting entry, in order of arrival. |
+| `old_ids` | The other remembered ids, in the order in which they would be forgotten. Each is an `OldId { id, status }`, whose status is `final`, `ruled_out` or `discarded`. |
+
+Under unchanged rules, `resume` applies each chosen entry once and no other, its Change is empty, and the follower answers every later call as the saved one would have. Only the order of `missing()` and of `drop_waiting` may differ, so have `matches` judge each entry by itself, and not keep a count.
+
+Your rules may have changed, so `resume` scores the entries afresh from the saved score, and first applies the saved chosen branch. An entry that now fails is rejected, and ruled out with its descendants. What's left of that branch keeps ties, and then the best valid branch is chosen as usual. Other ties go by the saved order of arrival, with the final entry first. The Change is the difference from the saved chosen branch, so it lists an entry as unwound even if it couldn't be applied this time. If you keep a database in step, resume from a checkpoint of the branch that it last saw.
+
+A checkpoint is refused for the first of these that holds, before any of your code runs. Missing parents and cycles are otherwise no fault, and those entries wait.
+
+| `BadCheckpoint` | What's wrong |
+|-|-|
+| `repeated_id(id)` | The id appears twice among `last_final`, `entries` and `old_ids`. |
+| `old_parent(id)` | That entry's parent is in `old_ids`. |
+| `unconnected_tip(id)` | The tip is neither the final entry, nor an entry whose ancestors lead back to it. |
 
 ## Time and memory
 A call's time goes with the entries that it connects, applies, unwinds or drops, and the logarithm of the number held. The state is never copied. Adding a small entry takes about a microsecond. But branches are tried from the best down, so many invalid tips on two long branches can make one call apply those branches many times.

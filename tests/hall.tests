@@ -9,7 +9,7 @@ pub type Report = Change<Text, Int, Taken>
 pub Hall is Machine {
   Id = Text
 
-  fn score(parent: Int, _seats: List<Int>) -> Int { parent + 1 }
+  fn score(parent: Int, _seats: List<Int>) -> Int { parent.saturating_add(1) }
   fn items(seats: List<Int>) -> List<Int> { seats }
 
   fn apply(edit self, seats: List<Int>, edit journal: List<Int>) fails Taken {

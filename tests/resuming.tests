@@ -138,3 +138,9 @@ test "a tip that's in a cycle is refused" {
   saved = Checkpoint { ..with_failures_and_a_cycle(), tip: "u" }
   expect Follower.resume(saved) fails :unconnected_tip("u")
 }
+
+test "the hall resumes from any score" {
+  score = each(Int.min_value(), Int.max_value())
+  (follower, change) = Follower.resume(Checkpoint { ..one_of_each().checkpoint(), score })
+  expect change == Report {} and follower.tip() == "a2"
+}
