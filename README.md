@@ -141,7 +141,9 @@ A checkpoint is refused for the first of these that holds, before any of your co
 | `unconnected_tip(id)` | The tip is neither the final entry, nor an entry whose ancestors lead back to it. |
 
 ## Time and memory
-A call's time goes with the entries that it connects, applies, unwinds or drops, and the logarithm of the number held. The state is never copied. Adding a small entry takes about a microsecond. But branches are tried from the best down, so many invalid tips on two long branches can make one call apply those branches many times.
+A call's time goes with the entries that it connects, applies, unwinds or drops, and the logarithm of the number held. Only `checkpoint` copies the state, once. Adding a small entry takes about a microsecond. But branches are tried from the best down, so many invalid tips on two long branches can make one call apply those branches many times.
+
+Saving and resuming take time in step with the entries and ids that are held, in whatever order they arrived. For 400,000 small entries, the two take under half a second.
 
 There are no built-in limits. A follower that runs for long should call `finalize`, and also `drop_waiting` and `forget_old_ids`, since nothing else removes entries whose ancestors never come, or the ids of dropped entries. `drop_waiting` looks at every entry that's held, so call it when `waiting_count()` passes your limit, and not after each entry.
 
@@ -169,6 +171,6 @@ These also assume that your `undo` is right, for every state and body that your 
 - Which of two new branches wins a tie, and which ids `forget_old_ids` keeps.
 - The order of `displaced` and `adopted`, what `rejected` lists, that no id is listed twice in `ruled_out` or `discarded`, and `waiting_count()`.
 - That a cycle of waiting entries is left alone.
-- Time and memory. test/large.stet runs six shapes of log, each with 200,000 entries or more, and takes a follower that's tidied as advised above through two million entries in 512 KB.
+- Time and memory. test/large.stet runs nine shapes of log, each with 200,000 entries or more, and takes a follower that's tidied as advised above through two million entries in 512 KB.
 
 The tests also compare each call with a model that replays every branch from the start, on random logs and on every way to link three entries. Another gives a follower a few ids again and again, and rebuilds its state from the reports alone.

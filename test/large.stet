@@ -1,7 +1,7 @@
 // Runs large logs of awkward shapes. Each is checked for its result, and for how many entries it
 // applied. One that took quadratic time would not finish.
 
-import forkchoice { Entry, Follower, Machine }
+import forkchoice { Change, Entry, Follower, Machine }
 import tasks
 
 const count = 200_000
@@ -43,6 +43,16 @@ fn run<E>(shape: Str, expected: Total, feed: fn(edit Follower<Total>) fails E) f
   }
 
   Console.print("{shape}: {Clock.monotonic() - start}")
+}
+
+// Replaces a follower with one that's resumed from its checkpoint, and has counted only those
+// applies.
+fn restart(edit follower: Follower<Total>) {
+  var saved = follower.checkpoint()
+  saved.state.applies = 0
+  (resumed, change) = Follower.resume(saved)
+  if change != Change {} or resumed.tip() != follower.tip() { panic("a restart changes nothing") }
+  follower = resumed
 }
 
 // Follows a log for a long time, tidying up as README.md advises, and returns the sum at the end.
@@ -130,4 +140,43 @@ fn main() {
     change = follower.add(entry(1, 0, amount: -1))
     if change.ruled_out.size != count { panic("each descendant is ruled out") }
   })
+
+  run(
+    "a restart with two chains that tie",
+    Total { sum: count, applies: count },
+    (edit follower) => {
+      for id in reverse 1..count + 1 { _ = follower.add(entry(id, id - 1)) }
+      for id in 1..=count { _ = follower.add(entry(-id, 1 - id, 2)) }
+      restart(edit follower)
+      if follower.tip() != count { panic("the first chain keeps the tie") }
+    },
+  )
+
+  run(
+    "a restart with siblings, old ids and a cycle",
+    Total { sum: 1, applies: 1 },
+    (edit follower) => {
+      for id in 1..=count {
+        _ = follower.add(entry(id, 0, weight: id))
+        _ = follower.add(entry(-id, 0, amount: -1, weight: 2 * count))
+        _ = follower.add(entry(count + id, count + id % count + 1))
+      }
+
+      restart(edit follower)
+      if follower.waiting_count() != count { panic("the cycle still waits") }
+    },
+  )
+
+  run(
+    "a saved chain whose first entry now fails",
+    Total { sum: 0, applies: count + 1 },
+    (edit follower) => {
+      for id in 1..=count { _ = follower.add(entry(id, id - 1)) }
+      var saved = follower.checkpoint()
+      saved.entries[0].body.amount = -1
+      (resumed, change) = Follower.resume(saved)
+      if change.displaced.size != count { panic("each item is displaced") }
+      follower = resumed
+    },
+  )
 }
