@@ -327,6 +327,22 @@ pub fn Follower.forget_old_ids(edit self, keep: Size) {
 // Returns all that it takes to resume this follower. This copies the state once, and unwinds the
 // copy to the latest final entry.
 pub fn Follower.checkpoint(self) -> Checkpoint<M> {
+  claim result.last_final == @last_final() and result.tip == @tip()
+  claim @score_of([]) == result.score
+
+  // The state is a replay of just the final entries.
+  claim if is_reversible<M>() and @is_replay() {
+    identical(replay(@branch.start, @finals()), some(result.state))
+  }
+
+  // Nothing is left out or made up.
+  claim @tree.has_parts(result.entries, result.old_ids)
+  claim every j in 0..result.entries.size {
+    every i in 0..j {
+      @tree.entries.arrived_before(result.entries[i].id, result.entries[j].id)
+    }
+  }
+
   Checkpoint {
     last_final: @last_final(),
     state: @branch.state_at_root(),

@@ -4,7 +4,7 @@
 
 import ./core/machine { is_reversible }
 import ./core/pool { too_many_arrivals }
-import ./forkchoice { Entry, Follower, Machine, no_valid_branch_scores_better }
+import ./forkchoice { Checkpoint, Entry, Follower, Machine, no_valid_branch_scores_better }
 
 // A dial that each entry turns twice. The order of the turns matters, and either can fail.
 pub data Dial { position: u8 }
@@ -50,6 +50,8 @@ pub fn make_call(edit follower: Follower<Dial>, call: Call<Int, Turns>) {
 
 pub fn start(dial: Dial) -> Follower<Dial> { Follower.new(dial, 0, 0) }
 
+pub fn save(follower: Follower<Dial>) -> Checkpoint<Dial> { follower.checkpoint() }
+
 // The claims about replaying only cover a machine whose `undo` is right, and this one's is.
 pub proof fn dial_is_reversible() { claim is_reversible<Dial>() }
 
@@ -76,7 +78,7 @@ pub fn every_question_returns<M: Machine>(follower: Follower<M>, id: M.Id) {
 
   _ = Follower<M>.new(follower.state(), follower.tip(), follower.score())
   _ = (follower.last_final(), follower.chosen(), follower.missing(), follower.waiting_count())
-  _ = (follower.status(id), follower.entry(id))
+  _ = (follower.status(id), follower.entry(id), follower.checkpoint())
 }
 
 // No valid branch is passed over. Take any that can be made of a follower's entries and one more.

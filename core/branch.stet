@@ -71,8 +71,18 @@ pub fn Branch.ids(self) -> List<M.Id> {
 
 // A copy of the state as it was just after the root.
 pub fn Branch.state_at_root(self) -> M {
+  claim if is_reversible<M>() and @is_replay() {
+    identical(replay(@start, @history[..@final_count()]), some(result))
+  }
+
   var state = copy @state
-  for at in reverse 0..@steps.size { roll_back(edit state, @steps[at].journal) }
+  for at in reverse 0..@steps.size {
+    invariant if is_reversible<M>() and @is_replay() {
+      identical(replay(@start, @history[..@final_count() + at]), some(state))
+    }
+
+    roll_back(edit state, @steps[at].journal)
+  }
 
   state
 }

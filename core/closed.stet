@@ -22,6 +22,13 @@ pub fn Closed.new() -> Closed<Id> { Closed {} }
 pub fn Closed.get(self, id: Id) -> Outcome? { @outcomes.get(id) }
 
 pub fn Closed.oldest_first(self) -> List<OldId<Id>> {
+  claim result.size == @size() and result.all_distinct(old_id => old_id.id)
+  claim every old_id in result { @get(old_id.id) == old_id.status }
+  claim every id: Id {
+    (@get(id) is not none) == result.any(old_id => old_id.id == id)
+  }
+
+  proof pigeonhole(@order.items(), id => id, @outcomes.keys())
   @order.map(id => OldId { id, status: @outcomes[id] })
 }
 

@@ -50,6 +50,9 @@ pub fn Pool.has_children(self, parent: Id) -> Bool {
 pub fn Pool.children(self, parent: Id) -> List<Id> {
   claim every id: Id { result.has(id) == @is_child(id, parent) }
   claim result.all_distinct(id => id)
+  claim every j in 0..result.size {
+    every i in 0..j { @arrived_before(result[i], result[j]) }
+  }
 
   var children = (@by_parent.get(parent) else return []).entry_list()
   children.sort_by_int(child => child.key)
@@ -57,9 +60,21 @@ pub fn Pool.children(self, parent: Id) -> List<Id> {
 }
 
 pub fn Pool.in_arrival_order(self) -> List<Entry<Id, Body>> {
+  claim result.size == @size() and result.all_distinct(entry => entry.id)
+  claim every entry in result { identical(@get(entry.id), some(entry)) }
+  claim every id: Id { @has(id) == result.any(entry => entry.id == id) }
+  claim every j in 0..result.size {
+    every i in 0..j { @arrived_before(result[i].id, result[j].id) }
+  }
+
   // Sorting positions leaves each body to be copied just once.
   var positions = List.filled_by(@by_id.size, position => position)
+  prove every i in 0..@by_id.size { positions[i] == i and positions.has(i) }
   positions.sort_by_int(position => @by_id.value_at(position).arrival)
+  prove every id: Id {
+    if @by_id.position(id) is some(position) { positions.has(position) }
+  }
+
   positions.map(position => @by_id.value_at(position).entry)
 }
 
@@ -130,9 +145,18 @@ internal fn Pool.subtree(self, top: Id) -> List<Id> {
     decreases @by_id.size - at
 
     proof pigeonhole(ids, id => id, @by_id.keys())
+    spec found = ids
+    children = @children(ids[at])
+    spec all = children
+    prove every child in children { child == top or not ids.has(child) }
 
     // Each entry has one parent, so a walk that's in a cycle comes back to `top` first.
-    for child in take @children(ids[at]) {
+    for done, child in take children {
+      invariant found.is_prefix_of(ids)
+      invariant ids.all_distinct(id => id)
+      invariant every i in found.size..ids.size { all[..done].has(ids[i]) }
+      invariant every id in all[..done] { ids.has(id) }
+
       if child != top { ids.push(child) }
     }
 
@@ -143,6 +167,10 @@ internal fn Pool.subtree(self, top: Id) -> List<Id> {
 }
 
 pub spec fn Pool.arrival(self, id: Id) -> Int? { (try @by_id.get(id)).arrival }
+
+pub spec fn Pool.arrived_before(self, first: Id, second: Id) -> Bool {
+  @arrival(first) is some(earlier) and @arrival(second) is some(later) and earlier < later
+}
 
 pub spec fn Pool.ids(self) -> [Id] { @by_id.keys() }
 

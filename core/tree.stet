@@ -615,6 +615,16 @@ pub spec fn Tree.has_dropped(
   }
 }
 
+// Whether this holds just these entries, and remembers just these ids.
+pub spec fn Tree.has_parts(self, entries: [EntryOf<M>], old_ids: [OldId<M.Id>]) -> Bool {
+  (every entry in entries { identical(@entry(entry.id), some(entry)) })
+    and (every old_id in old_ids { @closed.get(old_id.id) == old_id.status })
+    and (every id: M.Id { @entries.has(id) == entries.any(entry => entry.id == id) })
+    and every id: M.Id {
+      (@closed.get(id) is not none) == old_ids.any(old_id => old_id.id == id)
+    }
+}
+
 // Whether this is the root or one of its descendants.
 pub spec fn Tree.is_ranked(self, id: M.Id) -> Bool { @ranking.has(id) }
 
