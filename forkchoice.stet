@@ -193,7 +193,7 @@ pub fn Follower.add(edit self, take entry: Entry<M.Id, M.Body>) -> Change<M.Id, 
   if @tree.status(entry.id) is not :unknown { return Change {} }
 
   var report = Draft<M.Id, M.Item, M.Failure>.new()
-  before: Before<M> = proof_only(self)
+  before: Before<M> = proof_only(Baseline { follower: self, history: @history() })
   id = copy entry.id
   dropped = @tree.add(entry)
   spec taken_in = self
@@ -269,7 +269,7 @@ pub fn Follower.finalize(edit self, id: M.Id) -> Change<M.Id, M.Item, M.Failure>
 
   // Nothing is discarded until the entry is known to be valid.
   var report = Draft<M.Id, M.Item, M.Failure>.new()
-  before: Before<M> = proof_only(self)
+  before: Before<M> = proof_only(Baseline { follower: self, history: @history() })
   incumbent = @tip()
   if not @branch.has(id) and not @move_to(id, edit report, before) {
     spec stopped = self
@@ -358,6 +358,50 @@ pub fn Follower.checkpoint(self) -> Checkpoint<M> {
 // branch. The Change is the difference from the saved chosen branch.
 pub fn Follower.resume(take saved: Checkpoint<M>) -> (Follower<M>, Change<M.Id, M.Item, M.Failure>)
     fails BadCheckpoint<M.Id> {
+  spec given = old saved
+  claim succeeds == given.is_sound()
+  claim if fails refusal { given.deserves(refusal) }
+
+  // It keeps the rules that a new follower does, from the saved state and score.
+  claim if succeeds {
+    (resumed, _) = result
+    resumed.is_on_best()
+      and resumed.is_scored()
+      and resumed.is_replay()
+      and resumed.last_final() == given.last_final
+      and resumed.finals().is_empty()
+      and identical(resumed.branch.start, given.state)
+      and resumed.score_of([]) == given.score
+  }
+
+  // Each entry is kept as it was saved, unless there's a reason to rule it out.
+  claim if succeeds {
+    (resumed, _) = result
+    (every entry in given.entries { resumed.accounts_for(entry) })
+      and (every old_id in given.old_ids { resumed.status(old_id.id) == old_id.status })
+      and every id: M.Id {
+        id == given.last_final
+          or given.entry(id) is not none
+          or given.has_old_id(id)
+          or resumed.status(id) is :unknown
+      }
+  }
+
+  claim if succeeds {
+    (resumed, change) = result
+    given.chosen() is some(branch)
+      and resumed.has_switched(change, branch)
+      and change.finalized.is_empty()
+      and every id: M.Id {
+        not change.discarded.has(id)
+          and change.ruled_out.has(id)
+            == (given.entry(id) is not none and resumed.status(id) is :ruled_out)
+      }
+  }
+
+  // The saved branch keeps a tie.
+  claim if succeeds and result.0.tree.is_best(given.tip) { result.0.tip() == given.tip }
+
   checkpoints.check(saved)
   Checkpoint { last_final, state, score, tip, entries, old_ids } = take saved
   var follower = Follower {
@@ -365,7 +409,10 @@ pub fn Follower.resume(take saved: Checkpoint<M>) -> (Follower<M>, Change<M.Id, 
     branch: Branch.new(state, last_final),
   }
 
+  spec restored = follower
+  proof saved_branch_is_ranked(given, follower.tree, tip, given.entries.size)
   change = follower.return_to(tip)
+  proof dropping_is_accounted_for(restored, restored, follower)
   (follower, change)
 }
 
@@ -410,11 +457,21 @@ pub spec fn Follower.is_described_by(
   change: Change<M.Id, M.Item, M.Failure>,
   earlier: Follower<M>,
 ) -> Bool {
-  kept = earlier.history().size - change.unwound.size
-  if not 0 <= kept <= min(earlier.history().size, @history().size) { return false }
-  left = earlier.history()[kept..]
+  @has_switched(change, earlier.history())
+    and @has_dropped(change.finalized, change.ruled_out, change.discarded, earlier)
+}
+
+// Whether a Change has the entries and items by which this history differs from an earlier one.
+pub spec fn Follower.has_switched(
+  self,
+  change: Change<M.Id, M.Item, M.Failure>,
+  earlier: [Entry<M.Id, M.Body>],
+) -> Bool {
+  kept = earlier.size - change.unwound.size
+  if not 0 <= kept <= min(earlier.size, @history().size) { return false }
+  left = earlier[kept..]
   joined = @history()[kept..]
-  identical(earlier.history()[..kept], @history()[..kept])
+  identical(earlier[..kept], @history()[..kept])
     and (left.is_empty() or joined.is_empty() or left[0].id != joined[0].id)
     and (every i, id in change.unwound { id == left[left.size - 1 - i].id })
     and change.applied.size == joined.size
@@ -425,7 +482,6 @@ pub spec fn Follower.is_described_by(
         and change.adopted.count_of(item)
           == max(0, copies_in<M>(joined, item) - copies_in<M>(left, item))
     })
-    and @has_dropped(change.finalized, change.ruled_out, change.discarded, earlier)
 }
 
 // Whether these are the ids that have become final, been ruled out and been discarded.

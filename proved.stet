@@ -52,6 +52,8 @@ pub fn start(dial: Dial) -> Follower<Dial> { Follower.new(dial, 0, 0) }
 
 pub fn save(follower: Follower<Dial>) -> Checkpoint<Dial> { follower.checkpoint() }
 
+pub fn resume(saved: Checkpoint<Dial>) -> Follower<Dial> { Follower.resume(saved).0 }
+
 // The claims about replaying only cover a machine whose `undo` is right, and this one's is.
 pub proof fn dial_is_reversible() { claim is_reversible<Dial>() }
 
@@ -79,6 +81,14 @@ pub fn every_question_returns<M: Machine>(follower: Follower<M>, id: M.Id) {
   _ = Follower<M>.new(follower.state(), follower.tip(), follower.score())
   _ = (follower.last_final(), follower.chosen(), follower.missing(), follower.waiting_count())
   _ = (follower.status(id), follower.entry(id), follower.checkpoint())
+}
+
+// So does resuming from any checkpoint, however damaged.
+pub fn every_resume_returns<M: Machine>(saved: Checkpoint<M>) {
+  claim never panics except [too_many_arrivals]
+  claim terminates
+
+  _ = Follower.resume(saved) catch _ { return }
 }
 
 // No valid branch is passed over. Take any that can be made of a follower's entries and one more.

@@ -37,26 +37,96 @@ BadCheckpoint<Id> is Shown {
 
 // Refuses a checkpoint that no follower could hold. This runs none of the machine's code.
 pub fn check<M: Machine>(saved: Checkpoint<M>) fails BadCheckpoint<M.Id> {
+  claim succeeds == saved.is_sound()
+  claim if fails refusal { saved.deserves(refusal) }
+  claim never panics
+  claim terminates
+
   var parents = Map<M.Id, M.Id>(), old_ids = Set<M.Id>()
-  for entry in saved.entries {
+  for at, entry in saved.entries {
+    invariant saved.entries[..at].all_distinct(one => one.id) and not parents.has(saved.last_final)
+    invariant every one in saved.entries[..at] { parents.get(one.id) == one.parent }
+    invariant every id: M.Id {
+      parents.has(id) == saved.entries[..at].any(one => one.id == id)
+    }
+
     if entry.id == saved.last_final or parents.has(entry.id) { fail :repeated_id(entry.id) }
     parents[entry.id] = entry.parent
   }
 
-  for OldId { id, .. } in saved.old_ids {
+  for at, OldId { id, .. } in saved.old_ids {
+    invariant saved.old_ids[..at].all_distinct(one => one.id)
+    invariant every other in old_ids { other != saved.last_final and not parents.has(other) }
+    invariant every other: M.Id {
+      old_ids.has(other) == saved.old_ids[..at].any(one => one.id == other)
+    }
+
     if id == saved.last_final or parents.has(id) or old_ids.has(id) { fail :repeated_id(id) }
     old_ids.add(id)
   }
 
+  prove saved.has_distinct_ids()
   for entry in saved.entries {
     if old_ids.has(entry.parent) { fail :old_parent(entry.id) }
   }
 
+  prove saved.has_no_old_parent()
+
   // A walk with more steps than there are entries is in a cycle.
   var ancestor = copy saved.tip, steps_left = saved.entries.size
   while ancestor != saved.last_final {
+    invariant steps_left >= 0
+      and (saved.chosen() is none) == (saved.branch_to(ancestor, steps_left) is none)
+
     if steps_left == 0 { fail :unconnected_tip(saved.tip) }
     ancestor = parents.get(ancestor) else fail :unconnected_tip(saved.tip)
     steps_left -= 1
   }
+}
+
+// Whether none of the reasons for a refusal holds.
+pub spec fn Checkpoint.is_sound(self) -> Bool {
+  @has_distinct_ids() and @has_no_old_parent() and @chosen() is not none
+}
+
+// Whether a refusal gives the first reason that holds, and an id that's at fault.
+pub spec fn Checkpoint.deserves(self, refusal: BadCheckpoint<M.Id>) -> Bool {
+  match refusal {
+    :repeated_id(id) => Int(id == @last_final)
+        + @entries.count(one => one.id == id)
+        + @old_ids.count(one => one.id == id)
+      > 1
+    :old_parent(id) =>
+      @has_distinct_ids() and @entries.any(one => one.id == id and @has_old_id(one.parent))
+    :unconnected_tip(id) =>
+      @has_distinct_ids() and @has_no_old_parent() and id == @tip and @chosen() is none
+  }
+}
+
+pub spec fn Checkpoint.entry(self, id: M.Id) -> EntryOf<M>? {
+  @entries.first_where(one => one.id == id)
+}
+
+pub spec fn Checkpoint.has_old_id(self, id: M.Id) -> Bool { @old_ids.any(one => one.id == id) }
+
+// The saved chosen branch, oldest first, or none if the tip doesn't lead back to the final entry.
+pub spec fn Checkpoint.chosen(self) -> [EntryOf<M>]? { @branch_to(@tip, @entries.size) }
+
+// The entries that lead from the final one to an id, if there are such, and no more than `limit`.
+pub spec fn Checkpoint.branch_to(self, id: M.Id, limit: Int) -> [EntryOf<M>]? {
+  if id == @last_final { return [] }
+  if limit <= 0 { return none }
+  entry = try @entry(id)
+  (try @branch_to(entry.parent, limit - 1)) + [entry]
+}
+
+spec fn Checkpoint.has_distinct_ids(self) -> Bool {
+  @entries.all_distinct(one => one.id)
+    and @old_ids.all_distinct(one => one.id)
+    and not @has_old_id(@last_final)
+    and every entry in @entries { entry.id != @last_final and not @has_old_id(entry.id) }
+}
+
+spec fn Checkpoint.has_no_old_parent(self) -> Bool {
+  every entry in @entries { not @has_old_id(entry.parent) }
 }

@@ -19,6 +19,31 @@ pub type Closed<Id: Key + Copy + Owned> {
 
 pub fn Closed.new() -> Closed<Id> { Closed {} }
 
+pub fn Closed.of(oldest_first: [OldId<Id>]) -> Closed<Id> {
+  claim every id: Id {
+    (result.get(id) is not none) == oldest_first.any(old_id => old_id.id == id)
+  }
+
+  claim if oldest_first.all_distinct(old_id => old_id.id) {
+    every old_id in oldest_first { result.get(old_id.id) == old_id.status }
+  }
+
+  var closed = Closed<Id>.new()
+  for at, old_id in oldest_first {
+    invariant every id: Id {
+      (closed.get(id) is not none) == oldest_first[..at].any(one => one.id == id)
+    }
+
+    invariant if oldest_first.all_distinct(one => one.id) {
+      every one in oldest_first[..at] { closed.get(one.id) == one.status }
+    }
+
+    closed.add(old_id.id, old_id.status)
+  }
+
+  closed
+}
+
 pub fn Closed.get(self, id: Id) -> Outcome? { @outcomes.get(id) }
 
 pub fn Closed.oldest_first(self) -> List<OldId<Id>> {

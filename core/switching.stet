@@ -3,8 +3,11 @@
 
 part of forkchoice
 
-// A follower as it was when the call began, which only the proofs keep.
-type Before<M: Machine> = ProofOnly<Follower<M>>
+// What a call's report is the difference from, which only the proofs keep. It's the follower as the
+// call began, and the history that the caller last saw. Except in a resume, that's the follower's.
+spec data Baseline<M: Machine> { follower: Follower<M>, history: List<Entry<M.Id, M.Body>> }
+
+type Before<M: Machine> = ProofOnly<Baseline<M>>
 
 // Makes a chosen entry and its ancestors final.
 fn Follower.settle(
@@ -80,15 +83,56 @@ fn Follower.advance_root(
 // Takes a follower that has applied nothing as far along its saved branch as it can go, and then to
 // the best branch. Returns the difference from the saved one.
 fn Follower.return_to(edit self, saved_tip: M.Id) -> Change<M.Id, M.Item, M.Failure> {
-  // The caller last saw the saved branch, so its entries count as unwound until they apply again.
-  var report = Draft<M.Id, M.Item, M.Failure>.new()
-  before: Before<M> = proof_only(self)
-  (_, path) = @route_to(saved_tip)
-  for id in path { report.note_unwound(id, M.items(@tree.held(id).body)) }
+  proved require @history().is_empty() and @tree.is_ranked(saved_tip)
+  proved require @is_replay() and @is_scored()
+  claim @is_on_best() and @is_replay() and @is_scored()
+  claim @rules_out_fairly(old self) and @branch.has_same_finals(old @branch)
+  claim @has_switched(result, (old @tree).path(saved_tip))
+  claim @has_dropped(result.finalized, result.ruled_out, result.discarded, old self)
+  claim if @tree.is_best(saved_tip) { @tip() == saved_tip }
 
+  before: Before<M> = proof_only(Baseline { follower: self, history: @tree.path(saved_tip) })
+  var report = @draft_unwinding(saved_tip, before)
   _ = @move_to(saved_tip, edit report, before)
+  spec stopped = self
   @choose(@tip(), edit report, before)
+  proof fairness_carries_over(old self, stopped, self)
   @finish(report, before)
+}
+
+// The caller last saw the saved branch, so its entries count as unwound until they apply again.
+fn Follower.draft_unwinding(
+  self,
+  saved_tip: M.Id,
+  before: Before<M>,
+) -> Draft<M.Id, M.Item, M.Failure> {
+  proved require @history().is_empty() and @tree.is_ranked(saved_tip)
+  proved require identical(before.follower, self)
+    and identical(before.history, @tree.path(saved_tip))
+  claim @is_drafted_in(result, before)
+  claim never panics
+  claim terminates
+
+  spec seen = @tree.path(saved_tip)
+  var report = Draft<M.Id, M.Item, M.Failure>.new(), id = copy saved_tip
+  while id != @last_final() {
+    invariant @tree.is_ranked(id) and report.unwound.size <= seen.size
+    invariant identical(@tree.path(id), seen[..seen.size - report.unwound.size])
+    invariant every i in seen.size - report.unwound.size..seen.size {
+      is_move_of<M>(report.unwound[seen.size - 1 - i], seen[i])
+        and identical(@tree.entry(seen[i].id), some(seen[i]))
+    }
+
+    invariant report.applied.is_empty() and report.finalized.is_empty()
+    invariant report.ruled_out.is_empty() and report.discarded.is_empty()
+    decreases @tree.path(id).size
+
+    entry = @tree.held(id)
+    report.note_unwound(id, M.items(entry.body))
+    id = entry.parent
+  }
+
+  report
 }
 
 // Tries the branches from the best down, until one applies. Each failure drops an entry, and the
@@ -267,9 +311,10 @@ fn Follower.finish(
   before: Before<M>,
 ) -> Change<M.Id, M.Item, M.Failure> {
   proved require @is_drafted_in(report, before)
-  claim @is_described_by(result, before)
+  claim @has_switched(result, before.history)
+  claim @has_dropped(result.finalized, result.ruled_out, result.discarded, before.follower)
 
-  spec kept = before.history().size - report.unwound.size
+  spec kept = before.history.size - report.unwound.size
   prove every item: M.Item {
     copies(report.applied, item) == copies_in<M>(@history()[kept..], item)
   } by {
@@ -277,9 +322,9 @@ fn Follower.finish(
   }
 
   prove every item: M.Item {
-    copies(report.unwound, item) == copies_in<M>(before.history()[kept..], item)
+    copies(report.unwound, item) == copies_in<M>(before.history[kept..], item)
   } by {
-    moves_have_the_items<M>(report.unwound.reversed(), before.history()[kept..], item)
+    moves_have_the_items<M>(report.unwound.reversed(), before.history[kept..], item)
   }
 
   report.finish()

@@ -75,9 +75,25 @@ pub fn Tree.restore(
   take entries: List<EntryOf<M>>,
   old_ids: [OldId<M.Id>],
 ) -> Tree<M> {
+  proved require entries.all_distinct(entry => entry.id)
+    and old_ids.all_distinct(old_id => old_id.id)
+  proved require every entry in entries { entry.id != root }
+  proved require every old_id in old_ids {
+    old_id.id != root
+      and every entry in entries { old_id.id != entry.id and old_id.id != entry.parent }
+  }
+
+  claim result.root == root and result.score(root) == old score and result.path(root).size == 0
+  claim result.is_scored() and result.has_parts(old entries, old_ids)
+
   var tree = Tree<M>.new(root, score)
-  for old_id in old_ids { tree.closed.add(old_id.id, old_id.status) }
-  for entry in take entries { tree.add_and_keep(entry) }
+  tree.closed = Closed.of(old_ids)
+  for at, entry in take entries {
+    invariant tree.root == root and tree.score(root) == old score and tree.path(root).size == 0
+    invariant tree.is_scored() and tree.has_parts((old entries)[..at], old_ids)
+
+    tree.add_and_keep(entry)
+  }
 
   tree
 }

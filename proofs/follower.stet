@@ -85,13 +85,15 @@ proof fn valid_branch_is_ranked<M: Machine>(follower: Follower<M>, entries: [Ent
 spec fn Follower.is_drafted_in(
   self,
   report: Draft<M.Id, M.Item, M.Failure>,
-  before: Follower<M>,
+  before: Baseline<M>,
 ) -> Bool {
   opaque
-  @has_moved(report.unwound, report.applied, before.history())
-    and @has_dropped(report.finalized, report.ruled_out, report.discarded, before)
+  @has_moved(report.unwound, report.applied, before.history)
+    and @has_dropped(report.finalized, report.ruled_out, report.discarded, before.follower)
     and every id: M.Id {
-      if @tree.entry(id) is not none { before.tree.status(id) is :unknown | :waiting | :rival }
+      if @tree.entry(id) is not none {
+        before.follower.tree.status(id) is :unknown | :waiting | :rival
+      }
     }
 }
 
@@ -150,5 +152,24 @@ proof fn failure_reaches_the_target<M: Machine>(
 
   if at > 0 {
     failure_reaches_the_target(first, second, fork, path, target, at - 1)
+  }
+}
+
+// A branch of a checkpoint is a path of the tree that's restored from it.
+proof fn saved_branch_is_ranked<M: Machine>(
+  saved: Checkpoint<M>,
+  tree: Tree<M>,
+  id: M.Id,
+  limit: Int,
+) {
+  require tree.root == saved.last_final and tree.path(tree.root).is_empty()
+  require tree.has_parts(saved.entries, saved.old_ids) and limit >= 0
+  decreases limit
+  claim if saved.branch_to(id, limit) is some(branch) {
+    tree.is_ranked(id) and identical(tree.path(id), branch)
+  }
+
+  if limit > 0 and saved.entry(id) is some(entry) {
+    saved_branch_is_ranked(saved, tree, entry.parent, limit - 1)
   }
 }
