@@ -13,7 +13,7 @@ import ./core/machine { copies_in, is_reversible, items_in, replay }
 import ./core/status as statuses
 import ./core/tree { Tree, path_in, settling_carries_over }
 
-part core/switching, proofs/follower
+part core/switching, proofs/follower, proofs/restart
 
 pub type Outcome = closed.Outcome
 
@@ -327,23 +327,14 @@ pub fn Follower.forget_old_ids(edit self, keep: Size) {
 // Returns all that it takes to resume this follower. This copies the state once, and unwinds the
 // copy to the latest final entry.
 pub fn Follower.checkpoint(self) -> Checkpoint<M> {
-  claim result.last_final == @last_final() and result.tip == @tip()
-  claim @score_of([]) == result.score
-
-  // The state is a replay of just the final entries.
-  claim if is_reversible<M>() and @is_replay() {
-    identical(replay(@branch.start, @finals()), some(result.state))
-  }
-
-  // Nothing is left out or made up.
-  claim @tree.has_parts(result.entries, result.old_ids)
+  claim @is_saved_in(result) and result.is_sound()
   claim every j in 0..result.entries.size {
     every i in 0..j {
       @tree.entries.arrived_before(result.entries[i].id, result.entries[j].id)
     }
   }
 
-  Checkpoint {
+  saved = Checkpoint {
     last_final: @last_final(),
     state: @branch.state_at_root(),
     score: @tree.score(@last_final()) else panic("the root is always ranked"),
@@ -351,6 +342,10 @@ pub fn Follower.checkpoint(self) -> Checkpoint<M> {
     entries: @tree.entries.in_arrival_order(),
     old_ids: @tree.old_ids(),
   }
+
+  proof pigeonhole(@history()[@finals().size..], entry => entry.id, @tree.entries.ids())
+  proof chosen_branch_is_saved(self, saved, @history().size, saved.entries.size)
+  saved
 }
 
 // Rebuilds a follower from a checkpoint, under rules that may have changed since. It scores the
@@ -402,6 +397,13 @@ pub fn Follower.resume(take saved: Checkpoint<M>) -> (Follower<M>, Change<M.Id, 
   // The saved branch keeps a tie.
   claim if succeeds and result.0.tree.is_best(given.tip) { result.0.tip() == given.tip }
 
+  // Under unchanged rules, a restart changes nothing.
+  claim every original: Follower<M> {
+    if original.is_saved_in(given) and original.keeps_the_rules() and succeeds {
+      result.0.answers_as(original) and is_quiet<M>(result.1)
+    }
+  }
+
   checkpoints.check(saved)
   Checkpoint { last_final, state, score, tip, entries, old_ids } = take saved
   var follower = Follower {
@@ -413,6 +415,14 @@ pub fn Follower.resume(take saved: Checkpoint<M>) -> (Follower<M>, Change<M.Id, 
   proof saved_branch_is_ranked(given, follower.tree, tip, given.entries.size)
   change = follower.return_to(tip)
   proof dropping_is_accounted_for(restored, restored, follower)
+  prove every original: Follower<M> {
+    if original.is_saved_in(given) and original.keeps_the_rules() {
+      follower.answers_as(original) and is_quiet<M>(change)
+    }
+  } by {
+    restart_is_exact(original, given, restored, follower, change)
+  }
+
   (follower, change)
 }
 
@@ -502,6 +512,47 @@ pub spec fn Follower.has_dropped(
         and ruled_out.has(id) == (is_new and now is :ruled_out)
         and discarded.has(id) == (is_new and now is :discarded)
     }
+}
+
+// Whether a checkpoint has just this follower's parts, and a state that's a replay of just its
+// final entries.
+pub spec fn Follower.is_saved_in(self, saved: Checkpoint<M>) -> Bool {
+  saved.last_final == @last_final()
+    and saved.tip == @tip()
+    and @score_of([]) == saved.score
+    and @tree.has_parts(saved.entries, saved.old_ids)
+    and if is_reversible<M>() and @is_replay() {
+      identical(replay(@branch.start, @finals()), some(saved.state))
+    }
+}
+
+// This holds of every follower whose machine's `undo` is right.
+pub spec fn Follower.keeps_the_rules(self) -> Bool {
+  is_reversible<M>() and @is_replay() and @is_scored() and @is_on_best()
+}
+
+// Whether two followers have the same state and chosen branch, and know the same about each id.
+pub spec fn Follower.answers_as(self, other: Follower<M>) -> Bool {
+  identical(@state(), other.state())
+    and @last_final() == other.last_final()
+    and @tip() == other.tip()
+    and identical(@history()[@finals().size..], other.history()[other.finals().size..])
+    and every id: M.Id {
+      @status(id) == other.status(id)
+        and identical(@entry(id), other.entry(id))
+        and @tree.score(id) == other.tree.score(id)
+    }
+}
+
+// Whether a Change lists no id and no item, leaving `rejected` aside.
+pub spec fn is_quiet<M: Machine>(change: Change<M.Id, M.Item, M.Failure>) -> Bool {
+  change.unwound.is_empty()
+    and change.applied.is_empty()
+    and change.displaced.is_empty()
+    and change.adopted.is_empty()
+    and change.ruled_out.is_empty()
+    and change.finalized.is_empty()
+    and change.discarded.is_empty()
 }
 
 // Whether some entries lead on from the latest final one, and a replay of them doesn't fail.

@@ -4,7 +4,9 @@
 
 import ./core/machine { is_reversible }
 import ./core/pool { too_many_arrivals }
-import ./forkchoice { Checkpoint, Entry, Follower, Machine, no_valid_branch_scores_better }
+import ./forkchoice {
+  Change, Checkpoint, Entry, Follower, Machine, is_quiet, no_valid_branch_scores_better,
+}
 
 // A dial that each entry turns twice. The order of the turns matters, and either can fail.
 pub data Dial { position: u8 }
@@ -109,4 +111,14 @@ pub fn add_passes_over_nothing<M: Machine>(
 
   _ = follower.add(added)
   proof no_valid_branch_scores_better(follower, branch)
+}
+
+// Saving and resuming under the same rules is never refused, reports nothing and changes nothing.
+pub fn restart_changes_nothing<M: Machine>(
+  follower: Follower<M>,
+) -> (Follower<M>, Change<M.Id, M.Item, M.Failure>) {
+  proved require follower.keeps_the_rules()
+  claim succeeds and result.0.answers_as(follower) and is_quiet<M>(result.1)
+
+  Follower.resume(follower.checkpoint())
 }

@@ -84,12 +84,14 @@ fn Follower.advance_root(
 // the best branch. Returns the difference from the saved one.
 fn Follower.return_to(edit self, saved_tip: M.Id) -> Change<M.Id, M.Item, M.Failure> {
   proved require @history().is_empty() and @tree.is_ranked(saved_tip)
-  proved require @is_replay() and @is_scored()
-  claim @is_on_best() and @is_replay() and @is_scored()
+  claim @is_on_best()
+  claim if (old self).is_replay() { @is_replay() }
+  claim if (old self).is_scored() { @is_scored() }
   claim @rules_out_fairly(old self) and @branch.has_same_finals(old @branch)
   claim @has_switched(result, (old @tree).path(saved_tip))
   claim @has_dropped(result.finalized, result.ruled_out, result.discarded, old self)
   claim if @tree.is_best(saved_tip) { @tip() == saved_tip }
+  claim @has_spared_rivals(saved_tip, old @tree)
 
   before: Before<M> = proof_only(Baseline { follower: self, history: @tree.path(saved_tip) })
   var report = @draft_unwinding(saved_tip, before)
@@ -151,12 +153,14 @@ fn Follower.choose(
   claim if (old self).is_scored() { @is_scored() }
   claim @branch.has_same_finals(old @branch)
   claim if @tree.is_best(incumbent) { @tip() == incumbent }
+  claim @has_spared_rivals(incumbent, old @tree)
 
   while not @move_to(@tree.best(incumbent), edit report, before) {
     invariant @rules_out_fairly(old self) and @branch.has_same_finals(old @branch)
     invariant if (old self).is_replay() { @is_replay() }
     invariant if (old self).is_scored() { @is_scored() }
     invariant @is_drafted_in(report, before)
+    invariant @has_spared_rivals(incumbent, old @tree)
     decreases @tree.held_count()
   }
 }

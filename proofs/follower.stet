@@ -154,22 +154,3 @@ proof fn failure_reaches_the_target<M: Machine>(
     failure_reaches_the_target(first, second, fork, path, target, at - 1)
   }
 }
-
-// A branch of a checkpoint is a path of the tree that's restored from it.
-proof fn saved_branch_is_ranked<M: Machine>(
-  saved: Checkpoint<M>,
-  tree: Tree<M>,
-  id: M.Id,
-  limit: Int,
-) {
-  require tree.root == saved.last_final and tree.path(tree.root).is_empty()
-  require tree.has_parts(saved.entries, saved.old_ids) and limit >= 0
-  decreases limit
-  claim if saved.branch_to(id, limit) is some(branch) {
-    tree.is_ranked(id) and identical(tree.path(id), branch)
-  }
-
-  if limit > 0 and saved.entry(id) is some(entry) {
-    saved_branch_is_ranked(saved, tree, entry.parent, limit - 1)
-  }
-}
