@@ -152,25 +152,31 @@ An entry that builds on a forgotten id, or on one from before the root, just wai
 ## What's proved
 The package is generic. Its claims are proved for a stand-in machine, about which nothing is known except that `score`, `items`, `apply` and `undo` return, and that its values equal themselves. They're proved again for the machines in this folder, one of whose bodies can hold a NaN. An entry is *in the running* if it's chosen or a rival.
 
-- **Every call returns.** No order or linking of entries, including cycles and reused ids, makes a call panic or loop forever. The exception is the panic after 2^56 entries. This doesn't cover running out of memory, or a panic in your own machine, such as a score that overflows. For `drop_waiting` it's proved with one simple `matches`.
+- **Every call returns.** No order or linking of entries, including cycles and reused ids, and no checkpoint, however damaged, makes a call panic or loop forever. The exception is the panic after 2^56 entries. This doesn't cover running out of memory, or a panic in your own machine, such as a score that overflows. For `drop_waiting` it's proved with one simple `matches`.
 - **An entry is in the running just when its parent is, or is the latest final entry.** Its score is what your `score` makes of its parent's. `missing()` is exactly the unknown ids that held entries name.
 - **The tip scores as well as any entry in the running,** and a tie never causes a switch.
 - **A final entry is never unwound, and its rivals are gone.** Every entry in the running descends from all the final ones. `add` makes nothing final, and nor does a `finalize` that fails. An entry in the running is only refused finality if it's then ruled out, and a chosen one never is. Any other refusal gives the entry's status, and changes nothing.
 - **`add` and `finalize` keep each entry as it came, or drop it for a reason.** One is only discarded if its parent is discarded, or is final and not the latest. No entry is held under a parent that's ruled out or discarded. Adding a held entry again succeeds and changes nothing, and a `Conflict` changes nothing. `drop_waiting` removes just the waiting entries that match, for each `matches` in this folder's programs.
-- **A Change is the difference that its call made.** `unwound` and `applied` are the entries that left and joined the chosen branch, and `finalized` those that became final, in order. `displaced` and `adopted` have each item as many times as one side has it more than the other. `ruled_out` and `discarded` have just the ids that took that status.
+- **A Change is the difference that its call made,** or for `resume` the difference from the saved chosen branch. `unwound` and `applied` are the entries that left and joined the chosen branch, and `finalized` those that became final, in order. `displaced` and `adopted` have each item as many times as one side has it more than the other. `ruled_out` and `discarded` have just the ids that took that status.
 - **Nothing is kept without a use.** There's one journal for each chosen entry, the indexes name only the entries that are held, their parents and the latest final one, and `forget_old_ids` leaves `keep` ids, or all of them if there are fewer. This is about what's stored, and not about bytes.
+- **A checkpoint has just the follower's parts:** its latest final entry and that entry's score, its tip, its entries in order of arrival, and its old ids with their statuses. `resume` never refuses one that's unaltered.
+- **`resume` refuses just for the three reasons,** and gives the first that holds and an id at fault. Otherwise all the above holds of its follower, starting from the saved state and score. It keeps each old id, and keeps each entry as it was saved or rules it out. The saved tip stays the tip if it's in the running and nothing there scores better.
 
 These also assume that your `undo` is right, for every state and body that your types allow. It's proved right for the small machine in proved.stet, is only tested for the demo's, and is wrong on purpose in test/large.stet, so there `stet prove` notes that they say nothing.
-- **The state is a replay** of the final entries and then those in `chosen()`, as you added them, even after one fails partway.
+- **The state is a replay** of the final entries and then those in `chosen()`, as you added them, even after one fails partway. After `resume`, the replay starts from the saved state.
 - **An entry is only ruled out if a replay of its branch fails, or its parent is ruled out.**
-- **So no valid branch scores better than the chosen one,** among all that lead on from the latest final entry, and are made of entries that were held when the call began, or that it added.
+- **So no valid branch scores better than the chosen one,** among all that lead on from the latest final entry, and are made of entries that were held when the call began, or that it added or resumed.
+- **A checkpoint's state is a replay of just the final entries.**
+- **Under unchanged rules, a resumed follower has the saved one's state and chosen branch,** and the same status, entry and score for every id. Its Change moves nothing and drops nothing.
 
 `stet add` still counts some calls of `panic`, guards and loops, since it doesn't use claims. They stay as run-time checks, and the first proof shows that no entry can trip them. `stet prove deps` checks the claims again in your project.
 
 ## What's only tested
 - Which of two new branches wins a tie, and which ids `forget_old_ids` keeps.
 - The order of `displaced` and `adopted`, what `rejected` lists, that no id is listed twice in `ruled_out` or `discarded`, and `waiting_count()`.
+- That `resume` keeps the order of arrival and the order in which ids are forgotten, and so that all later calls answer as they would have. A follower that's restarted at random is compared with a twin that never stops.
+- That what's left of a saved branch that now fails keeps ties, and that an unchanged resume applies each chosen entry once and no other.
 - That a cycle of waiting entries is left alone.
 - Time and memory. test/large.stet runs nine shapes of log, each with 200,000 entries or more, and takes a follower that's tidied as advised above through two million entries in 512 KB.
 
-The tests also compare each call with a model that replays every branch from the start, on random logs and on every way to link three entries. Another gives a follower a few ids again and again, and rebuilds its state from the reports alone.
+The tests also compare each call with a model that replays every branch from the start, on random logs and on every way to link three entries. Another gives a follower a few ids again and again, and rebuilds its state from the reports alone. A third resumes from made-up checkpoints, and test/readme.sh runs the two programs on this page.

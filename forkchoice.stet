@@ -372,7 +372,9 @@ pub fn Follower.resume(take saved: Checkpoint<M>) -> (Follower<M>, Change<M.Id, 
   // Each entry is kept as it was saved, unless there's a reason to rule it out.
   claim if succeeds {
     (resumed, _) = result
-    (every entry in given.entries { resumed.accounts_for(entry) })
+    (every entry in given.entries {
+      resumed.accounts_for(entry) and resumed.status(entry.id) is not :final | :discarded
+    })
       and (every old_id in given.old_ids { resumed.status(old_id.id) == old_id.status })
       and every id: M.Id {
         id == given.last_final
