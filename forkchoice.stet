@@ -15,8 +15,6 @@ import ./core/tree { Tree, path_in, settling_carries_over }
 
 part core/switching, proofs/follower, proofs/restart
 
-pub type Outcome = closed.Outcome
-
 pub trait Machine = machine.Machine
 pub type Entry<Id, Body> = machine.Entry<Id, Body>
 pub type Status = statuses.Status
@@ -25,6 +23,7 @@ pub type Rejection<Id, Reason> = change.Rejection<Id, Reason>
 pub type Checkpoint<M: Machine> = checkpoints.Checkpoint<M>
 pub type BadCheckpoint<Id> = checkpoints.BadCheckpoint<Id>
 pub type OldId<Id> = closed.OldId<Id>
+pub type Outcome = closed.Outcome
 
 // A different entry with this id is already held. Ignoring one of the two would hide a fork.
 pub data Conflict<Id> { id: Id }

@@ -68,7 +68,8 @@ pub fn Tree.new(root: M.Id, take score: M.Score) -> Tree<M> {
   }
 }
 
-// Rebuilds a tree from the parts of a checkpoint that has been checked, and scores its entries.
+// Rebuilds a tree from the parts of a checkpoint that has been checked, and scores its entries. The
+// root counts as the first arrival, even if it came after its children.
 pub fn Tree.restore(
   root: M.Id,
   take score: M.Score,
