@@ -1,12 +1,13 @@
 # Notes
 
 ## Open questions
-- **Should `drop_waiting` ask about entries in order of arrival?** Here it asks in the order of the list that it returns, which promises none and may differ after a resume. So a `matches` that keeps a count, to drop the first ten that it sees, may then drop another ten. Sorting them first would stop that, but made a call that drops few of 200,000 waiting entries three to seven times slower, and no call is to get slower.
+- **What should ruling out a final entry do?** The ticket doesn't say, and it can't be unwound (rule 2). Here the call fails with `AlreadyFinal` and changes nothing, since an empty report would hide that the bad entry is still in the state. But a final id that's been forgotten, or is from before the root, can't be told from one that hasn't arrived. It's listed as ruled out, and its descendants stay chosen.
+- **Should `finalize`'s message for a ruled-out id be reworded?** It says that the entry or an ancestor "failed to apply", even if it was the caller who ruled it out. It's unchanged, since the other calls are to behave as before.
 
 ## Rules that must always hold
 1. The state always equals a replay of the chosen branch, even after an entry fails halfway through.
 2. A final entry is never unwound, and none of its rivals is chosen afterward.
-3. No valid branch scores better than the chosen one, and a tie never causes a switch.
+3. No valid branch scores better than the chosen one, and a tie never causes a switch. A branch isn't valid if the caller has ruled out one of its entries.
 4. An entry that fails is ruled out with all its descendants, including those that arrive later, and with nothing else. If the caller has its id forgotten, later ones wait instead.
 5. An entry that arrives before its parent isn't lost. It competes as soon as its ancestors are there.
 6. Every item that leaves the chosen branch is handed back once, and an item that the new branch takes over never is.
@@ -14,12 +15,15 @@
 8. Nothing piles up in a follower whose caller finalizes, drops waiting entries and forgets old ids.
 9. Under unchanged rules, a resumed follower answers every later call as the saved one would have, apart from the order of lists that promise none. So no answer may depend on anything that a checkpoint leaves out, such as the order of a Map or a Set.
 10. A checkpoint's state is a replay of just the final entries.
-11. Any checkpoint, however damaged, is either refused or gives a follower that keeps rules 1 to 8. None makes the package panic or run forever.
+11. Any checkpoint, however damaged, is either refused or gives a follower that keeps the other rules. None makes the package panic or run forever.
+12. Once an id is ruled out, neither it nor any descendant is chosen while that id is remembered.
+13. `rule_out` rules out its id and that id's descendants, and nothing else but entries that fail to apply during its switch, and their descendants.
 
 ## Other rules
 - A child that only ties with the tip stays unapplied. But if it arrives before its parent, it's applied with it, as the earlier of two new tips.
 - A score never changes in a running follower, and `score` can't refuse an entry.
 - When entries are dropped together, a parent's id is forgotten before its children's, and siblings' in order of arrival.
+- `rule_out` lists the id and its descendants in the order that the entry's failure would have, even if it hasn't arrived. Those that fail during the switch come after them.
 - A checkpoint is checked before any of it is scored or applied.
 - An entry is only applied when its branch is the best, or is declared final. So an invalid entry on a losing branch stays a rival, and isn't reported.
 - Once an entry is final, ruled out or discarded, only its id is kept. Any entry with that id is then taken for a repeat, whatever it holds.
