@@ -108,23 +108,22 @@ internal fn Pool.add(edit self, take entry: Entry<Id, Body>) {
 // At a million entries a second, this is 2,000 years away.
 pub fn too_many_arrivals() -> never { panic("more than 2^56 entries have arrived") }
 
-// Stops holding an entry. Its children stay listed under its id.
-internal fn Pool.remove(edit self, id: Id) -> Entry<Id, Body> {
-  proved require @has(id)
-  claim identical((old self).get(id), some(result))
-  claim not @has(id) and @size() == (old self).size() - 1 and @arrivals == old @arrivals
+// Stops holding an entry, if it's held. Its children stay listed under its id.
+internal fn Pool.remove(edit self, id: Id) -> Entry<Id, Body>? {
+  claim identical((old self).get(id), result)
+  claim not @has(id) and @arrivals == old @arrivals
+  claim @size() == (old self).size() - Int((old self).has(id))
   claim every other: Id { other == id or @agrees_on(other, old self) }
 
-  Held { entry, arrival } = @by_id.swap_remove(id) else panic("only a held entry is removed")
+  Held { entry, arrival } = try @by_id.swap_remove(id)
   edit siblings = @by_parent.get(entry.parent) else panic("each entry is listed under its parent")
   siblings.swap_remove(arrival)
   if siblings.is_empty() { @by_parent.swap_remove(entry.parent) }
   entry
 }
 
-// Returns an entry's id and those of its descendants, with parents before their children.
+// Returns an id, which needn't be held, and its descendants, with parents before their children.
 internal fn Pool.subtree(self, top: Id) -> List<Id> {
-  proved require @has(top)
   claim @is_subtree(result, top)
   claim terminates
   claim never panics
@@ -133,7 +132,7 @@ internal fn Pool.subtree(self, top: Id) -> List<Id> {
   while at < ids.size {
     invariant 0 <= at <= ids.size and ids.size > 0 and ids[0] == top
     invariant ids.all_distinct(id => id)
-    invariant every id in ids { @has(id) }
+    invariant every id in ids { id == top or @has(id) }
     invariant every i in 1..ids.size {
       @get(ids[i]) is some(entry) and ids[..min(i, at)].has(entry.parent)
     }
@@ -142,9 +141,9 @@ internal fn Pool.subtree(self, top: Id) -> List<Id> {
       if ids[..at].has(held.entry.parent) { ids.has(id) }
     }
 
-    decreases @by_id.size - at
+    decreases @by_id.size + 1 - at
 
-    proof pigeonhole(ids, id => id, @by_id.keys())
+    proof pigeonhole(ids, id => id, @by_id.keys() + [top])
     spec found = ids
     children = @children(ids[at])
     spec all = children
@@ -182,12 +181,12 @@ pub spec fn Pool.agrees_on(self, id: Id, other: Pool<Id, Body>) -> Bool {
   identical(@by_id.get(id), other.by_id.get(id))
 }
 
-// Whether a list has an entry and all its descendants, each once and after its parent.
+// Whether a list has an id and all its descendants, each once and after its parent.
 pub spec fn Pool.is_subtree(self, ids: [Id], top: Id) -> Bool {
   ids.size > 0
     and ids[0] == top
     and ids.all_distinct(id => id)
-    and (every id in ids { @has(id) })
+    and (every id in ids { id == top or @has(id) })
     and (every i in 1..ids.size { @get(ids[i]) is some(entry) and ids[..i].has(entry.parent) })
     and every id: Id {
       if @get(id) is some(entry) and ids.has(entry.parent) { ids.has(id) }

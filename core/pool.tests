@@ -16,6 +16,6 @@ test "a walk that starts in a cycle ends" {
 
 test "removing every entry leaves nothing behind" {
   var pool = pool_of([(1, 0), (2, 1), (3, 1), (4, 4)])
-  for id in 1..=4 { expect pool.remove(id).id == id }
+  for id in 1..=4 { expect pool.remove(id)?.id == id }
   expect pool.by_id.is_empty() and pool.by_parent.is_empty()
 }

@@ -285,7 +285,7 @@ fn rank<M: Machine>(
   paths = proof_only(paths.with_entry(id, path_in(paths, entry.parent) + [entry]))
 }
 
-// Drops an entry that failed and its descendants, and returns their ids.
+// Drops a descendant of the root and its own descendants, and returns their ids.
 pub fn Tree.rule_out(edit self, id: M.Id) -> List<M.Id> {
   require @status(id) is :rival
   claim @only_rules_out(old self) and @held_count() < (old self).held_count()
@@ -300,6 +300,20 @@ pub fn Tree.rule_out(edit self, id: M.Id) -> List<M.Id> {
 
   dropped = drop_subtree<M>(edit @entries, edit @ranking, edit @closed, id, :ruled_out)
   prove every i in 0..dropped.size { (old @ranking).has(dropped[i]) }
+  dropped
+}
+
+// The same for an entry that's waiting, or that hasn't arrived.
+pub fn Tree.rule_out_unranked(edit self, id: M.Id) -> List<M.Id> {
+  require @status(id) is :waiting | :unknown
+
+  parent = @entry(id)?.parent
+  dropped = drop_subtree<M>(edit @entries, edit @ranking, edit @closed, id, :ruled_out)
+  match parent {
+    some(awaited) => if not @entries.has_children(awaited) { @missing.swap_remove(awaited) }
+    none => @missing.swap_remove(id)
+  }
+
   dropped
 }
 
@@ -388,7 +402,7 @@ fn Tree.release_waiting(edit self, id: M.Id) -> EntryOf<M> {
   claim identical((old self).entry(id), some(result))
   claim every other: M.Id { other == id or @agrees_on(other, old self) }
 
-  entry = @entries.remove(id)
+  entry = @entries.remove(id) else panic("a waiting entry is held")
   if @entries.has_children(id) { @missing.add(id) }
   if not @entries.has_children(entry.parent) { @missing.swap_remove(entry.parent) }
   entry
@@ -455,7 +469,7 @@ fn discard_children<M: Machine>(
   discarded
 }
 
-// Drops an entry and its descendants, and returns their ids.
+// Drops an entry, which needn't have arrived, and its descendants, and returns their ids.
 fn drop_subtree<M: Machine>(
   edit entries: PoolOf<M>,
   edit ranking: RankingOf<M>,
@@ -463,14 +477,14 @@ fn drop_subtree<M: Machine>(
   top: M.Id,
   outcome: Outcome,
 ) -> List<M.Id> {
-  proved require entries.has(top)
   claim (old entries).is_subtree(result, top)
   claim every id: M.Id {
     result.has(id)
-      == ((old entries).get(id) is some(entry) and (id == top or result.has(entry.parent)))
+      == (id == top or (old entries).get(id) is some(entry) and result.has(entry.parent))
   }
 
-  claim entries.arrivals == old entries.arrivals and entries.size() < (old entries).size()
+  claim entries.arrivals == old entries.arrivals
+  claim if (old entries).has(top) { entries.size() < (old entries).size() }
   claim every id: M.Id {
     if result.has(id) {
       not entries.has(id) and not ranking.has(id) and closed.get(id) == outcome
@@ -484,7 +498,7 @@ fn drop_subtree<M: Machine>(
   ids = entries.subtree(top)
   for at, member in ids {
     invariant entries.arrivals == old entries.arrivals
-      and entries.size() == (old entries).size() - at
+    invariant if (old entries).has(top) { entries.size() == (old entries).size() - at }
     invariant every id: M.Id {
       if ids[..at].has(id) {
         not entries.has(id) and not ranking.has(id) and closed.get(id) == outcome
