@@ -53,6 +53,13 @@ NotFinal<Id, Item, Reason> is Shown {
   }
 }
 
+// The entry to be ruled out is final, so it stays in the state.
+pub data AlreadyFinal<Id> { id: Id }
+
+AlreadyFinal<Id> is Shown {
+  fn text(self) -> Text { "the entry to be ruled out is final" }
+}
+
 pub type Follower<M: Machine> { tree: Tree<M>, branch: Branch<M> }
   // The history that the state is a replay of is the tree's path to the tip, and its entries after
   // the root are the very ones that the tree holds.
@@ -285,6 +292,26 @@ pub fn Follower.finalize(edit self, id: M.Id) -> Change<M.Id, M.Item, M.Failure>
   @choose(incumbent, edit report, before)
   prove @tree.root == id and @tree.score(id) == settled.tree.score(id)
   proof dropping_is_accounted_for(old self, settled, self)
+  @finish(report, before)
+}
+
+// Rules out an id and its descendants as if its entry had failed, whether or not it has arrived. If
+// it's chosen, this unwinds it and moves to the best valid branch. An id that's already ruled out
+// or discarded is left as it is.
+pub fn Follower.rule_out(edit self, id: M.Id) -> Change<M.Id, M.Item, M.Failure>
+    fails AlreadyFinal<M.Id> {
+  match @tree.status(id) {
+    :final => fail AlreadyFinal { id }
+    :ruled_out | :discarded => return Change {}
+    :unknown | :waiting => return Change { ruled_out: @tree.rule_out_unranked(id) }
+    :chosen | :rival => {}
+  }
+
+  var report = Draft<M.Id, M.Item, M.Failure>.new()
+  before: Before<M> = proof_only(Baseline { follower: self, history: @history() })
+  while @branch.has(id) { @unwind(edit report, before) }
+  report.ruled_out = @tree.rule_out(id)
+  @choose(@tip(), edit report, before)
   @finish(report, before)
 }
 

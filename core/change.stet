@@ -17,7 +17,7 @@ pub data Change<Id, Item, Reason> {
   adopted: List<Item> = [],
   // The entries that failed to apply.
   rejected: List<Rejection<Id, Reason>> = [],
-  // Those, and any descendants of a failed entry that were dropped.
+  // Those, the id that the caller ruled out, and any dropped descendants of a ruled-out id.
   ruled_out: List<Id> = [],
   // The entries that became final, oldest first.
   finalized: List<Id> = [],

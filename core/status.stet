@@ -12,7 +12,7 @@ pub type Status =
   | rival
   // It can never be unwound.
   | final
-  // It failed to apply, or an ancestor did.
+  // It or an ancestor failed to apply, or was ruled out by the caller.
   | ruled_out
   // It competes with an entry that's final.
   | discarded

@@ -273,7 +273,7 @@ fn Follower.apply(
   @branch.apply(entry) catch reason {
     report.rejected.push(Rejection { id, reason })
     spec failed = self
-    @rule_out(id, edit report, before)
+    @drop_failed(id, edit report, before)
     proof fairness_carries_over(old self, failed, self)
     return false
   }
@@ -283,7 +283,7 @@ fn Follower.apply(
 }
 
 // Drops a child of the tip that has failed to apply, and its descendants.
-fn Follower.rule_out(
+fn Follower.drop_failed(
   edit self,
   id: M.Id,
   edit report: Draft<M.Id, M.Item, M.Failure>,
