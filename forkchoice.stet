@@ -311,7 +311,7 @@ pub fn Follower.rule_out(edit self, id: M.Id) -> Change<M.Id, M.Item, M.Failure>
   before: Before<M> = proof_only(Baseline { follower: self, history: @history() })
   while @branch.has(id) { @unwind(edit report, before) }
   report.ruled_out = @tree.rule_out(id)
-  @choose(@tip(), edit report, before)
+  @choose(@tip_or_root(), edit report, before)
   @finish(report, before)
 }
 

@@ -137,6 +137,16 @@ fn Follower.draft_unwinding(
   report
 }
 
+// Who keeps ties once the chosen branch has been cut short. That's the tip, unless the root beats
+// it. The root can't be left to its turn of arrival, since a checkpoint doesn't record that.
+fn Follower.tip_or_root(self) -> M.Id {
+  if @tree.score(@last_final()) is some(score) and score > @score() {
+    @last_final()
+  } else {
+    @tip()
+  }
+}
+
 // Tries the branches from the best down, until one applies. Each failure drops an entry, and the
 // root can't fail.
 fn Follower.choose(

@@ -1,6 +1,6 @@
 // A follower that never stops, and one that's saved and resumed now and then, get the same calls.
 
-import forkchoice { Conflict, Entry, Follower }
+import forkchoice { AlreadyFinal, Conflict, Entry, Follower }
 import random
 import ./typist { Line, Report, Typist, entry, following }
 
@@ -36,6 +36,15 @@ fn Twins.finalize(edit self, id: Text) {
   expect @resumed.finalize(id) == change
 }
 
+fn Twins.rule_out(edit self, id: Text) {
+  change = @steady.rule_out(id) catch _ {
+    expect @resumed.rule_out(id) fails AlreadyFinal { .. }
+    return
+  }
+
+  expect @resumed.rule_out(id) == change
+}
+
 fn Twins.drop_waiting(edit self, id: Text) {
   expect @resumed.drop_waiting(one => one.id == id) == @steady.drop_waiting(one => one.id == id)
 }
@@ -58,13 +67,15 @@ test "a resumed follower answers every call as the saved one would have" (seed: 
   set_time_limit(120s)
   texts = ["", "a", "ab", "x", "?", "a!"]
   var rng = random.new(seed), twins = Twins {}
-  for _ in 0..150 {
+  for _ in 0..170 {
     id = "{rng.below(id_count)}"
-    match rng.below(16) {
+    match rng.below(18) {
       0 | 1 => twins.restart()
       2 | 3 => twins.finalize(id)
       4 | 5 => twins.drop_waiting(id)
       6 => twins.forget_old_ids(rng.below(6))
+      7 => twins.rule_out(id)
+      8 => twins.rule_out(twins.steady.tip())
       else => {
         // Many entries are siblings, since their order is the easiest thing to lose.
         parents = [twins.steady.tip(), twins.steady.last_final(), "{rng.below(id_count)}"]
@@ -74,4 +85,19 @@ test "a resumed follower answers every call as the saved one would have" (seed: 
 
     twins.check()
   }
+}
+
+test "a tie with the final entry is settled alike, though a checkpoint lacks when it arrived" {
+  var twins = Twins {}
+  twins.add(entry("early", "final", "e", 0))
+  twins.add(entry("final", "root", "f"))
+  twins.add(entry("dip", "final", "d", -1))
+  twins.add(entry("peak", "dip", "p", 5))
+  twins.finalize("final")
+  twins.restart()
+
+  // What's left of the chosen branch scores worse than "final" and "early", which tie.
+  twins.rule_out("peak")
+  twins.check()
+  expect twins.steady.tip() == "final"
 }
