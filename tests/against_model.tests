@@ -40,6 +40,19 @@ fn Pair.finalize(edit self, id: Text) {
   @check(before, change)
 }
 
+fn Pair.rule_out(edit self, id: Text) {
+  before = copy self
+  @model.rule_out(id)
+  is_final = @model.is_at_or_after(@model.final, id)
+  change = @follower.rule_out(id) catch _ {
+    expect is_final
+    return @check(before, Report {})
+  }
+
+  expect not is_final
+  @check(before, change)
+}
+
 fn Pair.drop_waiting(edit self, id: Text) {
   was_waiting = @follower.status(id) == :waiting
   @model.drop_waiting(id)
@@ -71,9 +84,12 @@ fn Pair.check(self, before: Pair, change: Report) {
   expect change.ruled_out.sorted() == @newly(:ruled_out, before)
   expect change.discarded.sorted() == @newly(:discarded, before)
 
-  // Of the entries that are ruled out, those with a valid parent are the ones that failed.
+  // Of the entries that are ruled out, those with a valid parent are the ones that failed, unless
+  // the caller ruled them out.
   failed = @model.entries.filter(
-    one => change.ruled_out.has(one.id) and @model.replay(one.parent) is not none
+    one => change.ruled_out.has(one.id)
+      and @model.replay(one.parent) is not none
+      and not @model.is_barred(one.id)
   )
   expect change.rejected.map(rejection => rejection.id).sorted()
     == failed.map(one => one.id).sorted()
@@ -104,7 +120,7 @@ fn crossed_off(items: [Char], others: [Char]) -> List<Char> {
 }
 
 fn Pair.newly(self, status: Status, before: Pair) -> List<Text> {
-  ids = @model.entries.map(one => one.id)
+  ids = Set.of(@model.entries.map(one => one.id) + @model.barred).keys()
   ids.filter(id => @follower.status(id) == status and before.follower.status(id) != status).sorted()
 }
 
@@ -120,11 +136,13 @@ fn Pair.check_statuses(self) {
     }
   }
 
+  expect @model.barred.all(id => @follower.status(id) == :ruled_out)
   expect Set.of(@follower.missing()) == missing and @follower.waiting_count() == waiting
 }
 
 // An invalid entry is only found out if it's tried, so it may have either of two statuses.
 fn Pair.allowed_statuses(self, id: Str) -> List<Status> {
+  if @model.is_barred(id) { return [:ruled_out] }
   if @model.history(id) is none { return [:waiting] }
   if id == @model.final { return [:final] }
   if @model.can_choose(id) {
@@ -174,6 +192,25 @@ test "a follower agrees with the model on shuffled logs" (seed: u32, forgets: Bo
   }
 }
 
+// The model never forgets an id, so hostile.tests mixes this call with forgetting.
+test "a follower agrees with the model when entries are ruled out" (seed: u32) {
+  set_time_limit(120s)
+  var rng = random.new(seed), pair = Pair {}
+  log = random_log(edit rng, 24)
+  for step in 0..64 {
+    one = log[rng.below(min(log.size, 4 + step / 2))]
+    match rng.below(24) {
+      0 => pair.finalize(one.id)
+      1 => pair.drop_waiting(one.id)
+      2 | 3 => pair.rule_out(one.id)
+      4 => pair.rule_out(pair.follower.tip())
+      else => pair.add(one)
+    }
+
+    pair.check_checkpoint()
+  }
+}
+
 test "a follower agrees with the model on every log of three entries, in every order" {
   set_time_limit(120s)
   names = ["root", "a", "b", "c"]
@@ -186,8 +223,9 @@ test "a follower agrees with the model on every log of three entries, in every o
     }
 
     for id in names {
-      var finalized = copy pair
+      var finalized = copy pair, ruled_out = copy pair
       finalized.finalize(id)
+      ruled_out.rule_out(id)
     }
   }
 }

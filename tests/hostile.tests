@@ -36,6 +36,46 @@ fn Audit.finalize(edit self, id: Text) {
   @follow(change)
 }
 
+fn Audit.rule_out(edit self, id: Text) {
+  before = copy self
+  was = @follower.status(id)
+  change = @follower.rule_out(id) catch _ {
+    expect was == :final
+    return
+  }
+
+  if was is :ruled_out | :discarded {
+    expect change == Report {} and @follower.checkpoint() == before.follower.checkpoint()
+    return
+  }
+
+  // The id's own family comes first, and any others are there for a failure.
+  family = before.family_of(id)
+  expect was != :final and change.ruled_out.first_items(family.size) == family
+  for other in change.ruled_out[family.size..] {
+    expect typed_by(before.branch_to(other) else []).has('!')
+  }
+
+  for other in ids {
+    is_new = @follower.status(other) == :ruled_out and before.follower.status(other) != :ruled_out
+    expect change.ruled_out.count(one => one == other) == Int(is_new)
+  }
+
+  @follow(change)
+}
+
+// An id and the held entries that descend from it, a generation at a time.
+fn Audit.family_of(self, id: Str) -> List<Text> {
+  held = @follower.checkpoint().entries
+  var family: List<Text> = [id], at = 0
+  while at < family.size {
+    family.append(held.filter(one => one.parent == family[at] and one.id != id).map(one => one.id))
+    at += 1
+  }
+
+  family
+}
+
 fn Audit.follow(edit self, change: Report) {
   for id in change.unwound { expect @chosen.pop()?.id == id }
   for id in change.applied { @chosen.push(@accepted[id]) }
@@ -64,7 +104,8 @@ fn Audit.check(self) {
   expect @items.sorted() == typed_by(history).char_list().sorted()
 
   for id in ids {
-    if @follower.entry(id) is none { continue }
+    held = @follower.entry(id) else continue
+    expect @follower.status(held.parent) != :ruled_out
     branch = @branch_to(id)
     expect (@follower.status(id) == :waiting) == (branch is none)
     if branch is some(entries) and not typed_by(entries).has('!') {
@@ -89,10 +130,11 @@ fn typed_by(entries: [Entry<Text, Line>]) -> Text { entries.map(one => one.body.
 
 fn Audit.make_random_call(edit self, edit rng: random.Rng) {
   id = ids[rng.below(ids.size)]
-  match rng.below(10) {
+  match rng.below(11) {
     0 | 1 => @finalize(id)
     2 => _ = @follower.drop_waiting(one => one.id <= id)
     3 | 4 => @follower.forget_old_ids(rng.below(3))
+    5 => @rule_out(id)
     else => {
       parent = if rng.below(3) == 0 { @follower.tip() } else { ids[rng.below(ids.size)] }
       @add(entry(id, parent, texts[rng.below(texts.size)], rng.below(4) - 1))
@@ -105,7 +147,7 @@ fn Audit.make_random_call(edit self, edit rng: random.Rng) {
 test "the rules hold when a few ids are used again and again, linked in any way" (seed: u32) {
   set_time_limit(120s)
   var rng = random.new(seed), audit = Audit {}
-  for _ in 0..150 { audit.make_random_call(edit rng) }
+  for _ in 0..165 { audit.make_random_call(edit rng) }
 }
 
 // No follower made this. Its entries may be invalid, its tip is seldom the best, and now and then
@@ -170,6 +212,6 @@ test "any checkpoint is rightly refused, or gives a follower that keeps the rule
     var audit = Audit { follower, accepted, chosen, items: typed_by(chosen).char_list() }
     audit.follow(change)
     audit.check()
-    for _ in 0..8 { audit.make_random_call(edit rng) }
+    for _ in 0..9 { audit.make_random_call(edit rng) }
   }
 }

@@ -9,6 +9,8 @@ pub data Model {
   entries: List<Entry<Text, Line>> = [],
   final: Text = "root",
   tip: Text = "root",
+  // The ids that the caller has ruled out.
+  barred: List<Text> = [],
 }
 
 pub fn Model.has(self, id: Str) -> Bool { id == "root" or @entries.any(one => one.id == id) }
@@ -41,8 +43,19 @@ pub fn Model.replay(self, id: Str) -> Text? {
 
 pub fn Model.score(self, id: Str) -> Int { (@history(id) else []).sum(one => one.body.weight) }
 
+// Whether the caller has ruled out this id, or one of the ancestors that it's known to have.
+pub fn Model.is_barred(self, id: Str) -> Bool {
+  var at: Text = id
+  for _ in 0..=@entries.size {
+    if @barred.has(at) { return true }
+    at = @entries.first_where(one => one.id == at)?.parent else return false
+  }
+
+  false
+}
+
 pub fn Model.can_choose(self, id: Str) -> Bool {
-  @is_at_or_after(id, @final) and @replay(id) is not none
+  @is_at_or_after(id, @final) and @replay(id) is not none and not @is_barred(id)
 }
 
 pub fn Model.add(edit self, entry: Entry<Text, Line>) {
@@ -55,8 +68,15 @@ pub fn Model.finalize(edit self, id: Str) {
   @choose()
 }
 
+// This leaves alone an entry that's final, or that competes with one.
+pub fn Model.rule_out(edit self, id: Str) {
+  if @history(id) is none or (id != @final and @is_at_or_after(id, @final)) { @barred.push(id) }
+  @tip = @path(@tip).last_where(one => not @is_barred(one)) else "root"
+  @choose(next_in_line: copy @final)
+}
+
 pub fn Model.drop_waiting(edit self, id: Str) {
-  if @history(id) is none { @entries.retain(one => one.id != id) }
+  if @history(id) is none and not @is_barred(id) { @entries.retain(one => one.id != id) }
 }
 
 // What's left of the saved branch is the current one, and then the best is chosen as usual.
@@ -79,8 +99,9 @@ pub fn refusals(saved: Checkpoint<Typist>) -> List<BadCheckpoint<Text>> {
   if model.history(saved.tip) is none { [:unconnected_tip(saved.tip)] } else { [] }
 }
 
-fn Model.choose(edit self) {
-  var ids: List<Text> = [@tip, "root"]
+// Ties go to the tip, then to the one that's next in line, and then by arrival.
+fn Model.choose(edit self, next_in_line: Str = "root") {
+  var ids: List<Text> = [@tip, next_in_line]
   ids.append(@entries.map(one => one.id))
   var best: Text? = none
   for id in ids {
