@@ -74,9 +74,13 @@ fn follow_tidily() -> Int {
       entry(id + 7, id - 90_000),  // Its parent has been forgotten.
       entry(id + 8, id + 9),       // These two are a cycle.
       entry(id + 9, id + 8),
+      entry(id + 10, id),       // The caller rules out this one, which is applied,
+      entry(id + 11, id + 12),  // and this one, which waits,
+      entry(id + 13, id + 14),  // and this one's parent, which never comes.
     ]
 
     for one in arrivals { _ = follower.add(one) }
+    for bad in [id + 10, id + 11, id + 14] { _ = follower.rule_out(bad) }
     _ = follower.finalize(max(id - 500, 0))
     _ = follower.drop_waiting(one => one.id < id - 300)
     follower.forget_old_ids(keep: 100)
@@ -177,6 +181,65 @@ fn main() {
       (resumed, change) = Follower.resume(saved)
       if change.displaced.size != count { panic("each item is displaced") }
       follower = resumed
+    },
+  )
+
+  run(
+    "a chain that's ruled out newest first",
+    Total { sum: 0, applies: count },
+    (edit follower) => {
+      for id in 1..=count { _ = follower.add(entry(id, id - 1)) }
+      for id in reverse 1..count + 1 {
+        expected = Change<Int, Int, Negative> { ruled_out: [id], unwound: [id], displaced: [1] }
+        if follower.rule_out(id) != expected { panic("just that entry is ruled out and unwound") }
+      }
+
+      if follower.tip() != 0 { panic("only the root is left") }
+    },
+  )
+
+  run(
+    "a chain that's ruled out at once",
+    Total { sum: 2 * count, applies: 2 * count },
+    (edit follower) => {
+      for id in 1..=count { _ = follower.add(entry(id, id - 1)) }
+      for id in 1..=count { _ = follower.add(entry(-id, 1 - id, 2)) }
+      change = follower.rule_out(1)
+      if change.ruled_out.size != count or change.applied.size != count {
+        panic("the rival takes over")
+      }
+    },
+  )
+
+  // The chain under them stays applied.
+  run(
+    "siblings that are ruled out as each leads",
+    Total { sum: count, applies: 2 * count },
+    (edit follower) => {
+      for id in 1..=count { _ = follower.add(entry(id, id - 1)) }
+      for id in 1..=count { _ = follower.add(entry(-id, count)) }
+      for id in 1..=count { _ = follower.rule_out(-id) }
+    },
+  )
+
+  run(
+    "rivals, waiting entries and missing parents that are ruled out",
+    Total { sum: count, applies: count },
+    (edit follower) => {
+      for id in 1..=count {
+        _ = follower.add(entry(id, id - 1))
+        _ = follower.add(entry(count + id, 0))
+        _ = follower.add(entry(2 * count + id, -id))
+        _ = follower.add(entry(3 * count + id, -count - 1))
+      }
+
+      for id in 1..=count {
+        for bad in [count + id, -id, 3 * count + id] { _ = follower.rule_out(bad) }
+      }
+
+      if follower.waiting_count() != 0 or not follower.missing().is_empty() {
+        panic("nothing waits")
+      }
     },
   )
 }
