@@ -87,6 +87,8 @@ pub type Follower<M: Machine> { tree: Tree<M>, branch: Branch<M> }
   claim every pub method { @tree.score(@tree.root) == (old @tree).score(@tree.root) }
   // A final entry is never unwound.
   claim every pub method { @branch.keeps_finals(old @branch) }
+  // An id stays ruled out until it's forgotten.
+  claim every pub method except [forget_old_ids] { @tree.keeps_ruled_out(old @tree) }
 
 // Starts from an entry that's final, given the state and the score after it. That may be the start
 // of the log, or a snapshot.
@@ -288,6 +290,7 @@ pub fn Follower.finalize(edit self, id: M.Id) -> Change<M.Id, M.Item, M.Failure>
   prove identical(@tree, old @tree)
   @settle(id, edit report, before)
   spec settled = self
+  prove @tree.keeps_ruled_out(old @tree)
   prove @tree.score(id) == (old @tree).score(id)
   @choose(incumbent, edit report, before)
   prove @tree.root == id and @tree.score(id) == settled.tree.score(id)
@@ -300,6 +303,37 @@ pub fn Follower.finalize(edit self, id: M.Id) -> Change<M.Id, M.Item, M.Failure>
 // or discarded is left as it is.
 pub fn Follower.rule_out(edit self, id: M.Id) -> Change<M.Id, M.Item, M.Failure>
     fails AlreadyFinal<M.Id> {
+  claim fails == ((old self).status(id) is :final)
+  claim if (old self).status(id) is :final | :ruled_out | :discarded {
+    identical(self, old self) and if succeeds { is_quiet<M>(result) and result.rejected.is_empty() }
+  } else {
+    @status(id) is :ruled_out
+  }
+
+  claim @last_final() == (old self).last_final() and identical(@finals(), (old self).finals())
+
+  // Any other entry is kept as it came, unless it's invalid or its parent is ruled out.
+  claim if (old self).is_replay() {
+    every other: M.Id {
+      other == id
+        or if (old self).entry(other) is some(held) {
+          @accounts_for(held) and @status(other) is not :final | :discarded
+        } else {
+          @status(other) == (old self).status(other)
+        }
+    }
+  }
+
+  claim if succeeds { @is_described_by(result, old self) }
+
+  // What's left of the chosen branch keeps a tie.
+  claim if @tree.is_best((old self).tip()) { @tip() == (old self).tip() }
+  claim if (old self).status(id) is :chosen
+      and (old self).entry(id) is some(entry)
+      and @tree.is_best(entry.parent) {
+    @tip() == entry.parent
+  }
+
   match @tree.status(id) {
     :final => fail AlreadyFinal { id }
     :ruled_out | :discarded => return Change {}
@@ -309,9 +343,18 @@ pub fn Follower.rule_out(edit self, id: M.Id) -> Change<M.Id, M.Item, M.Failure>
 
   var report = Draft<M.Id, M.Item, M.Failure>.new()
   before: Before<M> = proof_only(Baseline { follower: self, history: @history() })
-  while @branch.has(id) { @unwind(edit report, before) }
-  report.ruled_out = @tree.rule_out(id)
+  @unwind_past(id, edit report, before)
+  @drop_rival(id, edit report, before)
+  spec cut = self
+  prove @tip() == (old self).tip() or @tree.status((old self).tip()) is :ruled_out by {
+    ruling_out_reaches_the_end(old self, @tree, id, (old self).history().size)
+  }
+
   @choose(@tip_or_root(), edit report, before)
+  proof a_best_tip_is_not_beaten(cut, self)
+  prove if @tree.is_best(cut.tip()) { @tip() == cut.tip() }
+  prove @tree.keeps_ruled_out(cut.tree) and cut.tree.keeps_ruled_out(old @tree)
+  proof dropping_is_accounted_for(cut, cut, self)
   @finish(report, before)
 }
 
@@ -620,6 +663,32 @@ pub proof fn no_rival_of_a_final_entry_competes<M: Machine>(follower: Follower<M
 
   if follower.entry(id) is some(entry) {
     no_rival_of_a_final_entry_competes(follower, entry.parent)
+  }
+}
+
+// Rule 12, in terms of whole branches. Take any entries that lead on from a ruled-out id, whether
+// or not they're held. None is in the running, unless the line passes through the latest final
+// entry, or the follower holds a different entry under one of their ids.
+pub proof fn no_descendant_of_a_ruled_out_id_competes<M: Machine>(
+  follower: Follower<M>,
+  id: M.Id,
+  entries: [Entry<M.Id, M.Body>],
+) {
+  require follower.status(id) is :ruled_out
+  require every i in 0..entries.size {
+    entries[i].parent == if i == 0 { id } else { entries[i - 1].id }
+  }
+
+  require every entry in entries {
+    entry.id != follower.last_final()
+      and if follower.entry(entry.id) is some(held) { held.parent == entry.parent }
+  }
+
+  decreases entries.size
+  claim not follower.can_build_on(entries.last()?.id else id)
+
+  if not entries.is_empty() {
+    no_descendant_of_a_ruled_out_id_competes(follower, id, entries[..entries.size - 1])
   }
 }
 

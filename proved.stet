@@ -38,6 +38,7 @@ fn Dial.turn(edit self, amount: u8, edit journal: List<u8>) {
 pub type Call<Id, Body> =
   | add(Entry<Id, Body>)
   | finalize(Id)
+  | rule_out(Id)
   | drop_waiting(Id)
   | forget_old_ids(Size)
 
@@ -45,6 +46,7 @@ pub fn make_call(edit follower: Follower<Dial>, call: Call<Int, Turns>) {
   match call {
     :add(entry) => _ = follower.add(entry) catch _ { return }
     :finalize(id) => _ = follower.finalize(id) catch _ { return }
+    :rule_out(id) => _ = follower.rule_out(id) catch _ { return }
     :drop_waiting(id) => _ = follower.drop_waiting(entry => entry.id == id)
     :forget_old_ids(keep) => follower.forget_old_ids(keep)
   }
@@ -70,6 +72,7 @@ pub fn every_call_returns<M: Machine>(edit follower: Follower<M>, call: Call<M.I
   match call {
     :add(entry) => _ = follower.add(entry) catch _ { return }
     :finalize(id) => _ = follower.finalize(id) catch _ { return }
+    :rule_out(id) => _ = follower.rule_out(id) catch _ { return }
     :drop_waiting(id) => _ = follower.drop_waiting(entry => entry.id == id)
     :forget_old_ids(keep) => follower.forget_old_ids(keep)
   }
@@ -110,6 +113,24 @@ pub fn add_passes_over_nothing<M: Machine>(
   claim succeeds and follower.score_of(branch) is some(score) and score <= follower.score()
 
   _ = follower.add(added)
+  proof no_valid_branch_scores_better(follower, branch)
+}
+
+// Nor does ruling out an id cost any branch that doesn't have it.
+pub fn rule_out_passes_over_nothing<M: Machine>(
+  edit follower: Follower<M>,
+  id: M.Id,
+  branch: [Entry<M.Id, M.Body>],
+) {
+  proved require follower.keeps_the_rules()
+  proved require follower.status(id) is not :final and follower.is_valid_branch(branch)
+  proved require every entry in branch {
+    entry.id != id and identical(follower.entry(entry.id), some(entry))
+  }
+
+  claim succeeds and follower.score_of(branch) is some(score) and score <= follower.score()
+
+  _ = follower.rule_out(id)
   proof no_valid_branch_scores_better(follower, branch)
 }
 

@@ -243,6 +243,37 @@ fn Follower.route_to(self, target: M.Id) -> (M.Id, List<M.Id>) {
   (fork, path)
 }
 
+// Takes an entry off the chosen branch, if it's there, with all that follow it.
+fn Follower.unwind_past(
+  edit self,
+  id: M.Id,
+  edit report: Draft<M.Id, M.Item, M.Failure>,
+  before: Before<M>,
+) {
+  proved require @tree.status(id) is :rival
+  proved require @is_drafted_in(report, before)
+  claim @is_drafted_in(report, before)
+  claim not @branch.has(id)
+  claim @tip() == if (old @branch).has(id) { @tree.held(id).parent } else { (old self).tip() }
+  claim @branch.has_same_finals(old @branch) and identical(@tree, old @tree)
+  claim if (old self).is_replay() { @is_replay() }
+
+  while @branch.has(id) {
+    invariant @branch.has_same_finals(old @branch) and identical(@tree, old @tree)
+    invariant if (old @branch).has(id) {
+      @branch.has(id) or @tip() == @tree.held(id).parent
+    } else {
+      identical(@branch, old @branch)
+    }
+
+    invariant if (old self).is_replay() { @is_replay() }
+    invariant @is_drafted_in(report, before)
+    decreases @branch.steps.size
+
+    @unwind(edit report, before)
+  }
+}
+
 // Takes the tip off the chosen branch.
 fn Follower.unwind(edit self, edit report: Draft<M.Id, M.Item, M.Failure>, before: Before<M>) {
   proved require @branch.steps.size > 0
@@ -283,7 +314,8 @@ fn Follower.apply(
   @branch.apply(entry) catch reason {
     report.rejected.push(Rejection { id, reason })
     spec failed = self
-    @drop_failed(id, edit report, before)
+    prove if @is_replay() { @is_invalid(entry) }
+    @drop_rival(id, edit report, before)
     proof fairness_carries_over(old self, failed, self)
     return false
   }
@@ -292,25 +324,21 @@ fn Follower.apply(
   true
 }
 
-// Drops a child of the tip that has failed to apply, and its descendants.
-fn Follower.drop_failed(
+// Rules out an entry that's off the chosen branch, and its descendants.
+fn Follower.drop_rival(
   edit self,
   id: M.Id,
   edit report: Draft<M.Id, M.Item, M.Failure>,
   before: Before<M>,
 ) {
-  proved require @tree.entry(id) is some(entry)
-    and entry.parent == @tip()
-    and if @is_replay() { @is_invalid(entry) }
+  proved require @status(id) is :rival
   proved require @is_drafted_in(report, before)
   claim @is_drafted_in(report, before)
-  claim @rules_out_fairly(old self) and @tree.held_count() < (old @tree).held_count()
-  claim @tree.status(id) is :ruled_out and identical(@branch, old @branch)
+  claim @tree.only_rules_out(old @tree) and @tree.only_cuts_off(id, old @tree)
+  claim @tree.held_count() < (old @tree).held_count() and identical(@branch, old @branch)
   claim if (old self).is_scored() { @is_scored() }
   claim never panics
 
-  prove @tree.is_ranked(@tip()) and identical(@tree.path(@tip()), @branch.history)
-  prove @tree.path(id).size > @branch.history.size and not @branch.has(id)
   ruled_out = @tree.rule_out(id)
   prove every i in @branch.final_count()..@branch.history.size {
     not ruled_out.has(@branch.history[i].id)

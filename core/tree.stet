@@ -306,9 +306,31 @@ pub fn Tree.rule_out(edit self, id: M.Id) -> List<M.Id> {
 // The same for an entry that's waiting, or that hasn't arrived.
 pub fn Tree.rule_out_unranked(edit self, id: M.Id) -> List<M.Id> {
   require @status(id) is :waiting | :unknown
+  claim @keeps_ranked(old self) and @only_cuts_off(id, old self)
+  claim every other: M.Id { @ranking.agrees_on(other, old @ranking) }
+  claim every other: M.Id { @is_best(other) or not (old self).is_best(other) }
+  claim every other: M.Id {
+    result.has(other) == (@status(other) != (old self).status(other))
+  }
 
   parent = @entry(id)?.parent
   dropped = drop_subtree<M>(edit @entries, edit @ranking, edit @closed, id, :ruled_out)
+  prove every i in 0..dropped.size { not (old @ranking).has(dropped[i]) }
+  prove every other: M.Id { @ranking.agrees_on(other, old @ranking) }
+  prove every other in @missing { other == id or not dropped.has(other) }
+  prove every other: M.Id {
+    if other != id
+        and (old @entries).get(other) is some(held)
+        and held.parent != id
+        and @missing.has(held.parent) {
+      @entries.is_child(other, held.parent)
+    }
+  }
+
+  prove every other in @missing {
+    other == id or parent == other or @entries.has_children(other)
+  }
+
   match parent {
     some(awaited) => if not @entries.has_children(awaited) { @missing.swap_remove(awaited) }
     none => @missing.swap_remove(id)
@@ -585,6 +607,17 @@ pub spec fn Tree.only_rules_out(self, earlier: Tree<M>) -> Bool {
   }
 }
 
+// Whether an id is ruled out, and any other that has changed is ruled out under its parent.
+pub spec fn Tree.only_cuts_off(self, top: M.Id, earlier: Tree<M>) -> Bool {
+  @status(top) is :ruled_out and every id: M.Id {
+    id == top
+      or @agrees_on(id, earlier)
+      or earlier.entry(id) is some(entry)
+        and @status(id) is :ruled_out
+        and @status(entry.parent) is :ruled_out
+  }
+}
+
 // Whether the only change is that some entries have become final, and their rivals are discarded.
 pub spec fn Tree.only_settles(self, earlier: Tree<M>) -> Bool {
   opaque
@@ -672,6 +705,12 @@ pub spec fn Tree.knows(self, id: M.Id) -> Bool {
 
 pub spec fn Tree.knows_all_of(self, earlier: Tree<M>) -> Bool {
   every id: M.Id { @knows(id) or not earlier.knows(id) }
+}
+
+pub spec fn Tree.keeps_ruled_out(self, earlier: Tree<M>) -> Bool {
+  every id: M.Id {
+    @status(id) is :ruled_out or earlier.status(id) is not :ruled_out
+  }
 }
 
 pub spec fn Tree.closed_count(self) -> Int { @closed.size() }

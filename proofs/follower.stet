@@ -154,3 +154,29 @@ proof fn failure_reaches_the_target<M: Machine>(
     failure_reaches_the_target(first, second, fork, path, target, at - 1)
   }
 }
+
+// If the tip turns out to be the best that's valid, the root didn't take its ties.
+proof fn a_best_tip_is_not_beaten<M: Machine>(first: Follower<M>, second: Follower<M>) {
+  require second.tree.only_rules_out(first.tree)
+  claim if second.tree.is_best(first.tip()) { first.tip_or_root() == first.tip() }
+
+  prove second.tree.agrees_on(first.last_final(), first.tree)
+  prove if second.tree.is_ranked(first.tip()) { second.tree.agrees_on(first.tip(), first.tree) }
+}
+
+// When a chosen entry is ruled out, so is each that follows it.
+proof fn ruling_out_reaches_the_end<M: Machine>(
+  first: Follower<M>,
+  tree: Tree<M>,
+  id: M.Id,
+  end: Int,
+) {
+  require tree.only_rules_out(first.tree) and tree.status(id) is :ruled_out
+  require first.finals().size <= end <= first.history().size
+  decreases end
+  claim if any i in first.finals().size..end { first.history()[i].id == id } {
+    tree.status(first.history()[end - 1].id) is :ruled_out
+  }
+
+  if end > first.finals().size { ruling_out_reaches_the_end(first, tree, id, end - 1) }
+}
