@@ -69,6 +69,7 @@ demo/main.stet is a longer program, which follows a ledger.
 | `Follower.new(state, root, score)` | Starts from a final entry, such as the start of the log or a snapshot. |
 | `add(entry)` | Takes in an entry, moves to the best valid branch, and returns a Change. A repeat changes nothing. It fails only with `Conflict`, if a different entry with that id is held. |
 | `finalize(id)` | Makes an entry and its ancestors final, drops their undo records and rivals, and returns a Change. If the entry is off the chosen branch, it switches first. It fails with `NotFinal` if the entry is unknown, waiting, discarded or invalid, and then nothing is discarded. |
+| `rule_out(id)` | Rules out an id and its descendants, moves to the best valid branch, and returns a Change. It fails only with `AlreadyFinal`, if the entry is final, and then nothing changes. |
 | `state()`, `tip()`, `score()` | Give the chosen branch's state, last entry and score. |
 | `last_final()`, `chosen()` | Give the latest final entry, and the applied entries after it. |
 | `status(id)` | Is `unknown`, `waiting`, `chosen`, `rival`, `final`, `ruled_out` or `discarded`. |
@@ -89,8 +90,21 @@ A Change is the net effect of one call, and leaves out branches that were only t
 | `displaced` | The items of the unwound entries that the applied ones lack, oldest first. Resubmit these. An item that's repeated is counted each time. |
 | `adopted` | The items of the applied entries that the unwound ones lack. Stop resubmitting these. |
 | `rejected` | Each entry that failed to apply, with your own failure as its `reason`. |
-| `ruled_out` | The ids of those entries and their descendants. |
+| `ruled_out` | The ids of those entries, the id that you gave `rule_out`, and the descendants of any ruled-out id. |
 | `finalized`, `discarded` | The ids that became final, and those dropped for competing with a final entry. |
+
+## Ruling out an entry
+If you learn from outside that an entry is bad, say because its signer's key was stolen, call `rule_out(id)`. The id and its descendants are ruled out as if the entry had failed, but none of them is listed as `rejected`. Later arrivals, checkpoints and forgetting treat them like any others that are ruled out.
+
+| If the id is | Then |
+|-|-|
+| `chosen` | It's unwound with all that follow it. What's left of that branch keeps ties, and then the best valid branch is chosen. Other ties go to the latest final entry, and then by arrival. |
+| `rival`, `waiting` | It's dropped. A parent that only it was waiting for is no longer missing. |
+| `unknown` | It's listed and remembered all the same, and is no longer missing. Entries that were waiting for it are dropped. |
+| `ruled_out`, `discarded` | Nothing changes, and the Change is empty. |
+| `final` | It can't be unwound, so the call fails with `AlreadyFinal`. |
+
+The follower only knows the ids that it remembers. Once `forget_old_ids` has forgotten a ruled-out id, that entry can be added and chosen again, so keep your own list if a ban has to last. And a final id that's been forgotten, or is from before the root, counts as `unknown`: it's listed as ruled out, but its entry stays in the state.
 
 ## Saving and resuming
 A Checkpoint is plain data, which you can inspect and build. Storing it is up to you. To turn it into text and back, put it in a record of your own that has a format. This uses the hall above:
@@ -155,8 +169,10 @@ The package is generic. Its claims are proved for a stand-in machine, about whic
 - **Every call returns.** No order or linking of entries, including cycles and reused ids, and no checkpoint, however damaged, makes a call panic or loop forever. The exception is the panic after 2^56 entries. This doesn't cover running out of memory, or a panic in your own machine, such as a score that overflows. For `drop_waiting` it's proved with one simple `matches`.
 - **An entry is in the running just when its parent is, or is the latest final entry.** Its score is what your `score` makes of its parent's. `missing()` is exactly the unknown ids that held entries name.
 - **The tip scores as well as any entry in the running,** and a tie never causes a switch.
-- **A final entry is never unwound, and its rivals are gone.** Every entry in the running descends from all the final ones. `add` makes nothing final, and nor does a `finalize` that fails. An entry in the running is only refused finality if it's then ruled out, and a chosen one never is. Any other refusal gives the entry's status, and changes nothing.
+- **A final entry is never unwound, and its rivals are gone.** Every entry in the running descends from all the final ones. `add` and `rule_out` make nothing final, and nor does a `finalize` that fails. An entry in the running is only refused finality if it's then ruled out, and a chosen one never is. Any other refusal gives the entry's status, and changes nothing.
 - **`add` and `finalize` keep each entry as it came, or drop it for a reason.** One is only discarded if its parent is discarded, or is final and not the latest. No entry is held under a parent that's ruled out or discarded. Adding a held entry again succeeds and changes nothing, and a `Conflict` changes nothing. `drop_waiting` removes just the waiting entries that match, for each `matches` in this folder's programs.
+- **`rule_out` rules out its id,** unless that's already ruled out or discarded, when nothing changes and the Change is empty. It fails just for an id whose status is `final`, and then changes nothing. What's left of the chosen branch stays chosen if it's in the running and nothing there scores better.
+- **An id stays ruled out until it's forgotten, and no descendant of it is in the running.** That leaves out an id that was final before it was forgotten, or is from before the root, and a descendant whose id a peer has reused under another parent.
 - **A Change is the difference that its call made,** or for `resume` the difference from the saved chosen branch. `unwound` and `applied` are the entries that left and joined the chosen branch, and `finalized` those that became final, in order. `displaced` and `adopted` have each item as many times as one side has it more than the other. `ruled_out` and `discarded` have just the ids that took that status.
 - **Nothing is kept without a use.** There's one journal for each chosen entry, the indexes name only the entries that are held, their parents and the latest final one, and `forget_old_ids` leaves `keep` ids, or all of them if there are fewer. This is about what's stored, and not about bytes.
 - **A checkpoint has just the follower's parts:** its latest final entry and that entry's score, its tip, its entries in order of arrival, and its old ids with their statuses. `resume` never refuses one that's unaltered.
@@ -164,19 +180,20 @@ The package is generic. Its claims are proved for a stand-in machine, about whic
 
 These also assume that your `undo` is right, for every state and body that your types allow. It's proved right for the small machine in proved.stet, is only tested for the demo's, and is wrong on purpose in test/large.stet, so there `stet prove` notes that they say nothing.
 - **The state is a replay** of the final entries and then those in `chosen()`, as you added them, even after one fails partway. After `resume`, the replay starts from the saved state.
-- **An entry is only ruled out if a replay of its branch fails, or its parent is ruled out.**
-- **So no valid branch scores better than the chosen one,** among all that lead on from the latest final entry, and are made of entries that were held when the call began, or that it added or resumed.
+- **An entry is only ruled out if a replay of its branch fails, its parent is ruled out, or you gave its id to `rule_out`.** That call keeps every other entry as it came, and changes nothing about any other id that isn't held.
+- **So no valid branch scores better than the chosen one,** among all that lead on from the latest final entry, and are made of entries that were held when the call began, or that it added or resumed. For `rule_out`, that leaves out the branches that have its id.
 - **A checkpoint's state is a replay of just the final entries.**
 - **Under unchanged rules, a resumed follower has the saved one's state and chosen branch,** and the same status, entry and score for every id. Its Change moves nothing and drops nothing.
 
 `stet add` still counts some calls of `panic`, guards and loops, since it doesn't use claims. They stay as run-time checks, and the first proof shows that no entry can trip them. `stet prove deps` checks the claims again in your project.
 
 ## What's only tested
-- Which of two new branches wins a tie, and which ids `forget_old_ids` keeps.
+- Which of two new branches wins a tie, that the final entry wins one after `rule_out`, and which ids `forget_old_ids` keeps.
 - The order of `displaced` and `adopted`, what `rejected` lists, that no id is listed twice in `ruled_out` or `discarded`, and `waiting_count()`.
 - That `resume` keeps the order of arrival and the order in which ids are forgotten, and so that all later calls answer as they would have. A follower that's restarted at random is compared with a twin that never stops.
 - That what's left of a saved branch that now fails keeps ties, and that an unchanged resume applies each chosen entry once and no other.
-- That a cycle of waiting entries is left alone.
-- Time and memory. test/large.stet runs nine shapes of log, each with 200,000 entries or more, and takes a follower that's tidied as advised above through two million entries in 512 KB.
+- That a cycle of waiting entries is left alone, unless you rule out one of its members.
+- The order in which `rule_out` lists ids, and that an invalid entry is only ruled out when it's tried.
+- Time and memory. test/large.stet runs thirteen shapes of log, each with 200,000 entries or more, and takes a follower that's tidied as advised above through 2.6 million entries in 512 KB.
 
 The tests also compare each call with a model that replays every branch from the start, on random logs and on every way to link three entries. Another gives a follower a few ids again and again, and rebuilds its state from the reports alone. A third resumes from made-up checkpoints, and test/readme.sh runs the two programs on this page.
