@@ -180,7 +180,7 @@ The package is generic. Its claims are proved for a stand-in machine, about whic
 
 These also assume that your `undo` is right, for every state and body that your types allow. It's proved right for the small machine in proved.stet, is only tested for the demo's, and is wrong on purpose in test/large.stet, so there `stet prove` notes that they say nothing.
 - **The state is a replay** of the final entries and then those in `chosen()`, as you added them, even after one fails partway. After `resume`, the replay starts from the saved state.
-- **An entry is only ruled out if a replay of its branch fails, its parent is ruled out, or you gave its id to `rule_out`.** That call keeps every other entry as it came, and changes nothing about any other id that isn't held.
+- **An entry is only ruled out if a replay of its branch fails, its parent is ruled out, or you gave its id to `rule_out`.** Each entry that this call doesn't rule out is kept as it came, and no other id that isn't held changes its status.
 - **So no valid branch scores better than the chosen one,** among all that lead on from the latest final entry, and are made of entries that were held when the call began, or that it added or resumed. For `rule_out`, that leaves out the branches that have its id.
 - **A checkpoint's state is a replay of just the final entries.**
 - **Under unchanged rules, a resumed follower has the saved one's state and chosen branch,** and the same status, entry and score for every id. Its Change moves nothing and drops nothing.
