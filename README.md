@@ -164,33 +164,37 @@ There are no built-in limits. A follower that runs for long should call `finaliz
 An entry that builds on a forgotten id, or on one from before the root, just waits, and `missing()` lists that id. Don't add an entry that you can tell is older than the latest final one, or fetching parents will lead back through the whole log.
 
 ## What's proved
-The package is generic. Its claims are proved for a stand-in machine, about which nothing is known except that `score`, `items`, `apply` and `undo` return, and that its values equal themselves. They're proved again for the machines in this folder, one of whose bodies can hold a NaN. An entry is *in the running* if it's chosen or a rival.
+The proofs are about the package, and not about your machine. They use a stand-in for it, and assume only that its `score`, `items`, `apply` and `undo` return, and that its values equal themselves. They're repeated for the machines in this folder, including one whose bodies can hold a NaN. What's said of `drop_waiting` is proved only for the `matches` functions in this folder.
 
-- **Every call returns.** No order or linking of entries, including cycles and reused ids, and no checkpoint, however damaged, makes a call panic or loop forever. The exception is the panic after 2^56 entries. This doesn't cover running out of memory, or a panic in your own machine, such as a score that overflows. For `drop_waiting` it's proved with one simple `matches`.
-- **An entry is in the running just when its parent is, or is the latest final entry.** Its score is what your `score` makes of its parent's. `missing()` is exactly the unknown ids that held entries name.
+An entry is *held* if it's waiting, chosen or a rival. It's *in the running* if it's chosen or a rival.
+
+- **Every call returns.** No order or linking of entries, including cycles and reused ids, and no checkpoint, however damaged, makes a call panic or loop forever. This doesn't cover running out of memory, adding more than 2^56 entries, or a panic in your own machine, such as a score that overflows.
+- **A held entry is in the running just when its parent is, or is the latest final entry.** Its score is what your `score` makes of its parent's. `missing()` is exactly the unknown ids that held entries name as parents.
 - **The tip scores as well as any entry in the running,** and a tie never causes a switch.
-- **A final entry is never unwound, and its rivals are gone.** Every entry in the running descends from all the final ones. `add` and `rule_out` make nothing final, and nor does a `finalize` that fails. An entry in the running is only refused finality if it's then ruled out, and a chosen one never is. Any other refusal gives the entry's status, and changes nothing.
-- **`add` and `finalize` keep each entry as it came, or drop it for a reason.** One is only discarded if its parent is discarded, or is final and not the latest. No entry is held under a parent that's ruled out or discarded. Adding a held entry again succeeds and changes nothing, and a `Conflict` changes nothing. `drop_waiting` removes just the waiting entries that match, for each `matches` in this folder's programs.
-- **`rule_out` rules out its id,** unless that's already ruled out or discarded, when nothing changes and the Change is empty. It fails just for an id whose status is `final`, and then changes nothing. What's left of the chosen branch stays chosen if it's in the running and nothing there scores better.
-- **An id stays ruled out until it's forgotten, and no descendant of it is in the running.** That leaves out an id that was final before it was forgotten, or is from before the root, and a descendant whose id a peer has reused under another parent.
+- **A final entry is never unwound, and its rivals are gone.** Every entry in the running descends from all the final ones.
+- **Only a `finalize` that succeeds makes entries final.** It always succeeds for a chosen entry. If it fails for a rival, that rival has just been ruled out. Any other refusal gives the entry's status, and changes nothing.
+- **`add` and `finalize` keep each entry as it came, or record what became of it.** An entry is only discarded if its parent is discarded, or is final and not the latest. No entry is held under a parent that's ruled out or discarded. Adding a held entry again succeeds and changes nothing, and a `Conflict` changes nothing.
+- **`drop_waiting` removes just the waiting entries that match.**
+- **`rule_out` rules out its id.** If that's already ruled out or discarded, nothing changes and the Change is empty. The call fails just for an id whose status is `final`, and then changes nothing. What's left of the chosen branch stays chosen if it's still in the running and no entry there scores better.
+- **An id stays ruled out until it's forgotten, and until then no descendant of it is in the running.** There are two exceptions. If you rule out a final id that's been forgotten, or one from before the root, its entry stays in the state and its descendants can still be chosen. And an entry that reuses a descendant's id under another parent counts as a different entry.
 - **A Change is the difference that its call made,** or for `resume` the difference from the saved chosen branch. `unwound` and `applied` are the entries that left and joined the chosen branch, and `finalized` those that became final, in order. `displaced` and `adopted` have each item as many times as one side has it more than the other. `ruled_out` and `discarded` have just the ids that took that status.
-- **Nothing is kept without a use.** There's one journal for each chosen entry, the indexes name only the entries that are held, their parents and the latest final one, and `forget_old_ids` leaves `keep` ids, or all of them if there are fewer. This is about what's stored, and not about bytes.
-- **A checkpoint has just the follower's parts:** its latest final entry and that entry's score, its tip, its entries in order of arrival, and its old ids with their statuses. `resume` never refuses one that's unaltered.
-- **`resume` refuses just for the three reasons,** and gives the first that holds and an id at fault. Otherwise all the above holds of its follower, starting from the saved state and score. It keeps each old id, and keeps each entry as it was saved or rules it out. The saved tip stays the tip if it's in the running and nothing there scores better.
+- **A dropped entry leaves only its id behind.** Undo records are kept only for chosen entries, and `forget_old_ids` leaves `keep` ids, or all of them if there are fewer. This is about what's stored, and not about bytes.
+- **A checkpoint has just the follower's parts:** its latest final entry and that entry's score, its tip, its held entries, and its old ids with their statuses. The order of those two lists is only tested. `resume` never refuses a checkpoint that's unaltered.
+- **`resume` refuses just for the three reasons,** and gives the first that holds and an id at fault. Otherwise all the above holds of its follower, starting from the saved state and score. It keeps each old id, and keeps each entry as it was saved or rules it out. The saved tip stays the tip if it's still in the running and no entry there scores better.
 
-These also assume that your `undo` is right, for every state and body that your types allow. It's proved right for the small machine in proved.stet, is only tested for the demo's, and is wrong on purpose in test/large.stet, so there `stet prove` notes that they say nothing.
+The rest are proved only if your `undo` exactly reverses `apply`, and neither panics, for every state and body that your types allow. That's for you to check. It's proved of the small machine in proved.stet, and only tested of the demo's. The machine in test/large.stet breaks it on purpose, which is why `stet prove` notes that some claims say nothing there.
 - **The state is a replay** of the final entries and then those in `chosen()`, as you added them, even after one fails partway. After `resume`, the replay starts from the saved state.
-- **An entry is only ruled out if a replay of its branch fails, its parent is ruled out, or you gave its id to `rule_out`.** Each entry that this call doesn't rule out is kept as it came, and no other id that isn't held changes its status.
-- **So no valid branch scores better than the chosen one,** among all that lead on from the latest final entry, and are made of entries that were held when the call began, or that it added or resumed. For `rule_out`, that leaves out the branches that have its id.
+- **An entry is only ruled out if a replay of its branch fails, its parent is ruled out, or you gave its id to `rule_out`.** Apart from what it rules out, `rule_out` drops no entry and alters none.
+- **No valid branch scores better than the chosen one.** That covers each branch from the latest final entry whose entries were held when the call began, or were new in that call. For `rule_out`, it covers those that don't have the id.
 - **A checkpoint's state is a replay of just the final entries.**
 - **Under unchanged rules, a resumed follower has the saved one's state and chosen branch,** and the same status, entry and score for every id. Its Change moves nothing and drops nothing.
 
-`stet add` still counts some calls of `panic`, guards and loops, since it doesn't use claims. They stay as run-time checks, and the first proof shows that no entry can trip them. `stet prove deps` checks the claims again in your project.
+`stet add` warns of some calls of `panic`, guards and loops, since it doesn't read the proofs. By "Every call returns", no entry can trip them. `stet prove deps` repeats these proofs in your project, but not for your machine, so it passes even if your `undo` is wrong.
 
 ## What's only tested
 - Which of two new branches wins a tie, that the final entry wins one after `rule_out`, and which ids `forget_old_ids` keeps.
 - The order of `displaced` and `adopted`, what `rejected` lists, that no id is listed twice in `ruled_out` or `discarded`, and `waiting_count()`.
-- That `resume` keeps the order of arrival and the order in which ids are forgotten, and so that all later calls answer as they would have. A follower that's restarted at random is compared with a twin that never stops.
+- That a checkpoint lists entries in order of arrival and ids in the order of forgetting, that `resume` keeps both orders, and so that all later calls answer as they would have. A follower that's restarted at random is compared with a twin that never stops.
 - That what's left of a saved branch that now fails keeps ties, and that an unchanged resume applies each chosen entry once and no other.
 - That a cycle of waiting entries is left alone, unless you rule out one of its members.
 - The order in which `rule_out` lists ids, and that an invalid entry is only ruled out when it's tried.
