@@ -61,13 +61,26 @@ other_calls='
   _ = follower.rule_out(follower.tip())
   _ = follower.finalize(follower.tip())
   _ = follower.drop_waiting(entry => entry.body.term < 1)
-  follower.forget_old_ids(keep: 0)'
+  follower.forget_old_ids(keep: 0)
+  _ = (follower.state(), follower.score(), follower.missing(), follower.waiting_count())
+  _ = (follower.status(follower.last_final()), follower.entry(follower.tip()))'
+
+stop() {
+  cat src/main.stet ../release.log
+  echo "$1"
+  exit 1
+}
 
 # Releases the program that it reads, and compares what that prints with its argument.
 release() {
   cat > src/main.stet
-  stet release || { cat src/main.stet; exit 1; }
-  [ "$(out/main)" = "$1" ]
+  stet release -v > ../release.log 2>&1 || stop "The release failed."
+  [ "$(out/main)" = "$1" ] || stop "The program didn't print $1."
+
+  # A search for a proof can pass for these types and reach its limit for others. So a program that
+  # doesn't rely on the package's claims mustn't have to prove any of them.
+  grep -q '^claims: [0-9]*, not proved here, because they all belong to packages' ../release.log ||
+    stop "The release had to prove the package's claims."
 }
 
 { by_length '[u8; 32]'; main '[0; 32]' 0 '[1; 32]' ''; } | release 1
