@@ -18,6 +18,7 @@
 11. Any checkpoint, however damaged, is either refused or gives a follower that keeps the other rules. None makes the package panic or run forever.
 12. Once an id is ruled out, neither it nor any descendant is chosen while that id is remembered.
 13. `rule_out` rules out its id and that id's descendants, and nothing else but entries that fail to apply during its switch, and their descendants.
+14. A user's correct program isn't kept from release by the package's claims, whatever its types. So no `pub` function, even of a private module, may have a `proved require`.
 
 ## Other rules
 - A child that only ties with the tip stays unapplied. But if it arrives before its parent, it's applied with it, as the earlier of two new tips.

@@ -475,13 +475,9 @@ pub fn Follower.resume(take saved: Checkpoint<M>) -> (Follower<M>, Change<M.Id, 
     }
   }
 
-  checkpoints.check(saved)
-  Checkpoint { last_final, state, score, tip, entries, old_ids } = take saved
-  var follower = Follower {
-    tree: Tree<M>.restore(last_final, score, entries, old_ids),
-    branch: Branch.new(state, last_final),
-  }
-
+  tip = copy saved.tip
+  (tree, state) = checkpoints.open(saved)
+  var follower = Follower { branch: Branch.new(state, tree.root), tree }
   spec restored = follower
   proof saved_branch_is_ranked(given, follower.tree, tip, given.entries.size)
   change = follower.return_to(tip)

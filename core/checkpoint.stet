@@ -2,6 +2,7 @@
 
 import ./closed { OldId }
 import ./machine { EntryOf, Machine }
+import ./tree { Tree }
 
 pub data Checkpoint<M: Machine> {
   // The latest final entry, and the state and the score just after it.
@@ -35,8 +36,15 @@ BadCheckpoint<Id> is Shown {
   }
 }
 
+// Checks a checkpoint, and returns its tree and its state.
+pub fn open<M: Machine>(take saved: Checkpoint<M>) -> (Tree<M>, M) fails BadCheckpoint<M.Id> {
+  check(saved)
+  Checkpoint { last_final, state, score, entries, old_ids, .. } = take saved
+  (Tree<M>.restore(last_final, score, entries, old_ids), state)
+}
+
 // Refuses a checkpoint that no follower could hold. This runs none of the machine's code.
-pub fn check<M: Machine>(saved: Checkpoint<M>) fails BadCheckpoint<M.Id> {
+fn check<M: Machine>(saved: Checkpoint<M>) fails BadCheckpoint<M.Id> {
   claim succeeds == saved.is_sound()
   claim if fails refusal { saved.deserves(refusal) }
   claim never panics

@@ -70,7 +70,10 @@ pub fn Tree.new(root: M.Id, take score: M.Score) -> Tree<M> {
 
 // Rebuilds a tree from the parts of a checkpoint that has been checked, and scores its entries. The
 // root counts as the first arrival, even if it came after its children.
-pub fn Tree.restore(
+//
+// This mustn't be `pub`. Every user's release proves a `pub` function's `proved require`, and with
+// it all the claims that it rests on, for that user's own types.
+internal fn Tree.restore(
   root: M.Id,
   take score: M.Score,
   take entries: List<EntryOf<M>>,
