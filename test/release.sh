@@ -77,9 +77,10 @@ release() {
   stet release -v > ../release.log 2>&1 || stop "The release failed."
   [ "$(out/main)" = "$1" ] || stop "The program didn't print $1."
 
-  # A search for a proof can pass for these types and reach its limit for others. So a program that
-  # doesn't rely on the package's claims mustn't have to prove any of them.
-  grep -q '^claims: [0-9]*, not proved here, because they all belong to packages' ../release.log ||
+  # A search for a proof can pass for these types and reach its limit for others. So a program with
+  # no claims of its own mustn't have to prove any of the package's.
+  grep -q '^  claim' src/main.stet ||
+    grep -q '^claims: [0-9]*, not proved here, because they all belong to packages' ../release.log ||
     stop "The release had to prove the package's claims."
 }
 
@@ -90,3 +91,13 @@ release() {
 { by_term '[u8; 32]'; main '[0; 32]' '(0, 0)' '[1; 32]' "$other_calls"; } | release 0
 { by_length Text; main '"start"' 0 '"a1"' "$other_calls"; } | release 0
 { by_length Int; main 0 0 1 "$other_calls"; } | release 0
+
+# With any claim at all, its release proves those that our `proved require` lines rest on.
+own_claim='
+fn fee(amount: Size) -> Int {
+  claim result <= amount
+
+  amount / 100
+}'
+
+{ by_length '[u8; 32]'; main '[0; 32]' 0 '[1; 32]' ''; echo "$own_claim"; } | release 1
