@@ -151,7 +151,7 @@ pub fn Tree.add(edit self, take entry: EntryOf<M>) -> List<M.Id> {
   claim @knows(old entry.id) and @knows_all_of(old self)
   claim @has_added(old entry, result, old self)
 
-  if @fate_under(entry.parent) is some(outcome) { return @add_and_drop(entry, outcome) }
+  if @fate_under(entry.parent) is some(outcome) { return @drop_unknown(entry.id, outcome) }
   @add_and_keep(entry)
   []
 }
@@ -180,27 +180,26 @@ fn Tree.add_and_keep(edit self, take entry: EntryOf<M>) {
   }
 }
 
-fn Tree.add_and_drop(edit self, take entry: EntryOf<M>, outcome: Outcome) -> List<M.Id> {
-  proved require @status(entry.id) is :unknown and @closed.get(entry.parent) is not none
-  claim @keeps_ranked(old self) and @has_dropped(old entry, result, outcome, old self)
+// Drops an id that's unknown, and all that were waiting for it, and returns their ids.
+fn Tree.drop_unknown(edit self, id: M.Id, outcome: Outcome) -> List<M.Id> {
+  proved require @status(id) is :unknown
+  claim @keeps_ranked(old self) and @has_dropped(id, result, outcome, old self)
+  claim every other: M.Id { @ranking.agrees_on(other, old @ranking) }
   claim if (old self).is_scored() { @is_scored() }
 
-  id = copy entry.id
-  @entries.add(entry)
   @missing.swap_remove(id)
-
   dropped = drop_subtree<M>(edit @entries, edit @ranking, edit @closed, id, outcome)
   prove every i in 0..dropped.size { not (old @ranking).has(dropped[i]) }
   prove every other: M.Id { @ranking.agrees_on(other, old @ranking) }
-  prove every other in @missing { not dropped.has(other) }
-  prove every other: M.Id {
-    if (old @entries).get(other) is some(held) and @missing.has(held.parent) {
-      @entries.is_child(other, held.parent)
-    }
-  }
 
-  prove every other: M.Id {
-    if @ranking.has(other) { @entries.agrees_on(other, old @entries) }
+  // Without these steps, the search reaches its limit for some types of id.
+  proof {
+    prove every other in @missing { not dropped.has(other) }
+    prove every other in @missing { @entries.has_children(other) } by {
+      children_remain<M>(old @entries, @entries, other)
+    }
+
+    scores_remain<M>(old @entries, old @ranking, @entries, @ranking)
   }
 
   dropped
@@ -316,30 +315,8 @@ pub fn Tree.rule_out_unranked(edit self, id: M.Id) -> List<M.Id> {
     result.has(other) == (@status(other) != (old self).status(other))
   }
 
-  parent = @entry(id)?.parent
-  dropped = drop_subtree<M>(edit @entries, edit @ranking, edit @closed, id, :ruled_out)
-  prove every i in 0..dropped.size { not (old @ranking).has(dropped[i]) }
-  prove every other: M.Id { @ranking.agrees_on(other, old @ranking) }
-  prove every other in @missing { other == id or not dropped.has(other) }
-  prove every other: M.Id {
-    if other != id
-        and (old @entries).get(other) is some(held)
-        and held.parent != id
-        and @missing.has(held.parent) {
-      @entries.is_child(other, held.parent)
-    }
-  }
-
-  prove every other in @missing {
-    other == id or parent == other or @entries.has_children(other)
-  }
-
-  match parent {
-    some(awaited) => if not @entries.has_children(awaited) { @missing.swap_remove(awaited) }
-    none => @missing.swap_remove(id)
-  }
-
-  dropped
+  if @entries.has(id) { _ = @release_waiting(id) }
+  @drop_unknown(id, :ruled_out)
 }
 
 // Makes a child of the root the new root. Drops its rivals, and returns their ids.
@@ -551,6 +528,26 @@ spec fn extend_scores<M: Machine>(entries: PoolOf<M>, ranking: RankingOf<M>) -> 
   }
 }
 
+proof fn scores_remain<M: Machine>(
+  old_entries: PoolOf<M>,
+  old_ranking: RankingOf<M>,
+  entries: PoolOf<M>,
+  ranking: RankingOf<M>,
+) {
+  require every id: M.Id { ranking.agrees_on(id, old_ranking) }
+  require every id: M.Id { not entries.has(id) or entries.agrees_on(id, old_entries) }
+  claim if extend_scores<M>(old_entries, old_ranking) { extend_scores<M>(entries, ranking) }
+}
+
+proof fn children_remain<M: Machine>(first: PoolOf<M>, second: PoolOf<M>, parent: M.Id) {
+  require first.has_children(parent)
+  require every id: M.Id {
+    not first.is_child(id, parent) or second.agrees_on(id, first)
+  }
+
+  claim second.has_children(parent)
+}
+
 // Each ranked entry's path is its parent's, followed by the entry. So none is in a cycle.
 spec fn extend_paths<Id: Key + Copy + Owned, Body: Equal + Copy + Owned, Score: Key + Ordered + Copy + Owned>(
   entries: Pool<Id, Body>,
@@ -643,7 +640,7 @@ pub spec fn Tree.only_settles(self, earlier: Tree<M>) -> Bool {
 // Whether this has taken in one entry, and kept it or dropped it as its parent dictates.
 pub spec fn Tree.has_added(self, added: EntryOf<M>, dropped: [M.Id], earlier: Tree<M>) -> Bool {
   @keeps_ranked(earlier) and match earlier.fate_under(added.parent) {
-    some(outcome) => @has_dropped(added, dropped, outcome, earlier)
+    some(outcome) => @has_dropped(added.id, dropped, outcome, earlier)
     none => dropped.is_empty() and @has_kept(added, earlier)
   }
 }
@@ -664,18 +661,18 @@ pub spec fn Tree.has_kept(self, added: EntryOf<M>, earlier: Tree<M>) -> Bool {
     and every id: M.Id { id == added.id or identical(@entry(id), earlier.entry(id)) }
 }
 
-// Whether this has dropped a new entry and some of its descendants, and nothing else.
+// Whether this has dropped an unknown id and some of its descendants, and nothing else.
 pub spec fn Tree.has_dropped(
   self,
-  added: EntryOf<M>,
+  top: M.Id,
   ids: [M.Id],
   outcome: Outcome,
   earlier: Tree<M>,
 ) -> Bool {
-  ids.has(added.id) and every id: M.Id {
+  ids.has(top) and every id: M.Id {
     if ids.has(id) {
       @status(id) == outcome
-        and (id == added.id or earlier.entry(id) is some(held) and ids.has(held.parent))
+        and (id == top or earlier.entry(id) is some(held) and ids.has(held.parent))
     } else {
       @agrees_on(id, earlier)
     }

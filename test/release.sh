@@ -1,6 +1,7 @@
 #!/bin/sh
 # Releases a user's programs, in a new project that adds the package.
 set -eu
+mode=${1-}
 package=$PWD
 folder=$(mktemp -d)
 trap 'rm -rf "$folder"' EXIT
@@ -65,21 +66,32 @@ other_calls='
   _ = (follower.state(), follower.score(), follower.missing(), follower.waiting_count())
   _ = (follower.status(follower.last_final()), follower.entry(follower.tip()))'
 
+# With any claim at all, a release also proves those that our `proved require` lines rest on.
+own_claim='
+fn fee(amount: Size) -> Int {
+  claim result <= amount
+
+  amount / 100
+}'
+
 stop() {
   cat src/main.stet ../release.log
   echo "$1"
   exit 1
 }
 
+has_claim() { grep -q '^  claim' src/main.stet; }
+
 # Releases the program that it reads, and compares what that prints with its argument.
 release() {
   cat > src/main.stet
+  if [ "$mode" = with-claims ] && ! has_claim; then echo "$own_claim" >> src/main.stet; fi
   stet release -v > ../release.log 2>&1 || stop "The release failed."
   [ "$(out/main)" = "$1" ] || stop "The program didn't print $1."
 
   # A search for a proof can pass for these types and reach its limit for others. So a program with
   # no claims of its own mustn't have to prove any of the package's.
-  grep -q '^  claim' src/main.stet ||
+  has_claim ||
     grep -q '^claims: [0-9]*, not proved here, because they all belong to packages' ../release.log ||
     stop "The release had to prove the package's claims."
 }
@@ -91,13 +103,4 @@ release() {
 { by_term '[u8; 32]'; main '[0; 32]' '(0, 0)' '[1; 32]' "$other_calls"; } | release 0
 { by_length Text; main '"start"' 0 '"a1"' "$other_calls"; } | release 0
 { by_length Int; main 0 0 1 "$other_calls"; } | release 0
-
-# With any claim at all, its release proves those that our `proved require` lines rest on.
-own_claim='
-fn fee(amount: Size) -> Int {
-  claim result <= amount
-
-  amount / 100
-}'
-
 { by_length '[u8; 32]'; main '[0; 32]' 0 '[1; 32]' ''; echo "$own_claim"; } | release 1
