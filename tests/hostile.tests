@@ -19,6 +19,7 @@ type Audit {
   chosen: List<Entry<Text, Line>> = [],
   // The items that were adopted, and haven't been handed back.
   items: List<Char> = [],
+  bans: Set<Text> = Set(),
 }
 
 fn Audit.add(edit self, one: Entry<Text, Line>) {
@@ -44,6 +45,7 @@ fn Audit.rule_out(edit self, id: Text) {
     return
   }
 
+  if was != :discarded { @bans.add(id) }
   if was is :ruled_out | :discarded {
     expect change == Report {} and @follower.checkpoint() == before.follower.checkpoint()
     return
@@ -62,6 +64,22 @@ fn Audit.rule_out(edit self, id: Text) {
   }
 
   @follow(change)
+}
+
+fn Audit.forget_old_ids(edit self, keep: Size) {
+  before = @unbanned_old_ids()
+  @follower.forget_old_ids(keep)
+  expect @unbanned_old_ids() == before.last_items(keep)
+}
+
+fn Audit.unbanned_old_ids(self) -> List<OldId<Text>> {
+  @follower.checkpoint().old_ids.filter(one => not @bans.has(one.id))
+}
+
+fn Audit.restart(edit self) {
+  (follower, change) = Follower.resume(@follower.checkpoint())
+  expect change == Report {}
+  @follower = follower
 }
 
 // An id and the held entries that descend from it, a generation at a time.
@@ -102,6 +120,7 @@ fn Audit.check(self) {
   expect @follower.state().typed == typed_by(history)
   expect @follower.score() == history.sum(one => one.body.weight)
   expect @items.sorted() == typed_by(history).char_list().sorted()
+  expect @bans.all(id => @follower.status(id) == :ruled_out)
 
   for id in ids {
     held = @follower.entry(id) else continue
@@ -130,11 +149,12 @@ fn typed_by(entries: [Entry<Text, Line>]) -> Text { entries.map(one => one.body.
 
 fn Audit.make_random_call(edit self, edit rng: random.Rng) {
   id = ids[rng.below(ids.size)]
-  match rng.below(11) {
+  match rng.below(12) {
     0 | 1 => @finalize(id)
     2 => _ = @follower.drop_waiting(one => one.id <= id)
-    3 | 4 => @follower.forget_old_ids(rng.below(3))
+    3 | 4 => @forget_old_ids(rng.below(3))
     5 => @rule_out(id)
+    6 => @restart()
     else => {
       parent = if rng.below(3) == 0 { @follower.tip() } else { ids[rng.below(ids.size)] }
       @add(entry(id, parent, texts[rng.below(texts.size)], rng.below(4) - 1))
@@ -147,7 +167,7 @@ fn Audit.make_random_call(edit self, edit rng: random.Rng) {
 test "the rules hold when a few ids are used again and again, linked in any way" (seed: u32) {
   set_time_limit(120s)
   var rng = random.new(seed), audit = Audit {}
-  for _ in 0..165 { audit.make_random_call(edit rng) }
+  for _ in 0..180 { audit.make_random_call(edit rng) }
 }
 
 // No follower made this. Its entries may be invalid, its tip is seldom the best, and now and then
