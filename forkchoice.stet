@@ -299,15 +299,21 @@ pub fn Follower.finalize(edit self, id: M.Id) -> Change<M.Id, M.Item, M.Failure>
 }
 
 // Rules out an id and its descendants as if its entry had failed, whether or not it has arrived. If
-// it's chosen, this unwinds it and moves to the best valid branch. An id that's already ruled out
-// or discarded is left as it is.
+// it's chosen, this unwinds it and moves to the best valid branch. The id itself is then banned,
+// even if it was already ruled out, and so is never forgotten. A discarded id is left as it is.
 pub fn Follower.rule_out(edit self, id: M.Id) -> Change<M.Id, M.Item, M.Failure>
     fails AlreadyFinal<M.Id> {
   claim fails == ((old self).status(id) is :final)
   claim if (old self).status(id) is :final | :ruled_out | :discarded {
-    identical(self, old self) and if succeeds { is_quiet<M>(result) and result.rejected.is_empty() }
+    identical(@branch, old @branch)
+      and @tree.only_bans(id, old @tree)
+      and if succeeds { is_quiet<M>(result) and result.rejected.is_empty() }
   } else {
     @status(id) is :ruled_out
+  }
+
+  claim if (old self).status(id) is :final | :discarded or (old self).is_banned(id) {
+    identical(self, old self)
   }
 
   claim @last_final() == (old self).last_final() and identical(@finals(), (old self).finals())
@@ -336,8 +342,16 @@ pub fn Follower.rule_out(edit self, id: M.Id) -> Change<M.Id, M.Item, M.Failure>
 
   match @tree.status(id) {
     :final => fail AlreadyFinal { id }
-    :ruled_out | :discarded => return Change {}
-    :unknown | :waiting => return Change { ruled_out: @tree.rule_out_unranked(id) }
+    :discarded => return Change {}
+    :ruled_out => {
+      @tree.ban(id)
+      return Change {}
+    }
+    :unknown | :waiting => {
+      ruled_out = @tree.rule_out_unranked(id)
+      @tree.ban(id)
+      return Change { ruled_out }
+    }
     :chosen | :rival => {}
   }
 
@@ -345,11 +359,12 @@ pub fn Follower.rule_out(edit self, id: M.Id) -> Change<M.Id, M.Item, M.Failure>
   before: Before<M> = proof_only(Baseline { follower: self, history: @history() })
   @unwind_past(id, edit report, before)
   @drop_rival(id, edit report, before)
-  spec cut = self
   prove @tip() == (old self).tip() or @tree.status((old self).tip()) is :ruled_out by {
     ruling_out_reaches_the_end(old self, @tree, id, (old self).history().size)
   }
 
+  @tree.ban(id)
+  spec cut = self
   @choose(@tip_or_root(), edit report, before)
   proof a_best_tip_is_not_beaten(cut, self)
   prove if @tree.is_best(cut.tip()) { @tip() == cut.tip() }
@@ -380,7 +395,8 @@ pub fn Follower.drop_waiting(
 
 // The ids of entries that are final, ruled out or discarded are remembered, in order to recognize
 // their repeats and late descendants. This forgets all but the `keep` that were dropped last, and
-// the rest become unknown. The latest final entry is always remembered.
+// the rest become unknown. The latest final entry and the bans are always remembered, and don't
+// count toward `keep`.
 pub fn Follower.forget_old_ids(edit self, keep: Size) {
   claim @tree.closed_count() == min((old @tree).closed_count(), keep)
   claim every id: M.Id {
@@ -444,7 +460,7 @@ pub fn Follower.resume(take saved: Checkpoint<M>) -> (Follower<M>, Change<M.Id, 
     (every entry in given.entries {
       resumed.accounts_for(entry) and resumed.status(entry.id) is not :final | :discarded
     })
-      and (every old_id in given.old_ids { resumed.status(old_id.id) == old_id.status })
+      and (every old_id in given.old_ids { resumed.status(old_id.id) == old_id.status.as_status() })
       and every id: M.Id {
         id == given.last_final
           or given.entry(id) is not none
@@ -503,6 +519,9 @@ pub spec fn Follower.finals(self) -> [Entry<M.Id, M.Body>] { @history()[..@branc
 
 // Whether each entry in the running has the score that the machine makes of its parent's.
 pub spec fn Follower.is_scored(self) -> Bool { @tree.is_scored() }
+
+// Whether the caller has ruled out this very id.
+pub spec fn Follower.is_banned(self, id: M.Id) -> Bool { @tree.is_banned(id) }
 
 // Whether this is the latest final entry, or is in the running.
 pub spec fn Follower.can_build_on(self, id: M.Id) -> Bool {

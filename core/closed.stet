@@ -3,19 +3,30 @@
 
 import ./status { Status }
 
-pub type Outcome = Status where it is :final | :ruled_out | :discarded
+// A banned id is one that the caller has ruled out.
+pub type Outcome = final | ruled_out | discarded | banned
+
+pub table Outcome.as_status(self) -> Status {
+  :final                => :final
+  :ruled_out or :banned => :ruled_out
+  :discarded            => :discarded
+}
 
 // An id that's remembered, and what became of its entry.
 pub data OldId<Id> { id: Id, status: Outcome }
 
 pub type Closed<Id: Key + Copy + Owned> {
+  // The ids that can be forgotten.
   outcomes: Map<Id, Outcome> = Map(),
-  // Its keys, oldest first.
+  // Those ids, oldest first. One that's been banned since stays here until it reaches the front.
   order: Deque<Id> = Deque(),
+  bans: Set<Id> = Set(),
 }
-  claim @order.size == @outcomes.size
+  claim every id, outcome in @outcomes {
+    @order.items().has(id) and outcome is not :banned and not @bans.has(id)
+  }
   claim @order.items().all_distinct(id => id)
-  claim every id in @order.items() { @outcomes.has(id) }
+  claim every id in @order.items() { @outcomes.has(id) or @bans.has(id) }
 
 pub fn Closed.new() -> Closed<Id> { Closed {} }
 
@@ -44,24 +55,33 @@ pub fn Closed.of(oldest_first: [OldId<Id>]) -> Closed<Id> {
   closed
 }
 
-pub fn Closed.get(self, id: Id) -> Outcome? { @outcomes.get(id) }
+pub fn Closed.get(self, id: Id) -> Outcome? {
+  if @bans.has(id) { :banned } else { @outcomes.get(id) }
+}
 
+// Bans come last, since they're never forgotten.
 pub fn Closed.oldest_first(self) -> List<OldId<Id>> {
-  claim result.size == @size() and result.all_distinct(old_id => old_id.id)
+  claim result.size == @size() + @bans.size and result.all_distinct(old_id => old_id.id)
   claim every old_id in result { @get(old_id.id) == old_id.status }
   claim every id: Id {
     (@get(id) is not none) == result.any(old_id => old_id.id == id)
   }
 
-  proof pigeonhole(@order.items(), id => id, @outcomes.keys())
-  @order.map(id => OldId { id, status: @outcomes[id] })
+  others = @order.filter_map(id => OldId { id, status: try @outcomes.get(id) })
+  others + @bans.map(id => OldId<Id> { id, status: :banned })
 }
 
+// Nothing replaces a ban.
 pub fn Closed.add(edit self, id: Id, outcome: Outcome) {
-  claim @get(id) == outcome
+  claim @get(id) == if (old self).get(id) == :banned { :banned } else { outcome }
   claim every other: Id { other == id or @get(other) == (old self).get(other) }
 
-  if @outcomes.put(id, outcome) is none { @order.push_back(id) }
+  if outcome is :banned {
+    @outcomes.swap_remove(id)
+    @bans.add(id)
+  } else if not @bans.has(id) and @outcomes.put(id, outcome) is none {
+    @order.push_back(id)
+  }
 }
 
 // The oldest have to go first. If a final entry were forgotten before its parent, a repeat of it
@@ -69,19 +89,22 @@ pub fn Closed.add(edit self, id: Id, outcome: Outcome) {
 pub fn Closed.forget(edit self, keep: Size) {
   claim @size() == min((old self).size(), keep)
   claim every id: Id { @get(id) is none or @get(id) == (old self).get(id) }
+  claim identical(@bans, old @bans)
 
   spec var before = @order.items()
-  while @order.size > keep and @order.pop_front() is some(oldest) {
+  while @order.first() is some(oldest) and (@outcomes.size > keep or @bans.has(oldest)) {
     invariant before == @order.items()
     invariant min((old self).size(), keep) <= @size() <= (old self).size()
     invariant every id: Id { @get(id) is none or @get(id) == (old self).get(id) }
     decreases @order.size
 
     proof distinct_without(before, 0, id => id)
-    prove @order.items() == before.without(0) and oldest == before[0]
     @outcomes.swap_remove(oldest)
+    _ = @order.pop_front()
+    prove @order.items() == before.without(0)
     spec before = @order.items()
   }
 }
 
+// This doesn't count the bans.
 pub spec fn Closed.size(self) -> Int { @outcomes.size }

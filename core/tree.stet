@@ -107,7 +107,7 @@ pub fn Tree.status(self, id: M.Id) -> Status {
   if id == @root { return :final }
   if @ranking.has(id) { return :rival }
   if @entries.has(id) { return :waiting }
-  @closed.get(id) else :unknown
+  @closed.get(id)?.as_status() else :unknown
 }
 
 pub fn Tree.entry(self, id: M.Id) -> read EntryOf<M>? { @entries.get(id) }
@@ -158,7 +158,7 @@ pub fn Tree.add(edit self, take entry: EntryOf<M>) -> List<M.Id> {
 
 // What becomes of a new entry with this parent, or none if it's kept.
 pub fn Tree.fate_under(self, parent: M.Id) -> Outcome? {
-  if try @closed.get(parent) is :ruled_out { :ruled_out } else { :discarded }
+  if try @closed.get(parent) is :ruled_out | :banned { :ruled_out } else { :discarded }
 }
 
 fn Tree.add_and_keep(edit self, take entry: EntryOf<M>) {
@@ -317,6 +317,13 @@ pub fn Tree.rule_out_unranked(edit self, id: M.Id) -> List<M.Id> {
 
   if @entries.has(id) { _ = @release_waiting(id) }
   @drop_unknown(id, :ruled_out)
+}
+
+// Keeps a ruled-out id from being forgotten.
+pub fn Tree.ban(edit self, id: M.Id) {
+  require @status(id) is :ruled_out
+
+  @closed.add(id, :banned)
 }
 
 // Makes a child of the root the new root. Drops its rivals, and returns their ids.
@@ -618,6 +625,17 @@ pub spec fn Tree.only_cuts_off(self, top: M.Id, earlier: Tree<M>) -> Bool {
   }
 }
 
+// Whether the only change, if any, is that a ruled-out id has been banned.
+pub spec fn Tree.only_bans(self, banned: M.Id, earlier: Tree<M>) -> Bool {
+  @root == earlier.root
+    and identical(@entries, earlier.entries)
+    and identical(@missing, earlier.missing)
+    and identical(@ranking, earlier.ranking)
+    and @has_paths_of(earlier)
+    and @status(banned) == earlier.status(banned)
+    and every id: M.Id { id == banned or @closed.get(id) == earlier.closed.get(id) }
+}
+
 // Whether the only change is that some entries have become final, and their rivals are discarded.
 pub spec fn Tree.only_settles(self, earlier: Tree<M>) -> Bool {
   opaque
@@ -671,7 +689,7 @@ pub spec fn Tree.has_dropped(
 ) -> Bool {
   ids.has(top) and every id: M.Id {
     if ids.has(id) {
-      @status(id) == outcome
+      @status(id) == outcome.as_status()
         and (id == top or earlier.entry(id) is some(held) and ids.has(held.parent))
     } else {
       @agrees_on(id, earlier)
@@ -714,3 +732,5 @@ pub spec fn Tree.keeps_ruled_out(self, earlier: Tree<M>) -> Bool {
 }
 
 pub spec fn Tree.closed_count(self) -> Int { @closed.size() }
+
+pub spec fn Tree.is_banned(self, id: M.Id) -> Bool { @closed.get(id) == :banned }

@@ -55,10 +55,19 @@ fn restart(edit follower: Follower<Total>) {
   follower = resumed
 }
 
+fn lift_bans(edit follower: Follower<Total>) {
+  var saved = follower.checkpoint()
+  saved.old_ids.retain(one => one.status != :banned)
+  follower = Follower.resume(saved).0
+}
+
 // Follows a log for a long time, tidying up as README.md advises, and returns the sum at the end.
 // Each round takes every way in and out of the follower, so if any of them left a few bytes behind,
 // this would run out of memory. The winning entries' ids are the multiples of 100.
-fn follow_tidily() -> Int {
+//
+// Bans pile up until they're lifted. That takes a restart, which could hide a leak, so there's also
+// a run that makes none.
+fn follow_tidily(makes_bans: Bool) -> Int {
   var follower = Follower.new(Total {}, 0, 0)
   for round in 1..=count {
     id = 100 * round
@@ -80,7 +89,11 @@ fn follow_tidily() -> Int {
     ]
 
     for one in arrivals { _ = follower.add(one) }
-    for bad in [id + 10, id + 11, id + 14] { _ = follower.rule_out(bad) }
+    if makes_bans {
+      for bad in [id + 10, id + 11, id + 14] { _ = follower.rule_out(bad) }
+      if round % 100 == 0 { lift_bans(edit follower) }
+    }
+
     _ = follower.finalize(max(id - 500, 0))
     _ = follower.drop_waiting(one => one.id < id - 300)
     follower.forget_old_ids(keep: 100)
@@ -90,8 +103,12 @@ fn follow_tidily() -> Int {
 }
 
 fn main() {
-  sum = tasks.isolated(limits: tasks.Limits { memory: 512 << 10 }, () => follow_tidily())
-  if sum != count { panic("the tidy follower ended with {sum}") }
+  // Unless it's ruled out, the last round's `id + 10` stays applied.
+  for (makes_bans, expected) in [(true, count), (false, count + 1)] {
+    limits = tasks.Limits { memory: 512 << 10 }
+    sum = tasks.isolated(limits: limits, () => follow_tidily(makes_bans))
+    if sum != expected { panic("the tidy follower ended with {sum}") }
+  }
 
   run(
     "a chain that's made final as it grows",
@@ -239,6 +256,38 @@ fn main() {
 
       if follower.waiting_count() != 0 or not follower.missing().is_empty() {
         panic("nothing waits")
+      }
+    },
+  )
+
+  run(
+    "bans that are each followed by forgetting, and then a chain",
+    Total { sum: count, applies: count },
+    (edit follower) => {
+      for id in 1..=count {
+        _ = follower.rule_out(-id)
+        follower.forget_old_ids(keep: 0)
+      }
+
+      for id in 1..=count {
+        _ = follower.add(entry(id, id - 1))
+        _ = follower.finalize(id)
+        _ = follower.drop_waiting(_ => true)
+        follower.forget_old_ids(keep: 0)
+        if follower.status(-id) != :ruled_out { panic("each ban lasts") }
+      }
+    },
+  )
+
+  run(
+    "failed entries that are banned newest first",
+    Total { sum: 0, applies: count },
+    (edit follower) => {
+      for id in 1..=count { _ = follower.add(entry(id, 0, amount: -1)) }
+      for id in reverse 1..count + 1 {
+        _ = follower.rule_out(id)
+        follower.forget_old_ids(keep: id - 1)
+        if follower.status(1) != :ruled_out { panic("bans aren't counted") }
       }
     },
   )

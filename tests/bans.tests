@@ -1,4 +1,8 @@
-import ./hall { Report, entry, following }
+import forkchoice { Checkpoint, Follower, OldId }
+import json { Json }
+import ./hall { Hall, Report, entry, following }
+
+data Saved is Json { checkpoint: Checkpoint<Hall> }
 
 test "a ban outlasts its descendants, and isn't counted among the ids that are kept" {
   var follower = following([])
@@ -25,4 +29,35 @@ test "a ban outlasts the entries that become final after it" {
 
   follower.forget_old_ids(keep: 1000)
   expect follower.add(entry("bad", "a1001", [1])) == Report {} and follower.tip() == "a1001"
+}
+
+test "a ban is saved, and lasts until it's removed from a checkpoint" {
+  var original =
+    following([entry("a1", "start", [1]), entry("a2", "a1", [2]), entry("a3", "a2", [3])])
+  _ = original.rule_out("a2")
+  saved = original.checkpoint()
+  expect saved.tip == "a1" and saved.entries == [entry("a1", "start", [1])]
+  expect saved.old_ids
+    == [OldId { id: "a3", status: :ruled_out }, OldId { id: "a2", status: :banned }]
+
+  text = json.encode(Saved { checkpoint: saved })
+  var (follower, change) = Follower.resume(json.decode<Saved>(text).checkpoint)
+  expect change == Report {}
+  follower.forget_old_ids(keep: 0)
+  expect follower.status("a2") == :ruled_out and follower.status("a3") == :unknown
+  expect follower.add(entry("a2", "a1", [2])) == Report {}
+
+  var lifted = follower.checkpoint()
+  lifted.old_ids.retain(one => one.id != "a2")
+  follower = Follower.resume(lifted).0
+  expect follower.add(entry("a2", "a1", [2])) == Report { applied: ["a2"], adopted: [2] }
+}
+
+test "text that was saved before there were bans resumes with none" {
+  text = `{"checkpoint":{"last_final":"start","state":{"booked":[]},"score":0,"tip":"start",`
+    + `"entries":[],"old_ids":[{"id":"x","status":"ruled_out"}]}}`
+  var (follower, change) = Follower.resume(json.decode<Saved>(text).checkpoint)
+  expect change == Report {} and follower.status("x") == :ruled_out
+  follower.forget_old_ids(keep: 0)
+  expect follower.status("x") == :unknown
 }

@@ -47,7 +47,13 @@ fn Audit.rule_out(edit self, id: Text) {
 
   if was != :discarded { @bans.add(id) }
   if was is :ruled_out | :discarded {
-    expect change == Report {} and @follower.checkpoint() == before.follower.checkpoint()
+    var expected = before.follower.checkpoint()
+    if was == :ruled_out and not before.bans.has(id) {
+      expected.old_ids.retain(one => one.id != id)
+      expected.old_ids.push(OldId { id, status: :banned })
+    }
+
+    expect change == Report {} and @follower.checkpoint() == expected
     return
   }
 
@@ -76,8 +82,16 @@ fn Audit.unbanned_old_ids(self) -> List<OldId<Text>> {
   @follower.checkpoint().old_ids.filter(one => not @bans.has(one.id))
 }
 
-fn Audit.restart(edit self) {
-  (follower, change) = Follower.resume(@follower.checkpoint())
+// This lifts some of the bans, or all the ids would soon be banned.
+fn Audit.restart(edit self, edit rng: random.Rng) {
+  var saved = @follower.checkpoint()
+  for id in @bans.keys() {
+    if rng.below(3) == 0 { continue }
+    @bans.swap_remove(id)
+    saved.old_ids.retain(one => one.id != id)
+  }
+
+  (follower, change) = Follower.resume(saved)
   expect change == Report {}
   @follower = follower
 }
@@ -121,6 +135,7 @@ fn Audit.check(self) {
   expect @follower.score() == history.sum(one => one.body.weight)
   expect @items.sorted() == typed_by(history).char_list().sorted()
   expect @bans.all(id => @follower.status(id) == :ruled_out)
+  expect bans_in(@follower.checkpoint()) == @bans
 
   for id in ids {
     held = @follower.entry(id) else continue
@@ -145,6 +160,10 @@ fn Audit.branch_to(self, id: Str) -> List<Entry<Text, Line>>? {
   @finals + held
 }
 
+fn bans_in(saved: Checkpoint<Typist>) -> Set<Text> {
+  Set.of(saved.old_ids.filter(one => one.status == :banned).map(one => one.id))
+}
+
 fn typed_by(entries: [Entry<Text, Line>]) -> Text { entries.map(one => one.body.text).join("") }
 
 fn Audit.make_random_call(edit self, edit rng: random.Rng) {
@@ -154,7 +173,7 @@ fn Audit.make_random_call(edit self, edit rng: random.Rng) {
     2 => _ = @follower.drop_waiting(one => one.id <= id)
     3 | 4 => @forget_old_ids(rng.below(3))
     5 => @rule_out(id)
-    6 => @restart()
+    6 => @restart(edit rng)
     else => {
       parent = if rng.below(3) == 0 { @follower.tip() } else { ids[rng.below(ids.size)] }
       @add(entry(id, parent, texts[rng.below(texts.size)], rng.below(4) - 1))
@@ -173,7 +192,7 @@ test "the rules hold when a few ids are used again and again, linked in any way"
 // No follower made this. Its entries may be invalid, its tip is seldom the best, and now and then
 // an id is swapped for any other.
 fn made_up_checkpoint(edit rng: random.Rng) -> Checkpoint<Typist> {
-  outcomes: List<Outcome> = [:final, :ruled_out, :discarded]
+  outcomes: List<Outcome> = [:final, :ruled_out, :discarded, :banned]
   count = rng.below(ids.size)
   var entries = List<Entry<Text, Line>>(), old_ids = List<OldId<Text>>()
   for at in 1..ids.size {
@@ -182,7 +201,7 @@ fn made_up_checkpoint(edit rng: random.Rng) -> Checkpoint<Typist> {
       parent = usually(rng.below(at), edit rng)
       entries.push(entry(id, parent, texts[rng.below(texts.size)], rng.below(3) - 1))
     } else if rng.below(2) == 0 {
-      old_ids.push(OldId { id, status: outcomes[rng.below(3)] })
+      old_ids.push(OldId { id, status: outcomes[rng.below(outcomes.size)] })
     }
   }
 
@@ -224,12 +243,15 @@ test "any checkpoint is rightly refused, or gives a follower that keeps the rule
       ..saved,
       tip: model.tip,
       entries: saved.entries.filter(one => not dropped.has(one)),
-      old_ids: saved.old_ids + change.ruled_out.map(id => OldId { id, status: :ruled_out }),
+      old_ids: saved.old_ids.filter(one => one.status != :banned)
+        + change.ruled_out.map(id => OldId { id, status: :ruled_out })
+        + saved.old_ids.filter(one => one.status == :banned),
     }
 
     // The caller's records are of the saved branch.
     accepted = Map.of(saved.entries, one => (one.id, one))
-    var audit = Audit { follower, accepted, chosen, items: typed_by(chosen).char_list() }
+    items = typed_by(chosen).char_list()
+    var audit = Audit { follower, accepted, chosen, items, bans: bans_in(saved) }
     audit.follow(change)
     audit.check()
     for _ in 0..9 { audit.make_random_call(edit rng) }

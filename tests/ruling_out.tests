@@ -1,4 +1,4 @@
-import forkchoice { AlreadyFinal, Follower, OldId, Rejection }
+import forkchoice { AlreadyFinal, Follower, Rejection }
 import ./hall { Report, Taken, entry, following, one_of_each }
 
 test "an applied entry is unwound with all that follow it, and the best branch is chosen" {
@@ -49,7 +49,7 @@ test "a rival is ruled out once, and a discarded entry stays discarded" {
   before = follower.checkpoint()
   expect follower.rule_out("c1") == Report {} and follower.status("c1") == :discarded
 
-  // Nor does a repeat put off forgetting an id.
+  // Nor does banning an id again change anything.
   expect follower.rule_out("b1") == Report {} and follower.checkpoint() == before
 }
 
@@ -86,22 +86,6 @@ test "an id that no entry has named is remembered too" {
   var follower = following([])
   expect follower.rule_out("z") == Report { ruled_out: ["z"] }
   expect follower.add(entry("y", "z")) == Report { ruled_out: ["y"] }
-}
-
-test "ids that were ruled out are saved and forgotten like any others" {
-  var original =
-    following([entry("a1", "start", [1]), entry("a2", "a1", [2]), entry("a3", "a2", [3])])
-  _ = original.rule_out("a2")
-  saved = original.checkpoint()
-  expect saved.tip == "a1" and saved.entries == [entry("a1", "start", [1])]
-  expect saved.old_ids
-    == [OldId { id: "a2", status: :ruled_out }, OldId { id: "a3", status: :ruled_out }]
-
-  var (follower, change) = Follower.resume(saved)
-  expect change == Report {}
-  follower.forget_old_ids(keep: 1)
-  expect follower.add(entry("a2", "a1", [2])) == Report { applied: ["a2"], adopted: [2] }
-  expect follower.status("a3") == :ruled_out
 }
 
 test "a final entry can't be ruled out" {

@@ -4,7 +4,11 @@ import forkchoice { AlreadyFinal, Conflict, Entry, Follower }
 import random
 import ./typist { Line, Report, Typist, entry, following }
 
-const id_count = 24
+const call_count = 170
+const window = 24
+
+// Bans use up ids, so these come from a window that moves on as the calls go by.
+fn random_id(edit rng: random.Rng, call: Int) -> Text { "{call / 10 + rng.below(window)}" }
 
 type Twins { steady: Follower<Typist> = following([]), resumed: Follower<Typist> = following([]) }
 
@@ -60,15 +64,15 @@ fn Twins.check(self) {
   expect @resumed.chosen() == @steady.chosen()
   expect @resumed.missing().sorted() == @steady.missing().sorted()
   expect @resumed.waiting_count() == @steady.waiting_count()
-  for n in 0..id_count { expect @resumed.status("{n}") == @steady.status("{n}") }
+  for n in 0..call_count / 10 + window { expect @resumed.status("{n}") == @steady.status("{n}") }
 }
 
 test "a resumed follower answers every call as the saved one would have" (seed: u32) {
   set_time_limit(120s)
   texts = ["", "a", "ab", "x", "?", "a!"]
   var rng = random.new(seed), twins = Twins {}
-  for _ in 0..170 {
-    id = "{rng.below(id_count)}"
+  for call in 0..call_count {
+    id = random_id(edit rng, call)
     match rng.below(18) {
       0 | 1 => twins.restart()
       2 | 3 => twins.finalize(id)
@@ -78,7 +82,7 @@ test "a resumed follower answers every call as the saved one would have" (seed: 
       8 => twins.rule_out(twins.steady.tip())
       else => {
         // Many entries are siblings, since their order is the easiest thing to lose.
-        parents = [twins.steady.tip(), twins.steady.last_final(), "{rng.below(id_count)}"]
+        parents = [twins.steady.tip(), twins.steady.last_final(), random_id(edit rng, call)]
         twins.add(entry(id, parents[rng.below(3)], texts[rng.below(texts.size)], rng.below(4) - 1))
       }
     }
