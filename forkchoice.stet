@@ -89,6 +89,8 @@ pub type Follower<M: Machine> { tree: Tree<M>, branch: Branch<M> }
   claim every pub method { @branch.keeps_finals(old @branch) }
   // An id stays ruled out until it's forgotten.
   claim every pub method except [forget_old_ids] { @tree.keeps_ruled_out(old @tree) }
+  // Peers can't make a ban or undo one, and forgetting leaves them alone.
+  claim every pub method except [rule_out] { @tree.has_bans_of(old @tree) }
 
 // Starts from an entry that's final, given the state and the score after it. That may be the start
 // of the log, or a snapshot.
@@ -314,6 +316,12 @@ pub fn Follower.rule_out(edit self, id: M.Id) -> Change<M.Id, M.Item, M.Failure>
 
   claim if (old self).status(id) is :final | :discarded or (old self).is_banned(id) {
     identical(self, old self)
+  } else {
+    @is_banned(id)
+  }
+
+  claim every other: M.Id {
+    other == id or @is_banned(other) == (old self).is_banned(other)
   }
 
   claim @last_final() == (old self).last_final() and identical(@finals(), (old self).finals())
@@ -365,7 +373,14 @@ pub fn Follower.rule_out(edit self, id: M.Id) -> Change<M.Id, M.Item, M.Failure>
 
   @tree.ban(id)
   spec cut = self
+  prove every other: M.Id {
+    @is_banned(other) == (other == id or (old self).is_banned(other))
+  }
+
+  prove @tree.only_cuts_off(id, old @tree) and @tree.keeps_ruled_out(old @tree)
+  prove @tip() == (old self).tip() or @tree.status((old self).tip()) is :ruled_out
   @choose(@tip_or_root(), edit report, before)
+  prove @tree.has_bans_of(cut.tree)
   proof a_best_tip_is_not_beaten(cut, self)
   prove if @tree.is_best(cut.tip()) { @tip() == cut.tip() }
   prove @tree.keeps_ruled_out(cut.tree) and cut.tree.keeps_ruled_out(old @tree)
@@ -479,6 +494,13 @@ pub fn Follower.resume(take saved: Checkpoint<M>) -> (Follower<M>, Change<M.Id, 
           and change.ruled_out.has(id)
             == (given.entry(id) is not none and resumed.status(id) is :ruled_out)
       }
+  }
+
+  // It has just the saved bans.
+  claim if succeeds {
+    every id: M.Id {
+      result.0.is_banned(id) == given.old_ids.any(one => one.id == id and one.status is :banned)
+    }
   }
 
   // The saved branch keeps a tie.
@@ -625,6 +647,7 @@ pub spec fn Follower.answers_as(self, other: Follower<M>) -> Bool {
     and identical(@history()[@finals().size..], other.history()[other.finals().size..])
     and every id: M.Id {
       @status(id) == other.status(id)
+        and @is_banned(id) == other.is_banned(id)
         and identical(@entry(id), other.entry(id))
         and @tree.score(id) == other.tree.score(id)
     }
@@ -705,6 +728,11 @@ pub proof fn no_descendant_of_a_ruled_out_id_competes<M: Machine>(
   if not entries.is_empty() {
     no_descendant_of_a_ruled_out_id_competes(follower, id, entries[..entries.size - 1])
   }
+}
+
+// Rule 15. A ban keeps its id ruled out, and so out of the running with its descendants.
+pub proof fn a_banned_id_is_ruled_out<M: Machine>(follower: Follower<M>, id: M.Id) {
+  claim if follower.is_banned(id) { follower.status(id) is :ruled_out }
 }
 
 // Whether the tip scores as well as any entry that hasn't been dropped and isn't waiting.

@@ -67,14 +67,31 @@ pub fn Closed.oldest_first(self) -> List<OldId<Id>> {
     (@get(id) is not none) == result.any(old_id => old_id.id == id)
   }
 
-  others = @order.filter_map(id => OldId { id, status: try @outcomes.get(id) })
-  others + @bans.map(id => OldId<Id> { id, status: :banned })
+  var old_ids = List<OldId<Id>>()
+  old_ids.reserve(@outcomes.size)
+  for at, id in @order {
+    invariant old_ids.all_distinct(one => one.id)
+    invariant every one in old_ids {
+      @outcomes.get(one.id) == one.status and @order.items()[..at].has(one.id)
+    }
+
+    invariant every other in @order.items()[..at] {
+      @bans.has(other) or old_ids.any(one => one.id == other)
+    }
+
+    if @outcomes.get(id) is some(status) { old_ids.push(OldId { id, status }) }
+  }
+
+  proof pigeonhole(old_ids, old_id => old_id.id, @outcomes.keys())
+  proof pigeonhole(@outcomes.keys(), id => id, old_ids.map(old_id => old_id.id))
+  old_ids + @bans.map(id => OldId<Id> { id, status: :banned })
 }
 
 // Nothing replaces a ban.
 pub fn Closed.add(edit self, id: Id, outcome: Outcome) {
   claim @get(id) == if (old self).get(id) == :banned { :banned } else { outcome }
   claim every other: Id { other == id or @get(other) == (old self).get(other) }
+  claim outcome is :banned or @has_bans_of(old self)
 
   if outcome is :banned {
     @outcomes.swap_remove(id)
@@ -89,7 +106,7 @@ pub fn Closed.add(edit self, id: Id, outcome: Outcome) {
 pub fn Closed.forget(edit self, keep: Size) {
   claim @size() == min((old self).size(), keep)
   claim every id: Id { @get(id) is none or @get(id) == (old self).get(id) }
-  claim identical(@bans, old @bans)
+  claim @has_bans_of(old self)
 
   spec var before = @order.items()
   while @order.first() is some(oldest) and (@outcomes.size > keep or @bans.has(oldest)) {
@@ -108,3 +125,5 @@ pub fn Closed.forget(edit self, keep: Size) {
 
 // This doesn't count the bans.
 pub spec fn Closed.size(self) -> Int { @outcomes.size }
+
+pub spec fn Closed.has_bans_of(self, other: Closed<Id>) -> Bool { identical(@bans, other.bans) }

@@ -50,6 +50,7 @@ pub type Tree<M: Machine> {
   claim every pub method {
     if (old self).is_scored() { @is_scored() }
   }
+  claim every pub method except [ban] { @has_bans_of(old self) }
 
 pub fn Tree.new(root: M.Id, take score: M.Score) -> Tree<M> {
   claim result.root == root and result.score(root) == old score and result.path(root).size == 0
@@ -182,7 +183,8 @@ fn Tree.add_and_keep(edit self, take entry: EntryOf<M>) {
 
 // Drops an id that's unknown, and all that were waiting for it, and returns their ids.
 fn Tree.drop_unknown(edit self, id: M.Id, outcome: Outcome) -> List<M.Id> {
-  proved require @status(id) is :unknown
+  proved require @status(id) is :unknown and outcome is not :banned
+  claim @has_bans_of(old self)
   claim @keeps_ranked(old self) and @has_dropped(id, result, outcome, old self)
   claim every other: M.Id { @ranking.agrees_on(other, old @ranking) }
   claim if (old self).is_scored() { @is_scored() }
@@ -322,6 +324,8 @@ pub fn Tree.rule_out_unranked(edit self, id: M.Id) -> List<M.Id> {
 // Keeps a ruled-out id from being forgotten.
 pub fn Tree.ban(edit self, id: M.Id) {
   require @status(id) is :ruled_out
+  claim @is_banned(id) and @only_bans(id, old self)
+  claim if (old self).is_banned(id) { identical(self, old self) }
 
   @closed.add(id, :banned)
 }
@@ -435,13 +439,14 @@ fn discard_children<M: Machine>(
   parent: M.Id,
 ) -> List<M.Id> {
   proved require not entries.has(parent)
+  proved require every id: M.Id { not entries.has(id) or closed.get(id) is none }
   claim every id: M.Id {
     result.has(id)
       == ((old entries).get(id) is some(entry)
         and (entry.parent == parent or result.has(entry.parent)))
   }
 
-  claim entries.arrivals == old entries.arrivals
+  claim entries.arrivals == old entries.arrivals and closed.has_bans_of(old closed)
   claim every id: M.Id {
     if result.has(id) {
       not entries.has(id) and not ranking.has(id) and closed.get(id) == :discarded
@@ -455,7 +460,7 @@ fn discard_children<M: Machine>(
   var discarded = List<M.Id>()
   children = entries.children(parent)
   for at, child in children {
-    invariant entries.arrivals == old entries.arrivals
+    invariant entries.arrivals == old entries.arrivals and closed.has_bans_of(old closed)
     invariant every id: M.Id {
       discarded.has(id)
         == ((old entries).get(id) is some(entry)
@@ -486,13 +491,15 @@ fn drop_subtree<M: Machine>(
   top: M.Id,
   outcome: Outcome,
 ) -> List<M.Id> {
+  proved require outcome is not :banned and closed.get(top) is none
+  proved require every id: M.Id { not entries.has(id) or closed.get(id) is none }
   claim (old entries).is_subtree(result, top)
   claim every id: M.Id {
     result.has(id)
       == (id == top or (old entries).get(id) is some(entry) and result.has(entry.parent))
   }
 
-  claim entries.arrivals == old entries.arrivals
+  claim entries.arrivals == old entries.arrivals and closed.has_bans_of(old closed)
   claim if (old entries).has(top) { entries.size() < (old entries).size() }
   claim every id: M.Id {
     if result.has(id) {
@@ -506,7 +513,7 @@ fn drop_subtree<M: Machine>(
 
   ids = entries.subtree(top)
   for at, member in ids {
-    invariant entries.arrivals == old entries.arrivals
+    invariant entries.arrivals == old entries.arrivals and closed.has_bans_of(old closed)
     invariant if (old entries).has(top) { entries.size() == (old entries).size() - at }
     invariant every id: M.Id {
       if ids[..at].has(id) {
@@ -609,7 +616,7 @@ pub spec fn Tree.keeps_ranked(self, earlier: Tree<M>) -> Bool {
 
 // Whether the only change is that some of the root's descendants have been ruled out.
 pub spec fn Tree.only_rules_out(self, earlier: Tree<M>) -> Bool {
-  @root == earlier.root and @has_paths_of(earlier) and every id: M.Id {
+  @root == earlier.root and @has_paths_of(earlier) and @has_bans_of(earlier) and every id: M.Id {
     @agrees_on(id, earlier) or earlier.status(id) is :rival and @status(id) is :ruled_out
   }
 }
@@ -640,6 +647,7 @@ pub spec fn Tree.only_bans(self, banned: M.Id, earlier: Tree<M>) -> Bool {
 pub spec fn Tree.only_settles(self, earlier: Tree<M>) -> Bool {
   opaque
   @has_paths_of(earlier)
+    and @has_bans_of(earlier)
     and (@root == earlier.root or earlier.entries.has(@root))
     and @score(@root) == earlier.score(@root)
     and every id: M.Id {
@@ -734,3 +742,5 @@ pub spec fn Tree.keeps_ruled_out(self, earlier: Tree<M>) -> Bool {
 pub spec fn Tree.closed_count(self) -> Int { @closed.size() }
 
 pub spec fn Tree.is_banned(self, id: M.Id) -> Bool { @closed.get(id) == :banned }
+
+pub spec fn Tree.has_bans_of(self, other: Tree<M>) -> Bool { @closed.has_bans_of(other.closed) }

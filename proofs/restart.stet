@@ -80,6 +80,7 @@ proof fn saved_branch_still_wins<M: Machine>(
     identical(tree.entry(id), original.tree.entry(id))
       and tree.score(id) == original.tree.score(id)
       and tree.status(id) == original.tree.status(id)
+      and tree.is_banned(id) == original.tree.is_banned(id)
   }
 
   claim tree.is_best(saved.tip) and identical(tree.path(saved.tip), branch)
