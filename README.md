@@ -69,14 +69,14 @@ demo/main.stet is a longer program, which follows a ledger.
 | `Follower.new(state, root, score)` | Starts from a final entry, such as the start of the log or a snapshot. |
 | `add(entry)` | Takes in an entry, moves to the best valid branch, and returns a Change. A repeat changes nothing. It fails only with `Conflict`, if a different entry with that id is held. |
 | `finalize(id)` | Makes an entry and its ancestors final, drops their undo records and rivals, and returns a Change. If the entry is off the chosen branch, it switches first. It fails with `NotFinal` if the entry is unknown, waiting, discarded or invalid, and then nothing is discarded. |
-| `rule_out(id)` | Rules out an id and its descendants, moves to the best valid branch, and returns a Change. It fails only with `AlreadyFinal`, if the entry is final, and then nothing changes. |
+| `rule_out(id)` | Bans an id, rules it out with its descendants, moves to the best valid branch, and returns a Change. It fails only with `AlreadyFinal`, if the entry is final, and then nothing changes. |
 | `state()`, `tip()`, `score()` | Give the chosen branch's state, last entry and score. |
 | `last_final()`, `chosen()` | Give the latest final entry, and the applied entries after it. |
 | `status(id)` | Is `unknown`, `waiting`, `chosen`, `rival`, `final`, `ruled_out` or `discarded`. |
 | `entry(id)` | Returns an entry that's waiting, chosen or a rival. |
 | `missing()`, `waiting_count()` | Give the parents to fetch, and how many entries wait for them. |
 | `drop_waiting(matches)` | Removes waiting entries, and returns them. It asks about them in no particular order. |
-| `forget_old_ids(keep)` | Forgets all but the latest `keep` ids of final, ruled-out and discarded entries. |
+| `forget_old_ids(keep)` | Forgets all but the latest `keep` ids of final, ruled-out and discarded entries. It leaves bans alone, and doesn't count them. |
 | `checkpoint()` | Returns a Checkpoint, and changes nothing. |
 | `Follower.resume(checkpoint)` | Returns a follower and a Change, or fails with `BadCheckpoint`. |
 
@@ -94,17 +94,43 @@ A Change is the net effect of one call, and leaves out branches that were only t
 | `finalized`, `discarded` | The ids that became final, and those dropped for competing with a final entry. |
 
 ## Ruling out an entry
-If you learn from outside that an entry is bad, say because its signer's key was stolen, call `rule_out(id)`. The id and its descendants are ruled out as if the entry had failed, but none of them is listed as `rejected`. Later arrivals, checkpoints and forgetting treat them like any others that are ruled out.
+If you learn from outside that an entry is bad, say because its signer's key was stolen, call `rule_out(id)`. The id and its descendants are ruled out as if the entry had failed, but none of them is listed as `rejected`. The id that you gave is also *banned*, which means that it's never forgotten. Its descendants, and entries that failed, are forgotten like any other old ids.
 
 | If the id is | Then |
 |-|-|
 | `chosen` | It's unwound with all that follow it. What's left of that branch keeps ties, and then the best valid branch is chosen. Other ties go to the latest final entry, and then by arrival. |
 | `rival`, `waiting` | It's dropped. A parent that only it was waiting for is no longer missing. |
 | `unknown` | It's listed and remembered all the same, and is no longer missing. Entries that were waiting for it are dropped. |
-| `ruled_out`, `discarded` | Nothing changes, and the Change is empty. |
+| `ruled_out` | It's banned if it wasn't yet, and the Change is empty. |
+| `discarded` | Nothing changes, and the Change is empty. It isn't banned. |
 | `final` | It can't be unwound, so the call fails with `AlreadyFinal`. |
 
-The follower only knows the ids that it remembers. Once `forget_old_ids` has forgotten a ruled-out id, that entry can be added and chosen again, so keep your own list if a ban has to last. And a final id that's been forgotten, or is from before the root, counts as `unknown`: it's listed as ruled out, but its entry stays in the state.
+The follower only knows the ids that it remembers. A final id that's been forgotten, or is from before the root, counts as `unknown`: it's listed as ruled out, but its entry stays in the state, and its descendants stay chosen.
+
+### Lifting a ban
+A ban lasts through any arrivals, forgetting and restarts. In a checkpoint, it's one of the `old_ids`, with the status `banned`. To lift it, remove it from there and resume. Then add the entry again. Its descendants stay ruled out until you forget them, or remove them too. This uses the hall above:
+
+```stet
+import local/forkchoice { Entry, Follower, Machine, OldId }
+
+fn main() {
+  var original = Follower.new(Hall {}, root: "start", score: 0)
+  _ = original.rule_out("a1")
+  original.forget_old_ids(keep: 0)
+
+  var saved = original.checkpoint()
+  for OldId { id, status } in saved.old_ids { Console.print("{id} is {status}") }
+  saved.old_ids.retain(old_id => old_id.id != "a1")
+
+  var (follower, _) = Follower.resume(saved)
+  _ = follower.add(Entry { id: "a1", parent: "start", body: [1] })
+  Console.print("at {follower.tip()}")
+}
+```
+```text
+a1 is banned
+at a1
+```
 
 ## Saving and resuming
 A Checkpoint is plain data, which you can inspect and build. Storing it is up to you. To turn it into text and back, put it in a record of your own that has a format. This uses the hall above:
@@ -140,7 +166,9 @@ at a3, with seats [1, 2, 3, 4]
 | `last_final`, `state`, `score` | The latest final entry's id, and the state and the score just after it. |
 | `tip` | The id of the chosen branch's last entry. |
 | `entries` | Every chosen, rival and waiting entry, in order of arrival. |
-| `old_ids` | The other remembered ids, in the order in which they would be forgotten. Each is an `OldId { id, status }`, whose status is `final`, `ruled_out` or `discarded`. |
+| `old_ids` | The other remembered ids, in the order in which they would be forgotten, and then the bans. Each is an `OldId { id, status }`, whose status is an `Outcome`: `final`, `ruled_out`, `discarded` or `banned`. Its `as_status()` is what `status(id)` would say. |
+
+A checkpoint that was saved before the package had bans resumes with none, so rule those ids out again.
 
 Under unchanged rules, `resume` applies each chosen entry once and no other, its Change is empty, and the follower answers every later call as the saved one would have. Only the order of `missing()` and of `drop_waiting` may differ, so have `matches` judge each entry by itself, and not keep a count.
 
@@ -161,6 +189,8 @@ Saving and resuming take time in step with the entries and ids that are held, in
 
 There are no built-in limits. A follower that runs for long should call `finalize`, and also `drop_waiting` and `forget_old_ids`, since nothing else removes entries whose ancestors never come, or the ids of dropped entries. `drop_waiting` looks at every entry that's held, so call it when `waiting_count()` passes your limit, and not after each entry.
 
+Bans pile up until you lift them, but only you can make them. Saving and resuming are the only calls that go through them all.
+
 An entry that builds on a forgotten id, or on one from before the root, just waits, and `missing()` lists that id. Don't add an entry that you can tell is older than the latest final one, or fetching parents will lead back through the whole log.
 
 ## What's proved
@@ -175,10 +205,11 @@ An entry is *held* if it's waiting, chosen or a rival. It's *in the running* if 
 - **Only a `finalize` that succeeds makes entries final.** It always succeeds for a chosen entry. If it fails for a rival, that rival has just been ruled out. Any other refusal gives the entry's status, and changes nothing.
 - **`add` and `finalize` keep each entry as it came, or record what became of it.** An entry is only discarded if its parent is discarded, or is final and not the latest. No entry is held under a parent that's ruled out or discarded. Adding a held entry again succeeds and changes nothing, and a `Conflict` changes nothing.
 - **`drop_waiting` removes just the waiting entries that match.**
-- **`rule_out` rules out its id.** If that's already ruled out or discarded, nothing changes and the Change is empty. The call fails just for an id whose status is `final`, and then changes nothing. What's left of the chosen branch stays chosen if it's still in the running and no entry there scores better.
+- **`rule_out` rules out its id, and bans it.** If that's already ruled out, only the ban is new, and if it's already banned or is discarded, nothing changes. In those cases the Change is empty. The call fails just for an id whose status is `final`, and then changes nothing. What's left of the chosen branch stays chosen if it's still in the running and no entry there scores better.
+- **A ban lasts, and its id stays ruled out.** No call undoes a ban, and none makes one but `rule_out`, for just the id that you gave. A checkpoint has just its follower's bans, and a resumed follower just its checkpoint's.
 - **An id stays ruled out until it's forgotten, and until then no descendant of it is in the running.** There are two exceptions. If you rule out a final id that's been forgotten, or one from before the root, its entry stays in the state and its descendants can still be chosen. And an entry that reuses a descendant's id under another parent counts as a different entry.
 - **A Change is the difference that its call made,** or for `resume` the difference from the saved chosen branch. `unwound` and `applied` are the entries that left and joined the chosen branch, and `finalized` those that became final, in order. `displaced` and `adopted` have each item as many times as one side has it more than the other. `ruled_out` and `discarded` have just the ids that took that status.
-- **A dropped entry leaves only its id behind.** Undo records are kept only for chosen entries, and `forget_old_ids` leaves `keep` ids, or all of them if there are fewer. This is about what's stored, and not about bytes.
+- **A dropped entry leaves only its id behind.** Undo records are kept only for chosen entries, and `forget_old_ids` leaves `keep` ids besides the bans, or all of them if there are fewer. This is about what's stored, and not about bytes.
 - **A checkpoint has just the follower's parts:** its latest final entry and that entry's score, its tip, its held entries, and its old ids with their statuses. The order of those two lists is only tested. `resume` never refuses a checkpoint that's unaltered.
 - **`resume` refuses just for the three reasons,** and gives the first that holds and an id at fault. Otherwise all the above holds of its follower, starting from the saved state and score. It keeps each old id, and keeps each entry as it was saved or rules it out. The saved tip stays the tip if it's still in the running and no entry there scores better.
 
@@ -187,17 +218,17 @@ The rest are proved only if your `undo` exactly reverses `apply`, and neither pa
 - **An entry is only ruled out if a replay of its branch fails, its parent is ruled out, or you gave its id to `rule_out`.** Apart from what it rules out, `rule_out` drops no entry and alters none.
 - **No valid branch scores better than the chosen one.** That covers each branch from the latest final entry whose entries were held when the call began, or were new in that call. For `rule_out`, it covers those that don't have the id.
 - **A checkpoint's state is a replay of just the final entries.**
-- **Under unchanged rules, a resumed follower has the saved one's state and chosen branch,** and the same status, entry and score for every id. Its Change moves nothing and drops nothing.
+- **Under unchanged rules, a resumed follower has the saved one's state and chosen branch,** the same bans, and the same status, entry and score for every id. Its Change moves nothing and drops nothing.
 
 `stet add` warns of some calls of `panic`, guards and loops, since it doesn't read the proofs. By "Every call returns", no entry can trip them. `stet prove deps` repeats these proofs in your project, but not for your machine, so it passes even if your `undo` is wrong.
 
 ## What's only tested
-- Which of two new branches wins a tie, that the final entry wins one after `rule_out`, and which ids `forget_old_ids` keeps.
+- Which of two new branches wins a tie, that the final entry wins one after `rule_out`, and which ids besides bans `forget_old_ids` keeps.
 - The order of `displaced` and `adopted`, what `rejected` lists, that no id is listed twice in `ruled_out` or `discarded`, and `waiting_count()`.
 - That a checkpoint lists entries in order of arrival and ids in the order of forgetting, that `resume` keeps both orders, and so that all later calls answer as they would have. A follower that's restarted at random is compared with a twin that never stops.
 - That what's left of a saved branch that now fails keeps ties, and that an unchanged resume applies each chosen entry once and no other.
 - That a cycle of waiting entries is left alone, unless you rule out one of its members.
 - The order in which `rule_out` lists ids, and that an invalid entry is only ruled out when it's tried.
-- Time and memory. test/large.stet runs thirteen shapes of log, each with 200,000 entries or more, and takes a follower that's tidied as advised above through 2.6 million entries in 512 KB.
+- Time and memory. test/large.stet runs fifteen shapes of log, each with 200,000 entries or more, and takes a follower that's tidied as advised above through 2.6 million entries in 512 KB, once with no bans and once with bans that are lifted.
 
-The tests also compare each call with a model that replays every branch from the start, on random logs and on every way to link three entries. Another gives a follower a few ids again and again, and rebuilds its state from the reports alone. A third resumes from made-up checkpoints, and test/readme.sh runs the two programs on this page.
+The tests also compare each call with a model that replays every branch from the start, on random logs and on every way to link three entries. Another gives a follower a few ids again and again, and rebuilds its state from the reports alone. A third resumes from made-up checkpoints, and test/readme.sh runs the programs on this page.

@@ -1,5 +1,5 @@
 #!/bin/sh
-# Runs the two programs in README.md, and compares what they print with what it shows.
+# Runs the programs in README.md, and compares what they print with what it shows.
 set -eu
 mkdir -p tmp
 
@@ -11,12 +11,14 @@ block() {
   ' README.md
 }
 
-block stet 1 > tmp/readme_1.stet
+for number in $(seq "$(grep -c '^```stet' README.md)"); do
+  block stet "$number" > "tmp/readme_$number.stet"
 
-# The second program uses the first one's hall.
-{ block stet 2; block stet 1 | sed '/^import/d; /^fn main/,$d'; } > tmp/readme_2.stet
+  # The later programs use the first one's hall.
+  if [ "$number" -gt 1 ]; then
+    block stet 1 | sed '/^import/d; /^fn main/,$d' >> "tmp/readme_$number.stet"
+  fi
 
-for number in 1 2; do
   stet run "tmp/readme_$number.stet" > tmp/readme.out
   block text "$number" | diff - tmp/readme.out
 done
