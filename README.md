@@ -174,6 +174,8 @@ Under unchanged rules, `resume` applies each chosen entry once and no other, its
 
 Your rules may have changed, so `resume` scores the entries afresh from the saved score, and first applies the saved chosen branch. An entry that now fails is rejected, and ruled out with its descendants. What's left of that branch keeps ties, and then the best valid branch is chosen as usual. Other ties go by the saved order of arrival, with the final entry first. The Change is the difference from the saved chosen branch, so it lists an entry as unwound even if it couldn't be applied this time. If you keep a database in step, resume from a checkpoint of the branch that it last saw.
 
+**An entry that your old rules rejected stays ruled out under new ones,** since the package can't tell that they changed. Adding it again gives an empty Change, and its descendants are ruled out as they arrive, so the follower won't rejoin its peers. If your new rules accept more, call `forget_old_ids(0)` after you resume, which keeps your bans. Then add that entry and its descendants again. The follower kept only their ids, so you may have to fetch them.
+
 A checkpoint is refused for the first of these that holds, before any of your code runs. Missing parents and cycles are otherwise no fault, and those entries wait.
 
 | `BadCheckpoint` | What's wrong |

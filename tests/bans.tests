@@ -1,6 +1,6 @@
-import forkchoice { Checkpoint, Follower, OldId }
+import forkchoice { Checkpoint, Follower, OldId, Rejection }
 import json { Json }
-import ./hall { Hall, Report, entry, following }
+import ./hall { Hall, Report, Taken, entry, following }
 
 data Saved is Json { checkpoint: Checkpoint<Hall> }
 
@@ -60,4 +60,22 @@ test "text that was saved before there were bans resumes with none" {
   expect change == Report {} and follower.status("x") == :ruled_out
   follower.forget_old_ids(keep: 0)
   expect follower.status("x") == :unknown
+}
+
+test "under new rules, forgetting lets in an entry that failed, but not one that's banned" {
+  var original = Follower.new(Hall { booked: Set.of([7]) }, "start", 0)
+  for id in ["a1", "b1"] {
+    expect original.add(entry(id, "start", [7]))
+      == Report { rejected: [Rejection { id, reason: Taken { seat: 7 } }], ruled_out: [id] }
+  }
+
+  expect original.rule_out("b1") == Report {}
+  var saved = original.checkpoint()
+  saved.state.booked.swap_remove(7)
+  var (follower, _) = Follower.resume(saved)
+  expect follower.add(entry("a1", "start", [7])) == Report {}
+
+  follower.forget_old_ids(keep: 0)
+  expect follower.add(entry("b1", "start", [7])) == Report {}
+  expect follower.add(entry("a1", "start", [7])) == Report { applied: ["a1"], adopted: [7] }
 }
