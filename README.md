@@ -87,7 +87,7 @@ A Change is the net effect of one call, and leaves out branches that were only t
 | Field | What it lists |
 |-|-|
 | `unwound`, `applied` | The ids that left the chosen branch, newest first, and that joined it, oldest first. |
-| `displaced` | The items of the unwound entries that the applied ones lack, oldest first. Resubmit these. An item that's repeated is counted each time. |
+| `displaced` | The items of the unwound entries that the applied ones lack, oldest first. Resubmit these, apart from those of an entry that you've ruled out (see below). An item that's repeated is counted each time. |
 | `adopted` | The items of the applied entries that the unwound ones lack. Stop resubmitting these. |
 | `rejected` | Each entry that failed to apply, with your own failure as its `reason`. |
 | `ruled_out` | The ids of those entries, the id that you gave `rule_out`, and the descendants of any ruled-out id. |
@@ -106,6 +106,31 @@ If you learn from outside that an entry is bad, say because its signer's key was
 | `final` | It can't be unwound, so the call fails with `AlreadyFinal`. |
 
 The follower only knows the ids that it remembers. A final id that's been forgotten, or is from before the root, counts as `unknown`: it's listed as ruled out, but its entry stays in the state, and its descendants stay chosen.
+
+### Leaving out its items
+**If the bad entry was applied, `displaced` has its own items too.** Resubmitting them all would resubmit what the stolen key signed. Once it's ruled out the entry can't be read, so read it first, and leave its items out. This uses the hall above:
+
+```stet
+import local/forkchoice { Entry, Follower, Machine }
+
+fn main() {
+  var follower = Follower.new(Hall {}, root: "start", score: 0)
+  _ = follower.add(Entry { id: "a1", parent: "start", body: [1] })
+  _ = follower.add(Entry { id: "a2", parent: "a1", body: [2] })
+
+  var bad_seats = Set<Int>()
+  if follower.entry("a1") is some(bad) { bad_seats.extend(Hall.items(bad.body)) }
+
+  change = follower.rule_out("a1")
+  for seat in change.displaced {
+    if not bad_seats.has(seat) { Console.print("resubmit seat {seat}") }
+  }
+}
+```
+```text
+resubmit seat 2
+```
+That leaves out every item that equals one of the bad entry's. If several entries are bad, read them all before you rule out any, since an entry's descendants are dropped with it.
 
 ### Lifting a ban
 A ban lasts through any arrivals, forgetting and restarts. In a checkpoint, it's one of the `old_ids`, with the status `banned`. To lift it, remove it from there and resume. Then add the entry again. Its descendants stay ruled out until you forget them, or remove them too. This uses the hall above:

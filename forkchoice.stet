@@ -303,6 +303,8 @@ pub fn Follower.finalize(edit self, id: M.Id) -> Change<M.Id, M.Item, M.Failure>
 // Rules out an id and its descendants as if its entry had failed, whether or not it has arrived. If
 // it's chosen, this unwinds it and moves to the best valid branch. The id itself is then banned,
 // even if it was already ruled out, and so is never forgotten. A discarded id is left as it is.
+//
+// An applied entry's own items are displaced too. To leave them out, read the entry first.
 pub fn Follower.rule_out(edit self, id: M.Id) -> Change<M.Id, M.Item, M.Failure>
     fails AlreadyFinal<M.Id> {
   claim fails == ((old self).status(id) is :final)

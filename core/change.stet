@@ -10,7 +10,8 @@ pub data Change<Id, Item, Reason> {
   unwound: List<Id> = [],
   // The entries that joined it, oldest first.
   applied: List<Id> = [],
-  // The items of the unwound entries that the applied ones lack, oldest first. Resubmit these.
+  // The items of the unwound entries that the applied ones lack, oldest first. Resubmit these,
+  // apart from those of an entry that you've ruled out.
   displaced: List<Item> = [],
   // The items of the applied entries that the unwound ones lack, oldest first. Stop resubmitting
   // these.

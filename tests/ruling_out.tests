@@ -22,6 +22,13 @@ test "an applied entry is unwound with all that follow it, and the best branch i
   expect follower.add(entry("a4", "a3")) == Report { ruled_out: ["a4"] }
 }
 
+test "an applied entry's own items are displaced, and it can't be read afterward" {
+  var follower = following([entry("a1", "start", [1]), entry("a2", "a1", [2])])
+  expect follower.rule_out("a1")
+    == Report { ruled_out: ["a1", "a2"], unwound: ["a2", "a1"], displaced: [1, 2] }
+  expect follower.entry("a1") is none
+}
+
 test "what's left of the chosen branch keeps a tie" {
   var follower =
     following([entry("b1", "start", [1]), entry("a1", "start", [2]), entry("a2", "a1", [3])])
