@@ -31,7 +31,9 @@ fn Audit.add(edit self, one: Entry<Text, Line>) {
 
 fn Audit.finalize(edit self, id: Text) {
   change = @follower.finalize(id) catch refusal {
-    if refusal is :failed(attempt) { attempt } else { Report {} }
+    report = if refusal is :failed(attempt) { attempt } else { Report {} }
+    expect "{refusal}".contains("failed") == not report.rejected.is_empty()
+    report
   }
 
   @follow(change)
