@@ -47,7 +47,8 @@ NotFinal<Id, Item, Reason> is Shown {
     match self {
       :unknown => "the entry to be made final hasn't arrived"
       :waiting => "the entry to be made final is waiting for an ancestor"
-      :ruled_out | :failed(_) => "the entry to be made final, or an ancestor, failed to apply"
+      :ruled_out => "the entry to be made final is ruled out"
+      :failed(_) => "the entry to be made final, or an ancestor, failed to apply"
       :discarded => "the entry to be made final competes with one that already is"
     }
   }

@@ -113,7 +113,7 @@ fn message(refusal: NotFinal<Text, Char, Jammed>) -> Text { "{refusal}" }
 test message {
   :unknown           => "the entry to be made final hasn't arrived"
   :waiting           => "the entry to be made final is waiting for an ancestor"
-  :ruled_out         => "the entry to be made final, or an ancestor, failed to apply"
+  :ruled_out         => "the entry to be made final is ruled out"
   :failed(Report {}) => "the entry to be made final, or an ancestor, failed to apply"
   :discarded         => "the entry to be made final competes with one that already is"
 }
