@@ -1,13 +1,12 @@
 # Notes
 
 ## Open questions
-- **What should ruling out a final entry do?** The ticket doesn't say, and it can't be unwound (rule 2). Here the call fails with `AlreadyFinal` and changes nothing, since an empty report would hide that the bad entry is still in the state. But a final id that's been forgotten, or is from before the root, can't be told from one that hasn't arrived. It's listed as ruled out, and its descendants stay chosen.
-- **Should `finalize`'s message for a ruled-out id be reworded?** It says that the entry or an ancestor "failed to apply", even if it was the caller who ruled it out. It's unchanged, since the other calls are to behave as before.
+None.
 
 ## Rules that must always hold
 1. The state always equals a replay of the chosen branch, even after an entry fails halfway through.
 2. A final entry is never unwound, and none of its rivals is chosen afterward.
-3. No valid branch scores better than the chosen one, and a tie never causes a switch. A branch isn't valid if the caller has ruled out one of its entries.
+3. No valid branch scores better than the chosen one, and a tie never causes a switch. A branch isn't valid if the caller has ruled out one of its entries that isn't final.
 4. An entry that fails is ruled out with all its descendants, including those that arrive later, and with nothing else. If the caller has its id forgotten, later ones wait instead.
 5. An entry that arrives before its parent isn't lost. It competes as soon as its ancestors are there.
 6. Every item that leaves the chosen branch is handed back once, and an item that the new branch takes over never is.
@@ -16,7 +15,7 @@
 9. Under unchanged rules, a resumed follower answers every later call as the saved one would have, apart from the order of lists that promise none. So no answer may depend on anything that a checkpoint leaves out, such as the order of a Map or a Set.
 10. A checkpoint's state is a replay of just the final entries.
 11. Any checkpoint, however damaged, is either refused or gives a follower that keeps the other rules. None makes the package panic or run forever.
-12. Once an id is ruled out, neither it nor any descendant is chosen while that id is remembered.
+12. Once an id is ruled out, neither it nor any descendant is chosen while that id is remembered. Ruling out a final id is refused (rule 2). But one that's been forgotten, or is from before the root, counts as not arrived, and its descendants stay chosen.
 13. `rule_out` rules out its id and that id's descendants, and nothing else but entries that fail to apply during its switch, and their descendants.
 14. A user's correct program isn't kept from release by the package's claims, whatever its types. So no `pub` function, even of a private module, may have a `proved require`.
 15. An id is banned just when the caller rules it out, unless it's final or discarded. A ban lasts through any arrivals, forgetting and restarts, until the caller removes it from a checkpoint. Having many bans slows nothing but saving and resuming.
