@@ -207,6 +207,10 @@ pub fn Follower.add(edit self, take entry: Entry<M.Id, M.Body>) -> Change<M.Id, 
   before: Before<M> = proof_only(Baseline { follower: self, history: @history() })
   id = copy entry.id
   dropped = @tree.add(entry)
+
+  // Without this step, the proof needs the longer search.
+  prove @tree.keeps_ruled_out(old @tree)
+    and @tree.score(@tree.root) == (old @tree).score(@tree.root)
   spec taken_in = self
   spec dropped_at_once = dropped
   if @tree.status(id) is :discarded {

@@ -109,6 +109,7 @@ pub fn Branch.apply(edit self, entry: EntryOf<M>) fails M.Failure {
 pub fn Branch.unwind(edit self) {
   claim identical(@history, (old @history)[..old @history.size - 1])
   claim @has_same_finals(old self)
+  claim @keeps_all_but((old self).tip(), old self)
 
   step = @steps.pop_back() else panic("the root is never unwound")
   @applied.swap_remove(step.id)
@@ -120,6 +121,7 @@ pub fn Branch.unwind(edit self) {
 pub fn Branch.advance_root(edit self) {
   claim identical(@history, old @history) and @final_count() == (old self).final_count() + 1
   claim @keeps_finals(old self)
+  claim @keeps_all_but(old @root, old self)
 
   step = @steps.pop_front() else panic("the root never passes the tip")
   @applied.swap_remove(step.id)
@@ -158,6 +160,12 @@ pub spec fn Branch.keeps_finals(self, earlier: Branch<M>) -> Bool {
 // The same, and nothing more has become final.
 pub spec fn Branch.has_same_finals(self, earlier: Branch<M>) -> Bool {
   @keeps_finals(earlier) and @root == earlier.root and @final_count() == earlier.final_count()
+}
+
+pub spec fn Branch.keeps_all_but(self, gone: M.Id, earlier: Branch<M>) -> Bool {
+  every id: M.Id {
+    if earlier.has(id) and id != gone { @has(id) }
+  }
 }
 
 // Each step's journal is the one that its entry writes in a replay.

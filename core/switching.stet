@@ -52,10 +52,7 @@ fn Follower.advance_root(
   claim identical(@branch.history, old @branch.history)
     and @branch.steps.size == old @branch.steps.size - 1
   claim @branch.keeps_finals(old @branch) and @tree.only_settles(old @tree)
-  claim every id: M.Id {
-    if (old @branch).has(id) and id != old @branch.root { @branch.has(id) }
-  }
-
+  claim @branch.keeps_all_but(old @branch.root, old @branch)
   claim never panics
   claim if (old self).is_replay() { @is_replay() }
   claim if (old self).is_scored() { @is_scored() }
@@ -63,21 +60,13 @@ fn Follower.advance_root(
   @branch.advance_root()
   report.finalized.push(@branch.root)
   discarded = @tree.advance_root(@branch.root)
-  prove every i in @branch.final_count() - 1..@branch.history.size {
-    not discarded.has(@branch.history[i].id)
-  }
 
-  // Without this step, the proof needs the longer search.
-  prove every id: M.Id {
-    was = (old @tree).status(id)
-    if id == @tree.root or discarded.has(id) {
-      was is :rival | :waiting
-    } else {
-      @tree.status(id) == was
-    }
-  }
-
+  // None of the rivals is on the chosen branch.
+  proof settling_spares_the_chosen(old self, @tree, discarded)
   report.discarded.append(discarded)
+
+  // Without this step, the search reaches its limit for some types of id.
+  proof dropping_is_drafted(old self, old report, self, report, before)
 }
 
 // Takes a follower that has applied nothing as far along its saved branch as it can go, and then to
@@ -345,6 +334,9 @@ fn Follower.drop_rival(
   }
 
   report.ruled_out.append(ruled_out)
+
+  // Without this step, the search reaches its limit for some types of id.
+  proof dropping_is_drafted(old self, old report, self, report, before)
 }
 
 fn Follower.finish(

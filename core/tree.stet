@@ -174,6 +174,9 @@ fn Tree.add_and_keep(edit self, take entry: EntryOf<M>) {
 
   prove if (old self).is_scored() { extend_scores<M>(@entries, @ranking) }
   prove every other in @missing { @entries.has_children(other) }
+
+  // Without this step, the search reaches its limit for some types of id.
+  prove every other in @missing { other != id and not @entries.has(other) }
   if @ranking.has(parent) {
     connect<M>(@entries, edit @ranking, edit @paths, id)
   } else if not @entries.has(parent) {
@@ -304,6 +307,13 @@ pub fn Tree.rule_out(edit self, id: M.Id) -> List<M.Id> {
 
   dropped = drop_subtree<M>(edit @entries, edit @ranking, edit @closed, id, :ruled_out)
   prove every i in 0..dropped.size { (old @ranking).has(dropped[i]) }
+
+  // Without this step, the search reaches its limit for some types of id.
+  prove every other in @missing { @entries.has_children(other) } by {
+    prove not dropped.has(other)
+    children_remain<M>(old @entries, @entries, other)
+  }
+
   dropped
 }
 

@@ -40,6 +40,36 @@ proof fn dropping_is_accounted_for<M: Machine>(
       }
     }
   }
+
+  // Taking one entry at a time keeps the search within its limit for more types of id.
+  prove every id: M.Id {
+    if second.is_replay() and first.entry(id) is some(held) { third.accounts_for(held) }
+  } by {
+    entry_is_accounted_for(first, second, third, id)
+  }
+}
+
+proof fn entry_is_accounted_for<M: Machine>(
+  first: Follower<M>,
+  second: Follower<M>,
+  third: Follower<M>,
+  id: M.Id,
+) {
+  require second.tree.only_settles(first.tree), third.rules_out_fairly(second)
+  claim if second.is_replay() and first.entry(id) is some(held) { third.accounts_for(held) }
+
+  if first.entry(id) is some(held) {
+    prove third.tree.agrees_on(held.parent, second.tree)
+      or second.tree.status(held.parent) is :rival and third.tree.status(held.parent) is :ruled_out
+    if second.tree.entry(id) is none {
+      prove third.tree.status(id) == second.tree.status(id)
+        and second.tree.status(id) is :final | :discarded
+      prove third.accounts_for(held)
+    } else {
+      prove identical(second.tree.entry(id), some(held))
+      prove if second.is_replay() { third.accounts_for(held) }
+    }
+  }
 }
 
 proof fn adding_is_accounted_for<M: Machine>(
@@ -81,6 +111,28 @@ proof fn valid_branch_is_ranked<M: Machine>(follower: Follower<M>, entries: [Ent
   }
 }
 
+proof fn settling_spares_the_chosen<M: Machine>(first: Follower<M>, tree: Tree<M>, rivals: [M.Id]) {
+  spec history = first.history()
+  spec at = first.branch.final_count()
+
+  require at < history.size and tree.root == history[at].id
+  require every id: M.Id {
+    if rivals.has(id) {
+      id != tree.root
+        and first.tree.entry(id) is some(entry)
+        and (entry.parent == first.tree.root or rivals.has(entry.parent))
+    } else {
+      id == tree.root or id == first.tree.root or tree.agrees_on(id, first.tree)
+    }
+  }
+
+  claim every i in at + 1..history.size {
+    tree.ranking.has(history[i].id) and identical(tree.entries.get(history[i].id), some(history[i]))
+  }
+
+  prove every i in at..history.size { not rivals.has(history[i].id) }
+}
+
 // Whether a Draft has noted all that has happened since the call began.
 spec fn Follower.is_drafted_in(
   self,
@@ -95,6 +147,49 @@ spec fn Follower.is_drafted_in(
         before.follower.tree.status(id) is :unknown | :waiting | :rival
       }
     }
+}
+
+// Whether an id is as it was, or else its entry has been dropped and the Draft now says so.
+spec fn has_noted<M: Machine>(
+  id: M.Id,
+  first: Tree<M>,
+  old_report: Draft<M.Id, M.Item, M.Failure>,
+  second: Tree<M>,
+  report: Draft<M.Id, M.Item, M.Failure>,
+) -> Bool {
+  now = second.status(id)
+  is_dropped = first.entry(id) is not none and second.entry(id) is none
+  (is_dropped or now == first.status(id) and identical(second.entry(id), first.entry(id)))
+    and report.finalized.has(id) == (old_report.finalized.has(id) or is_dropped and now is :final)
+    and report.ruled_out.has(id)
+      == (old_report.ruled_out.has(id) or is_dropped and now is :ruled_out)
+    and report.discarded.has(id)
+      == (old_report.discarded.has(id) or is_dropped and now is :discarded)
+}
+
+proof fn dropping_is_drafted<M: Machine>(
+  first: Follower<M>,
+  old_report: Draft<M.Id, M.Item, M.Failure>,
+  second: Follower<M>,
+  report: Draft<M.Id, M.Item, M.Failure>,
+  before: Baseline<M>,
+) {
+  spec count = before.follower.branch.final_count()
+
+  require first.is_drafted_in(old_report, before) and identical(second.history(), first.history())
+  require identical(report.unwound, old_report.unwound),
+    identical(report.applied, old_report.applied)
+  require second.branch.final_count() == count + report.finalized.size
+  require every i, id in report.finalized { id == second.history()[count + i].id }
+  require every id: M.Id {
+    has_noted<M>(id, first.tree, old_report, second.tree, report)
+  }
+
+  claim second.is_drafted_in(report, before)
+
+  // Taking one part at a time keeps the search within its limit for more types of id.
+  prove second.has_moved(report.unwound, report.applied, before.history),
+    second.has_dropped(report.finalized, report.ruled_out, report.discarded, before.follower)
 }
 
 spec fn Follower.has_moved(

@@ -99,6 +99,8 @@ release() {
 { by_length '[u8; 32]'; main '[0; 32]' 0 '[1; 32]' ''; } | release 1
 { by_length '[u8; 32]'; main '[0; 32]' 0 '[1; 32]' "$other_calls"; } | release 0
 { by_length '[u8; 20]'; main '[0; 20]' 0 '[1; 20]' "$other_calls"; } | release 0
+{ by_length '[u64; 4]'; main '[0; 4]' 0 '[1; 4]' "$other_calls"; } | release 0
+{ by_length '[u32; 8]'; main '[0; 8]' 0 '[1; 8]' "$other_calls"; } | release 0
 { by_length '(Int, Int)'; main '(0, 0)' 0 '(1, 1)' "$other_calls"; } | release 0
 { by_term '[u8; 32]'; main '[0; 32]' '(0, 0)' '[1; 32]' "$other_calls"; } | release 0
 { by_length Text; main '"start"' 0 '"a1"' "$other_calls"; } | release 0
