@@ -249,6 +249,8 @@ The rest are proved only if your `undo` exactly reverses `apply`, and neither pa
 
 `stet add` warns of some calls of `panic`, guards and loops, since it doesn't read the proofs. By "Every call returns", no entry can trip them. `stet prove deps` repeats these proofs in your project, but not for your machine, so it passes even if your `undo` is wrong.
 
+If your program has nothing of its own to prove, its release proves none of the package's claims, whatever your types. If it has a claim, Stet also proves about 60 of the package's again for your machine, which takes about half a minute the first time.
+
 ## What's only tested
 - Which of two new branches wins a tie, that the final entry wins one after `rule_out`, and which ids besides bans `forget_old_ids` keeps.
 - The order of `displaced` and `adopted`, what `rejected` lists, that no id is listed twice in `ruled_out` or `discarded`, and `waiting_count()`.
@@ -256,6 +258,7 @@ The rest are proved only if your `undo` exactly reverses `apply`, and neither pa
 - That what's left of a saved branch that now fails keeps ties, and that an unchanged resume applies each chosen entry once and no other.
 - That a cycle of waiting entries is left alone, unless you rule out one of its members.
 - The order in which `rule_out` lists ids, and that an invalid entry is only ruled out when it's tried.
+- That a program which uses the package can be released. test/release.sh tries several types of id and score, and slow/release_with_claims.sh gives each of those programs a claim of its own. With a claim and other types, a search for a proof could still reach its limit.
 - Time and memory. test/large.stet runs fifteen shapes of log, each with 200,000 entries or more, and takes a follower that's tidied as advised above through 2.6 million entries in 512 KB, once with no bans and once with bans that are lifted.
 
 The tests also compare each call with a model that replays every branch from the start, on random logs and on every way to link three entries. Another gives a follower a few ids again and again, and rebuilds its state from the reports alone. A third resumes from made-up checkpoints, and test/readme.sh runs the programs on this page.
