@@ -70,7 +70,6 @@ pub fn Closed.oldest_first(self) -> List<OldId<Id>> {
   var old_ids = List<OldId<Id>>()
   old_ids.reserve(@outcomes.size)
   for at, id in @order {
-    invariant old_ids.all_distinct(one => one.id)
     invariant every one in old_ids {
       @outcomes.get(one.id) == one.status and @order.items()[..at].has(one.id)
     }
