@@ -26,7 +26,7 @@ None.
 - When entries are dropped together, a parent's id is forgotten before its children's, and siblings' in order of arrival.
 - `rule_out` lists the id and its descendants in the order that the entry's failure would have, even if it hasn't arrived. Those that fail during the switch come after them.
 - After `rule_out`, the latest final entry wins a tie with any branch but what's left of the chosen one, even a branch whose tip arrived before it. A checkpoint doesn't record when it arrived (rule 9).
-- A checkpoint's bans are in the order in which they were first made. `resume` accepts them anywhere in `old_ids`.
+- Banning an id again doesn't move it in a checkpoint's `bans`.
 - A checkpoint is checked before any of it is scored or applied.
 - An entry is only applied when its branch is the best, or is declared final. So an invalid entry on a losing branch stays a rival, and isn't reported.
 - Once an entry is final, ruled out or discarded, only its id is kept. Any entry with that id is then taken for a repeat, whatever it holds.

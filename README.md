@@ -133,10 +133,10 @@ resubmit seat 2
 That leaves out every item that equals one of the bad entry's. If several entries are bad, read them all before you rule out any, since an entry's descendants are dropped with it.
 
 ### Lifting a ban
-A ban lasts through any arrivals, forgetting and restarts. In a checkpoint, it's one of the `old_ids`, with the status `banned`. To lift it, remove it from there and resume. Then add the entry again. Its descendants stay ruled out until you forget them, or remove them too. This uses the hall above:
+A ban lasts through any arrivals, forgetting and restarts. To lift it, remove it from a checkpoint's `bans`, and resume. Then add the entry again. Its descendants stay ruled out until you forget them, or remove them from `old_ids`. This uses the hall above:
 
 ```stet
-import local/forkchoice { Entry, Follower, Machine, OldId }
+import local/forkchoice { Entry, Follower, Machine }
 
 fn main() {
   var original = Follower.new(Hall {}, root: "start", score: 0)
@@ -144,8 +144,8 @@ fn main() {
   original.forget_old_ids(keep: 0)
 
   var saved = original.checkpoint()
-  for OldId { id, status } in saved.old_ids { Console.print("{id} is {status}") }
-  saved.old_ids.retain(old_id => old_id.id != "a1")
+  for id in saved.bans { Console.print("{id} is banned") }
+  saved.bans.retain(id => id != "a1")
 
   var (follower, _) = Follower.resume(saved)
   _ = follower.add(Entry { id: "a1", parent: "start", body: [1] })
@@ -182,7 +182,7 @@ fn main() {
 }
 ```
 ```text
-{"checkpoint":{"last_final":"a1","state":{"booked":[1,2]},"score":1,"tip":"a2","entries":[{"id":"a2","parent":"a1","body":[3]}],"old_ids":[{"id":"start","status":"final"}]}}
+{"checkpoint":{"last_final":"a1","state":{"booked":[1,2]},"score":1,"tip":"a2","entries":[{"id":"a2","parent":"a1","body":[3]}],"old_ids":[{"id":"start","status":"final"}],"bans":[]}}
 at a3, with seats [1, 2, 3, 4]
 ```
 
@@ -191,9 +191,10 @@ at a3, with seats [1, 2, 3, 4]
 | `last_final`, `state`, `score` | The latest final entry's id, and the state and the score just after it. |
 | `tip` | The id of the chosen branch's last entry. |
 | `entries` | Every chosen, rival and waiting entry, in order of arrival. |
-| `old_ids` | The other remembered ids, in the order in which they would be forgotten, and then the bans. Each is an `OldId { id, status }`, whose status is an `Outcome`: `final`, `ruled_out`, `discarded` or `banned`. Its `as_status()` is what `status(id)` would say. |
+| `old_ids` | The ids that can be forgotten, in the order in which they would be. Each is an `OldId { id, status }`, whose status is `final`, `ruled_out` or `discarded`. |
+| `bans` | The ids that you've banned, oldest first. None of them is in `old_ids`. |
 
-A checkpoint that was saved before the package had bans resumes with none, so rule those ids out again.
+A checkpoint that was saved before the package had bans resumes with none, so rule those ids out again. If you store or copy a checkpoint field by field, include `bans`, since leaving it out lifts them all.
 
 Under unchanged rules, `resume` applies each chosen entry once and no other, its Change is empty, and the follower answers every later call as the saved one would have. Only the order of `missing()` and of `drop_waiting` may differ, so have `matches` judge each entry by itself, and not keep a count.
 
@@ -205,8 +206,8 @@ A checkpoint is refused for the first of these that holds, before any of your co
 
 | `BadCheckpoint` | What's wrong |
 |-|-|
-| `repeated_id(id)` | The id appears twice among `last_final`, `entries` and `old_ids`. |
-| `old_parent(id)` | That entry's parent is in `old_ids`. |
+| `repeated_id(id)` | The id appears twice among `last_final`, `entries`, `old_ids` and `bans`. |
+| `old_parent(id)` | That entry's parent is in `old_ids` or `bans`. |
 | `unconnected_tip(id)` | The tip is neither the final entry, nor an entry whose ancestors lead back to it. |
 
 ## Time and memory
@@ -254,7 +255,7 @@ If your program has nothing of its own to prove, its release proves none of the 
 ## What's only tested
 - Which of two new branches wins a tie, that the final entry wins one after `rule_out`, and which ids besides bans `forget_old_ids` keeps.
 - The order of `displaced` and `adopted`, what `rejected` lists, that no id is listed twice in `ruled_out` or `discarded`, and `waiting_count()`.
-- That a checkpoint lists entries in order of arrival and ids in the order of forgetting, that `resume` keeps both orders, and so that all later calls answer as they would have. A follower that's restarted at random is compared with a twin that never stops.
+- That a checkpoint lists entries in order of arrival, ids in the order of forgetting and bans oldest first, that `resume` keeps those orders, and so that all later calls answer as they would have. A follower that's restarted at random is compared with a twin that never stops.
 - That what's left of a saved branch that now fails keeps ties, and that an unchanged resume applies each chosen entry once and no other.
 - That a cycle of waiting entries is left alone, unless you rule out one of its members.
 - The order in which `rule_out` lists ids, and that an invalid entry is only ruled out when it's tried.

@@ -448,6 +448,7 @@ pub fn Follower.checkpoint(self) -> Checkpoint<M> {
     tip: @tip(),
     entries: @tree.entries.in_arrival_order(),
     old_ids: @tree.old_ids(),
+    bans: @tree.bans(),
   }
 
   proof pigeonhole(@history()[@finals().size..], entry => entry.id, @tree.entries.ids())
@@ -482,7 +483,7 @@ pub fn Follower.resume(take saved: Checkpoint<M>) -> (Follower<M>, Change<M.Id, 
     (every entry in given.entries {
       resumed.accounts_for(entry) and resumed.status(entry.id) is not :final | :discarded
     })
-      and (every old_id in given.old_ids { resumed.status(old_id.id) == old_id.status.as_status() })
+      and (every old_id in given.old_ids { resumed.status(old_id.id) == old_id.status })
       and every id: M.Id {
         id == given.last_final
           or given.entry(id) is not none
@@ -505,9 +506,7 @@ pub fn Follower.resume(take saved: Checkpoint<M>) -> (Follower<M>, Change<M.Id, 
 
   // It has just the saved bans.
   claim if succeeds {
-    every id: M.Id {
-      result.0.is_banned(id) == given.old_ids.any(one => one.id == id and one.status is :banned)
-    }
+    every id: M.Id { result.0.is_banned(id) == given.bans.has(id) }
   }
 
   // The saved branch keeps a tie.
@@ -635,7 +634,7 @@ pub spec fn Follower.is_saved_in(self, saved: Checkpoint<M>) -> Bool {
   saved.last_final == @last_final()
     and saved.tip == @tip()
     and @score_of([]) == saved.score
-    and @tree.has_parts(saved.entries, saved.old_ids)
+    and @tree.has_parts(saved.entries, saved.old_ids, saved.bans)
     and if is_reversible<M>() and @is_replay() {
       identical(replay(@branch.start, @finals()), some(saved.state))
     }

@@ -13,15 +13,17 @@ pub data Checkpoint<M: Machine> {
   tip: M.Id,
   // Every chosen, rival and waiting entry, in order of arrival.
   entries: List<EntryOf<M>>,
-  // The other ids that are remembered, in the order in which they would be forgotten.
+  // The ids that can be forgotten, in the order in which they would be.
   old_ids: List<OldId<M.Id>>,
+  // The ids that the caller has ruled out. Remove one to lift its ban.
+  bans: List<M.Id> = [],
 }
 
 // Why a checkpoint was refused, and an id at fault. It's the first of these that holds.
 pub type BadCheckpoint<Id> =
-  // This id appears twice among the final id, the entries and the old ids.
+  // This id appears twice among the final id, the entries, the old ids and the bans.
   | repeated_id(Id)
-  // This entry's parent is one of the old ids.
+  // This entry's parent is one of the old ids, or is banned.
   | old_parent(Id)
   // This is the tip, and is neither the final entry nor one whose ancestors lead back to it.
   | unconnected_tip(Id)
@@ -39,8 +41,8 @@ BadCheckpoint<Id> is Shown {
 // Checks a checkpoint, and returns its tree and its state.
 pub fn open<M: Machine>(take saved: Checkpoint<M>) -> (Tree<M>, M) fails BadCheckpoint<M.Id> {
   check(saved)
-  Checkpoint { last_final, state, score, entries, old_ids, .. } = take saved
-  (Tree<M>.restore(last_final, score, entries, old_ids), state)
+  Checkpoint { last_final, state, score, entries, old_ids, bans, .. } = take saved
+  (Tree<M>.restore(last_final, score, entries, old_ids, bans), state)
 }
 
 // Refuses a checkpoint that no follower could hold. This runs none of the machine's code.
@@ -73,9 +75,25 @@ fn check<M: Machine>(saved: Checkpoint<M>) fails BadCheckpoint<M.Id> {
     old_ids.add(id)
   }
 
+  var bans = Set<M.Id>()
+  for at, id in saved.bans {
+    invariant saved.bans[..at].all_distinct(one => one)
+    invariant every other in bans {
+      other != saved.last_final and not parents.has(other) and not old_ids.has(other)
+    }
+
+    invariant every other: M.Id { bans.has(other) == saved.bans[..at].has(other) }
+
+    if id == saved.last_final or parents.has(id) or old_ids.has(id) or bans.has(id) {
+      fail :repeated_id(id)
+    }
+
+    bans.add(id)
+  }
+
   prove saved.has_distinct_ids()
   for entry in saved.entries {
-    if old_ids.has(entry.parent) { fail :old_parent(entry.id) }
+    if old_ids.has(entry.parent) or bans.has(entry.parent) { fail :old_parent(entry.id) }
   }
 
   prove saved.has_no_old_parent()
@@ -103,6 +121,7 @@ pub spec fn Checkpoint.deserves(self, refusal: BadCheckpoint<M.Id>) -> Bool {
     :repeated_id(id) => Int(id == @last_final)
         + @entries.count(one => one.id == id)
         + @old_ids.count(one => one.id == id)
+        + @bans.count(one => one == id)
       > 1
     :old_parent(id) =>
       @has_distinct_ids() and @entries.any(one => one.id == id and @has_old_id(one.parent))
@@ -115,7 +134,10 @@ pub spec fn Checkpoint.entry(self, id: M.Id) -> EntryOf<M>? {
   @entries.first_where(one => one.id == id)
 }
 
-pub spec fn Checkpoint.has_old_id(self, id: M.Id) -> Bool { @old_ids.any(one => one.id == id) }
+// A ban counts as one here.
+pub spec fn Checkpoint.has_old_id(self, id: M.Id) -> Bool {
+  @old_ids.any(one => one.id == id) or @bans.has(id)
+}
 
 // The saved chosen branch, oldest first, or none if the tip doesn't lead back to the final entry.
 pub spec fn Checkpoint.chosen(self) -> [EntryOf<M>]? { @branch_to(@tip, @entries.size) }
@@ -131,6 +153,8 @@ pub spec fn Checkpoint.branch_to(self, id: M.Id, limit: Int) -> [EntryOf<M>]? {
 spec fn Checkpoint.has_distinct_ids(self) -> Bool {
   @entries.all_distinct(one => one.id)
     and @old_ids.all_distinct(one => one.id)
+    and @bans.all_distinct(id => id)
+    and (every one in @old_ids { not @bans.has(one.id) })
     and not @has_old_id(@last_final)
     and every entry in @entries { entry.id != @last_final and not @has_old_id(entry.id) }
 }

@@ -3,14 +3,7 @@
 
 import ./status { Status }
 
-// A banned id is one that the caller has ruled out.
-pub type Outcome = final | ruled_out | discarded | banned
-
-pub table Outcome.as_status(self) -> Status {
-  :final                => :final
-  :ruled_out or :banned => :ruled_out
-  :discarded            => :discarded
-}
+pub type Outcome = Status where it is :final | :ruled_out | :discarded
 
 // An id that's remembered, and what became of its entry.
 pub data OldId<Id> { id: Id, status: Outcome }
@@ -20,17 +13,17 @@ pub type Closed<Id: Key + Copy + Owned> {
   outcomes: Map<Id, Outcome> = Map(),
   // Those ids, oldest first. One that's been banned since stays here until it reaches the front.
   order: Deque<Id> = Deque(),
+  // The ids that the caller has ruled out, which are never forgotten.
   bans: Set<Id> = Set(),
 }
-  claim every id, outcome in @outcomes {
-    @order.items().has(id) and outcome is not :banned and not @bans.has(id)
-  }
+  claim every id, _ in @outcomes { @order.items().has(id) and not @bans.has(id) }
   claim @order.items().all_distinct(id => id)
   claim every id in @order.items() { @outcomes.has(id) or @bans.has(id) }
 
 pub fn Closed.new() -> Closed<Id> { Closed {} }
 
 pub fn Closed.of(oldest_first: [OldId<Id>]) -> Closed<Id> {
+  claim every id: Id { not result.is_banned(id) }
   claim every id: Id {
     (result.get(id) is not none) == oldest_first.any(old_id => old_id.id == id)
   }
@@ -41,6 +34,7 @@ pub fn Closed.of(oldest_first: [OldId<Id>]) -> Closed<Id> {
 
   var closed = Closed<Id>.new()
   for at, old_id in oldest_first {
+    invariant closed.bans.is_empty()
     invariant every id: Id {
       (closed.get(id) is not none) == oldest_first[..at].any(one => one.id == id)
     }
@@ -55,16 +49,44 @@ pub fn Closed.of(oldest_first: [OldId<Id>]) -> Closed<Id> {
   closed
 }
 
-pub fn Closed.get(self, id: Id) -> Outcome? {
-  if @bans.has(id) { :banned } else { @outcomes.get(id) }
+pub fn Closed.with_bans(take self, bans: [Id]) -> Closed<Id> {
+  claim every id: Id {
+    result.is_banned(id) == (bans.has(id) or (old self).is_banned(id))
+  }
+
+  claim every id: Id { bans.has(id) or result.get(id) == (old self).get(id) }
+
+  var closed = take self
+  for at, banned in bans {
+    invariant every id: Id {
+      closed.is_banned(id) == (bans[..at].has(id) or (old self).is_banned(id))
+    }
+
+    invariant every id: Id { bans.has(id) or closed.get(id) == (old self).get(id) }
+
+    closed.ban(banned)
+  }
+
+  closed
 }
 
-// Bans come last, since they're never forgotten.
+pub fn Closed.get(self, id: Id) -> Outcome? {
+  if @bans.has(id) { :ruled_out } else { @outcomes.get(id) }
+}
+
+pub fn Closed.banned_ids(self) -> List<Id> {
+  claim result.all_distinct(id => id)
+  claim every id: Id { result.has(id) == @is_banned(id) }
+
+  @bans.keys()
+}
+
+// This leaves out the bans.
 pub fn Closed.oldest_first(self) -> List<OldId<Id>> {
-  claim result.size == @size() + @bans.size and result.all_distinct(old_id => old_id.id)
+  claim result.size == @size() and result.all_distinct(old_id => old_id.id)
   claim every old_id in result { @get(old_id.id) == old_id.status }
   claim every id: Id {
-    (@get(id) is not none) == result.any(old_id => old_id.id == id)
+    (@get(id) is not none and not @is_banned(id)) == result.any(old_id => old_id.id == id)
   }
 
   var old_ids = List<OldId<Id>>()
@@ -83,21 +105,26 @@ pub fn Closed.oldest_first(self) -> List<OldId<Id>> {
 
   proof pigeonhole(old_ids, old_id => old_id.id, @outcomes.keys())
   proof pigeonhole(@outcomes.keys(), id => id, old_ids.map(old_id => old_id.id))
-  old_ids + @bans.map(id => OldId<Id> { id, status: :banned })
+  old_ids
 }
 
 // Nothing replaces a ban.
 pub fn Closed.add(edit self, id: Id, outcome: Outcome) {
-  claim @get(id) == if (old self).get(id) == :banned { :banned } else { outcome }
+  claim @has_bans_of(old self) and (@is_banned(id) or @get(id) == outcome)
   claim every other: Id { other == id or @get(other) == (old self).get(other) }
-  claim outcome is :banned or @has_bans_of(old self)
 
-  if outcome is :banned {
-    @outcomes.swap_remove(id)
-    @bans.add(id)
-  } else if not @bans.has(id) and @outcomes.put(id, outcome) is none {
-    @order.push_back(id)
+  if not @bans.has(id) and @outcomes.put(id, outcome) is none { @order.push_back(id) }
+}
+
+pub fn Closed.ban(edit self, id: Id) {
+  claim every other: Id {
+    @is_banned(other) == (other == id or (old self).is_banned(other))
   }
+
+  claim every other: Id { other == id or @get(other) == (old self).get(other) }
+
+  @outcomes.swap_remove(id)
+  @bans.add(id)
 }
 
 // The oldest have to go first. If a final entry were forgotten before its parent, a repeat of it
@@ -124,5 +151,7 @@ pub fn Closed.forget(edit self, keep: Size) {
 
 // This doesn't count the bans.
 pub spec fn Closed.size(self) -> Int { @outcomes.size }
+
+pub spec fn Closed.is_banned(self, id: Id) -> Bool { @bans.has(id) }
 
 pub spec fn Closed.has_bans_of(self, other: Closed<Id>) -> Bool { identical(@bans, other.bans) }

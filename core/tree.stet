@@ -79,6 +79,7 @@ internal fn Tree.restore(
   take score: M.Score,
   take entries: List<EntryOf<M>>,
   old_ids: [OldId<M.Id>],
+  bans: [M.Id],
 ) -> Tree<M> {
   proved require entries.all_distinct(entry => entry.id)
     and old_ids.all_distinct(old_id => old_id.id)
@@ -88,14 +89,17 @@ internal fn Tree.restore(
       and every entry in entries { old_id.id != entry.id and old_id.id != entry.parent }
   }
 
+  proved require not bans.has(root) and every old_id in old_ids { not bans.has(old_id.id) }
+  proved require every entry in entries { not bans.has(entry.id) and not bans.has(entry.parent) }
+
   claim result.root == root and result.score(root) == old score and result.path(root).size == 0
-  claim result.is_scored() and result.has_parts(old entries, old_ids)
+  claim result.is_scored() and result.has_parts(old entries, old_ids, bans)
 
   var tree = Tree<M>.new(root, score)
-  tree.closed = Closed.of(old_ids)
+  tree.closed = Closed.of(old_ids).with_bans(bans)
   for at, entry in take entries {
     invariant tree.root == root and tree.score(root) == old score and tree.path(root).size == 0
-    invariant tree.is_scored() and tree.has_parts((old entries)[..at], old_ids)
+    invariant tree.is_scored() and tree.has_parts((old entries)[..at], old_ids, bans)
 
     tree.add_and_keep(entry)
   }
@@ -108,7 +112,7 @@ pub fn Tree.status(self, id: M.Id) -> Status {
   if id == @root { return :final }
   if @ranking.has(id) { return :rival }
   if @entries.has(id) { return :waiting }
-  @closed.get(id)?.as_status() else :unknown
+  @closed.get(id) else :unknown
 }
 
 pub fn Tree.entry(self, id: M.Id) -> read EntryOf<M>? { @entries.get(id) }
@@ -136,6 +140,8 @@ pub fn Tree.waiting_count(self) -> Size {
 
 pub fn Tree.old_ids(self) -> List<OldId<M.Id>> { @closed.oldest_first() }
 
+pub fn Tree.bans(self) -> List<M.Id> { @closed.banned_ids() }
+
 pub fn Tree.score(self, id: M.Id) -> M.Score? { @ranking.score(id) }
 
 pub fn Tree.best(self, incumbent: M.Id) -> M.Id {
@@ -159,7 +165,7 @@ pub fn Tree.add(edit self, take entry: EntryOf<M>) -> List<M.Id> {
 
 // What becomes of a new entry with this parent, or none if it's kept.
 pub fn Tree.fate_under(self, parent: M.Id) -> Outcome? {
-  if try @closed.get(parent) is :ruled_out | :banned { :ruled_out } else { :discarded }
+  if try @closed.get(parent) is :ruled_out { :ruled_out } else { :discarded }
 }
 
 fn Tree.add_and_keep(edit self, take entry: EntryOf<M>) {
@@ -186,7 +192,7 @@ fn Tree.add_and_keep(edit self, take entry: EntryOf<M>) {
 
 // Drops an id that's unknown, and all that were waiting for it, and returns their ids.
 fn Tree.drop_unknown(edit self, id: M.Id, outcome: Outcome) -> List<M.Id> {
-  proved require @status(id) is :unknown and outcome is not :banned
+  proved require @status(id) is :unknown
   claim @has_bans_of(old self)
   claim @keeps_ranked(old self) and @has_dropped(id, result, outcome, old self)
   claim every other: M.Id { @ranking.agrees_on(other, old @ranking) }
@@ -337,7 +343,7 @@ pub fn Tree.ban(edit self, id: M.Id) {
   claim @is_banned(id) and @only_bans(id, old self)
   claim if (old self).is_banned(id) { identical(self, old self) }
 
-  @closed.add(id, :banned)
+  @closed.ban(id)
 }
 
 // Makes a child of the root the new root. Drops its rivals, and returns their ids.
@@ -501,7 +507,7 @@ fn drop_subtree<M: Machine>(
   top: M.Id,
   outcome: Outcome,
 ) -> List<M.Id> {
-  proved require outcome is not :banned and closed.get(top) is none
+  proved require closed.get(top) is none
   proved require every id: M.Id { not entries.has(id) or closed.get(id) is none }
   claim (old entries).is_subtree(result, top)
   claim every id: M.Id {
@@ -707,7 +713,7 @@ pub spec fn Tree.has_dropped(
 ) -> Bool {
   ids.has(top) and every id: M.Id {
     if ids.has(id) {
-      @status(id) == outcome.as_status()
+      @status(id) == outcome
         and (id == top or earlier.entry(id) is some(held) and ids.has(held.parent))
     } else {
       @agrees_on(id, earlier)
@@ -716,12 +722,18 @@ pub spec fn Tree.has_dropped(
 }
 
 // Whether this holds just these entries, and remembers just these ids.
-pub spec fn Tree.has_parts(self, entries: [EntryOf<M>], old_ids: [OldId<M.Id>]) -> Bool {
+pub spec fn Tree.has_parts(
+  self,
+  entries: [EntryOf<M>],
+  old_ids: [OldId<M.Id>],
+  bans: [M.Id],
+) -> Bool {
   (every entry in entries { identical(@entry(entry.id), some(entry)) })
     and (every old_id in old_ids { @closed.get(old_id.id) == old_id.status })
     and (every id: M.Id { @entries.has(id) == entries.any(entry => entry.id == id) })
+    and (every id: M.Id { @is_banned(id) == bans.has(id) })
     and every id: M.Id {
-      (@closed.get(id) is not none) == old_ids.any(old_id => old_id.id == id)
+      (@closed.get(id) is not none and not @is_banned(id)) == old_ids.any(old_id => old_id.id == id)
     }
 }
 
@@ -751,6 +763,6 @@ pub spec fn Tree.keeps_ruled_out(self, earlier: Tree<M>) -> Bool {
 
 pub spec fn Tree.closed_count(self) -> Int { @closed.size() }
 
-pub spec fn Tree.is_banned(self, id: M.Id) -> Bool { @closed.get(id) == :banned }
+pub spec fn Tree.is_banned(self, id: M.Id) -> Bool { @closed.is_banned(id) }
 
 pub spec fn Tree.has_bans_of(self, other: Tree<M>) -> Bool { @closed.has_bans_of(other.closed) }

@@ -10,7 +10,7 @@ proof fn saved_branch_is_ranked<M: Machine>(
   limit: Int,
 ) {
   require tree.root == saved.last_final and tree.path(tree.root).is_empty()
-  require tree.has_parts(saved.entries, saved.old_ids) and limit >= 0
+  require tree.has_parts(saved.entries, saved.old_ids, saved.bans) and limit >= 0
   decreases limit
   claim if saved.branch_to(id, limit) is some(branch) {
     tree.is_ranked(id) and identical(tree.path(id), branch)
@@ -29,7 +29,7 @@ proof fn chosen_branch_is_saved<M: Machine>(
   limit: Int,
 ) {
   require saved.last_final == follower.last_final()
-    and follower.tree.has_parts(saved.entries, saved.old_ids)
+    and follower.tree.has_parts(saved.entries, saved.old_ids, saved.bans)
   require follower.finals().size <= end <= follower.history().size
     and end - follower.finals().size <= limit
   decreases end
@@ -105,7 +105,7 @@ spec fn is_restored_from<M: Machine>(tree: Tree<M>, saved: Checkpoint<M>) -> Boo
     and tree.score(tree.root) == saved.score
     and tree.path(tree.root).is_empty()
     and tree.is_scored()
-    and tree.has_parts(saved.entries, saved.old_ids)
+    and tree.has_parts(saved.entries, saved.old_ids, saved.bans)
 }
 
 proof fn chosen_ids_are_in_history<M: Machine>(follower: Follower<M>) {

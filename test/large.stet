@@ -57,7 +57,7 @@ fn restart(edit follower: Follower<Total>) {
 
 fn lift_bans(edit follower: Follower<Total>) {
   var saved = follower.checkpoint()
-  saved.old_ids.retain(one => one.status != :banned)
+  saved.bans.clear()
   follower = Follower.resume(saved).0
 }
 

@@ -37,8 +37,7 @@ test "a ban is saved, and lasts until it's removed from a checkpoint" {
   _ = original.rule_out("a2")
   saved = original.checkpoint()
   expect saved.tip == "a1" and saved.entries == [entry("a1", "start", [1])]
-  expect saved.old_ids
-    == [OldId { id: "a3", status: :ruled_out }, OldId { id: "a2", status: :banned }]
+  expect saved.old_ids == [OldId { id: "a3", status: :ruled_out }] and saved.bans == ["a2"]
 
   text = json.encode(Saved { checkpoint: saved })
   var (follower, change) = Follower.resume(json.decode<Saved>(text).checkpoint)
@@ -48,7 +47,7 @@ test "a ban is saved, and lasts until it's removed from a checkpoint" {
   expect follower.add(entry("a2", "a1", [2])) == Report {}
 
   var lifted = follower.checkpoint()
-  lifted.old_ids.retain(one => one.id != "a2")
+  lifted.bans.retain(id => id != "a2")
   follower = Follower.resume(lifted).0
   expect follower.add(entry("a2", "a1", [2])) == Report { applied: ["a2"], adopted: [2] }
 }

@@ -52,7 +52,7 @@ fn Audit.rule_out(edit self, id: Text) {
     var expected = before.follower.checkpoint()
     if was == :ruled_out and not before.bans.has(id) {
       expected.old_ids.retain(one => one.id != id)
-      expected.old_ids.push(OldId { id, status: :banned })
+      expected.bans.push(id)
     }
 
     expect change == Report {} and @follower.checkpoint() == expected
@@ -75,24 +75,16 @@ fn Audit.rule_out(edit self, id: Text) {
 }
 
 fn Audit.forget_old_ids(edit self, keep: Size) {
-  before = @unbanned_old_ids()
+  before = @follower.checkpoint().old_ids
   @follower.forget_old_ids(keep)
-  expect @unbanned_old_ids() == before.last_items(keep)
-}
-
-fn Audit.unbanned_old_ids(self) -> List<OldId<Text>> {
-  @follower.checkpoint().old_ids.filter(one => not @bans.has(one.id))
+  expect @follower.checkpoint().old_ids == before.last_items(keep)
 }
 
 // This lifts some of the bans, or all the ids would soon be banned.
 fn Audit.restart(edit self, edit rng: random.Rng) {
   var saved = @follower.checkpoint()
-  for id in @bans.keys() {
-    if rng.below(3) == 0 { continue }
-    @bans.swap_remove(id)
-    saved.old_ids.retain(one => one.id != id)
-  }
-
+  saved.bans.retain(_ => rng.below(3) == 0)
+  @bans = Set.of(saved.bans)
   (follower, change) = Follower.resume(saved)
   expect change == Report {}
   @follower = follower
@@ -137,7 +129,7 @@ fn Audit.check(self) {
   expect @follower.score() == history.sum(one => one.body.weight)
   expect @items.sorted() == typed_by(history).char_list().sorted()
   expect @bans.all(id => @follower.status(id) == :ruled_out)
-  expect bans_in(@follower.checkpoint()) == @bans
+  expect @follower.checkpoint().bans == @bans.keys()
 
   for id in ids {
     held = @follower.entry(id) else continue
@@ -160,10 +152,6 @@ fn Audit.branch_to(self, id: Str) -> List<Entry<Text, Line>>? {
   }
 
   @finals + held
-}
-
-fn bans_in(saved: Checkpoint<Typist>) -> Set<Text> {
-  Set.of(saved.old_ids.filter(one => one.status == :banned).map(one => one.id))
 }
 
 fn typed_by(entries: [Entry<Text, Line>]) -> Text { entries.map(one => one.body.text).join("") }
@@ -194,9 +182,9 @@ test "the rules hold when a few ids are used again and again, linked in any way"
 // No follower made this. Its entries may be invalid, its tip is seldom the best, and now and then
 // an id is swapped for any other.
 fn made_up_checkpoint(edit rng: random.Rng) -> Checkpoint<Typist> {
-  outcomes: List<Outcome> = [:final, :ruled_out, :discarded, :banned]
+  outcomes: List<Outcome> = [:final, :ruled_out, :discarded]
   count = rng.below(ids.size)
-  var entries = List<Entry<Text, Line>>(), old_ids = List<OldId<Text>>()
+  var entries = List<Entry<Text, Line>>(), old_ids = List<OldId<Text>>(), bans = List<Text>()
   for at in 1..ids.size {
     id = usually(at, edit rng)
     if at <= count {
@@ -204,12 +192,14 @@ fn made_up_checkpoint(edit rng: random.Rng) -> Checkpoint<Typist> {
       entries.push(entry(id, parent, texts[rng.below(texts.size)], rng.below(3) - 1))
     } else if rng.below(2) == 0 {
       old_ids.push(OldId { id, status: outcomes[rng.below(outcomes.size)] })
+    } else if rng.below(3) == 0 {
+      bans.push(id)
     }
   }
 
   rng.shuffle(edit entries)
   tip = usually(rng.below(count + 1), edit rng)
-  Checkpoint { last_final: "root", state: Typist {}, score: 0, tip, entries, old_ids }
+  Checkpoint { last_final: "root", state: Typist {}, score: 0, tip, entries, old_ids, bans }
 }
 
 fn usually(at: Int, edit rng: random.Rng) -> Text {
@@ -245,15 +235,13 @@ test "any checkpoint is rightly refused, or gives a follower that keeps the rule
       ..saved,
       tip: model.tip,
       entries: saved.entries.filter(one => not dropped.has(one)),
-      old_ids: saved.old_ids.filter(one => one.status != :banned)
-        + change.ruled_out.map(id => OldId { id, status: :ruled_out })
-        + saved.old_ids.filter(one => one.status == :banned),
+      old_ids: saved.old_ids + change.ruled_out.map(id => OldId { id, status: :ruled_out }),
     }
 
     // The caller's records are of the saved branch.
     accepted = Map.of(saved.entries, one => (one.id, one))
     items = typed_by(chosen).char_list()
-    var audit = Audit { follower, accepted, chosen, items, bans: bans_in(saved) }
+    var audit = Audit { follower, accepted, chosen, items, bans: Set.of(saved.bans) }
     audit.follow(change)
     audit.check()
     for _ in 0..9 { audit.make_random_call(edit rng) }

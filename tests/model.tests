@@ -87,7 +87,7 @@ pub fn Model.resume(edit self) {
 
 // Each refusal that would be right for a checkpoint whose final entry is "root".
 pub fn refusals(saved: Checkpoint<Typist>) -> List<BadCheckpoint<Text>> {
-  old_ids = saved.old_ids.map(one => one.id)
+  old_ids = saved.old_ids.map(one => one.id) + saved.bans
   ids = saved.entries.map(one => one.id) + old_ids + [saved.last_final]
   repeated = ids.filter(id => ids.count(other => other == id) > 1)
   if not repeated.is_empty() { return repeated.map(id => :repeated_id(id)) }

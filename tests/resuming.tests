@@ -93,7 +93,7 @@ BusyHall is Machine {
 }
 
 test "entries are scored afresh, by the new rules" {
-  Checkpoint { last_final, state, score, tip, entries, old_ids } = following([
+  Checkpoint { last_final, state, score, tip, entries, old_ids, bans } = following([
     entry("a1", "start", [1]),
     entry("a2", "a1", [2]),
     entry("b1", "start", [2, 3, 4]),
@@ -105,6 +105,7 @@ test "entries are scored afresh, by the new rules" {
     tip,
     entries,
     old_ids,
+    bans,
   }
 
   (follower, change) = Follower.resume(saved)
