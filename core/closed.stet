@@ -34,7 +34,6 @@ pub fn Closed.of(oldest_first: [OldId<Id>]) -> Closed<Id> {
 
   var closed = Closed<Id>.new()
   for at, old_id in oldest_first {
-    invariant closed.bans.is_empty()
     invariant every id: Id {
       (closed.get(id) is not none) == oldest_first[..at].any(one => one.id == id)
     }
@@ -57,15 +56,7 @@ pub fn Closed.with_bans(take self, bans: [Id]) -> Closed<Id> {
   claim every id: Id { bans.has(id) or result.get(id) == (old self).get(id) }
 
   var closed = take self
-  for at, banned in bans {
-    invariant every id: Id {
-      closed.is_banned(id) == (bans[..at].has(id) or (old self).is_banned(id))
-    }
-
-    invariant every id: Id { bans.has(id) or closed.get(id) == (old self).get(id) }
-
-    closed.ban(banned)
-  }
+  for banned in bans { closed.ban(banned) }
 
   closed
 }
