@@ -78,3 +78,85 @@ test "under new rules, forgetting lets in an entry that failed, but not one that
   expect follower.add(entry("b1", "start", [7])) == Report {}
   expect follower.add(entry("a1", "start", [7])) == Report { applied: ["a1"], adopted: [7] }
 }
+
+test "bans are saved in the order in which they were first made, and aren't old ids" {
+  var follower = following([entry("a1", "start", [1, 1])])
+  expect follower.rule_out("z") == Report { ruled_out: ["z"] }
+  expect follower.rule_out("a1") == Report {}
+  expect follower.rule_out("z") == Report {}
+  saved = follower.checkpoint()
+  expect saved.bans == ["z", "a1"] and saved.old_ids.is_empty()
+}
+
+test "an old id that's banned no longer counts among those that are kept" {
+  var follower = following([
+    entry("p", "start", [1, 1]),
+    entry("q", "start", [2, 2]),
+    entry("r", "start", [3, 3]),
+  ])
+  _ = follower.rule_out("q")
+  follower.forget_old_ids(keep: 2)
+  saved = follower.checkpoint()
+  expect saved.old_ids.map(one => one.id) == ["p", "r"] and saved.bans == ["q"]
+
+  follower.forget_old_ids(keep: 1)
+  expect follower.status("p") == :unknown
+  expect follower.status("q") == :ruled_out and follower.status("r") == :ruled_out
+}
+
+fn saved_with_another_ban(id: Str) -> Checkpoint<Hall> {
+  var follower = following([entry("a1", "start", [1]), entry("w", "x")])
+  _ = follower.rule_out("z")
+  var saved = follower.checkpoint()
+  saved.bans.push(id)
+  saved
+}
+
+test "a checkpoint is refused if it bans an id that it already has" {
+  expect Follower.resume(saved_with_another_ban("z")) fails :repeated_id("z")
+  expect Follower.resume(saved_with_another_ban("a1")) fails :repeated_id("a1")
+  expect Follower.resume(saved_with_another_ban("start")) fails :repeated_id("start")
+}
+
+test "a checkpoint is refused if it bans an entry's parent" {
+  expect Follower.resume(saved_with_another_ban("x")) fails :old_parent("w")
+}
+
+test "a ban that's added to a checkpoint lasts like any other" {
+  var (follower, change) = Follower.resume(saved_with_another_ban("y"))
+  expect change == Report {}
+  follower.forget_old_ids(keep: 0)
+  expect follower.status("y") == :ruled_out
+}
+
+test "once a ban is lifted, its descendants stay ruled out until they're forgotten" {
+  (a1, a2) = (entry("a1", "start", [1]), entry("a2", "a1", [2]))
+  var original = following([a1, a2])
+  _ = original.rule_out("a1")
+  var (follower, _) = Follower.resume(Checkpoint { ..original.checkpoint(), bans: [] })
+  expect follower.add(a1) == Report { applied: ["a1"], adopted: [1] }
+  expect follower.add(a2) == Report {} and follower.status("a2") == :ruled_out
+
+  follower.forget_old_ids(keep: 0)
+  expect follower.add(a2) == Report { applied: ["a2"], adopted: [2] }
+}
+
+test "a discarded id isn't banned, and so can be forgotten" {
+  var follower = following([entry("a1", "start", [1]), entry("b1", "start", [2])])
+  expect follower.finalize("a1").discarded == ["b1"]
+  expect follower.rule_out("b1") == Report {} and follower.checkpoint().bans.is_empty()
+
+  follower.forget_old_ids(keep: 0)
+  expect follower.status("b1") == :unknown
+  expect follower.add(entry("b1", "start", [2])) == Report {}
+  expect follower.status("b1") == :waiting and follower.missing() == ["start"]
+}
+
+test "a banned entry that arrives under a discarded parent is still ruled out" {
+  var follower = following([entry("a1", "start", [1]), entry("b1", "start", [2])])
+  _ = follower.rule_out("b2")
+  expect follower.finalize("a1") == Report { finalized: ["a1"], discarded: ["b1"] }
+  expect follower.add(entry("b2", "b1")) == Report {} and follower.status("b2") == :ruled_out
+  expect follower.add(entry("b3", "b2")) == Report { ruled_out: ["b3"] }
+  expect follower.add(entry("c2", "b1")) == Report { discarded: ["c2"] }
+}
