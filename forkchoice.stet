@@ -17,6 +17,7 @@ part core/switching, proofs/follower, proofs/restart
 
 pub trait Machine = machine.Machine
 pub type Entry<Id, Body> = machine.Entry<Id, Body>
+pub type EntryOf<M: Machine> = machine.EntryOf<M>
 pub type Status = statuses.Status
 pub type Change<Id, Item, Reason> = change.Change<Id, Item, Reason>
 pub type Rejection<Id, Reason> = change.Rejection<Id, Reason>
@@ -134,7 +135,7 @@ pub fn Follower.status(self, id: M.Id) -> Status {
 }
 
 // Returns an entry that's waiting, chosen or a rival. The others aren't kept.
-pub fn Follower.entry(self, id: M.Id) -> read Entry<M.Id, M.Body>? {
+pub fn Follower.entry(self, id: M.Id) -> read EntryOf<M>? {
   claim (result is not none) == (@status(id) is :waiting | :chosen | :rival)
 
   // An entry competes as soon as its parent does. None is kept under a parent that's ruled out or
@@ -165,7 +166,7 @@ pub fn Follower.waiting_count(self) -> Size { @tree.waiting_count() }
 
 // Takes in an entry, and moves to the best valid branch. If the entry's ancestors haven't all
 // arrived, it waits for them. Adding an entry again changes nothing.
-pub fn Follower.add(edit self, take entry: Entry<M.Id, M.Body>) -> Change<M.Id, M.Item, M.Failure>
+pub fn Follower.add(edit self, take entry: EntryOf<M>) -> Change<M.Id, M.Item, M.Failure>
     fails Conflict<M.Id> {
   claim fails == ((old self).entry(old entry.id) is some(held) and are_different(held, old entry))
   claim if succeeds { @status(old entry.id) is not :unknown } else { identical(self, old self) }
@@ -203,7 +204,7 @@ pub fn Follower.add(edit self, take entry: Entry<M.Id, M.Body>) -> Change<M.Id, 
 
   if @tree.status(entry.id) is not :unknown { return Change {} }
 
-  var report = Draft<M.Id, M.Item, M.Failure>.new()
+  var report = Draft<M, M.Failure>.new()
   before: Before<M> = proof_only(Baseline { follower: self, history: @history() })
   id = copy entry.id
   dropped = @tree.add(entry)
@@ -283,7 +284,7 @@ pub fn Follower.finalize(edit self, id: M.Id) -> Change<M.Id, M.Item, M.Failure>
   }
 
   // Nothing is discarded until the entry is known to be valid.
-  var report = Draft<M.Id, M.Item, M.Failure>.new()
+  var report = Draft<M, M.Failure>.new()
   before: Before<M> = proof_only(Baseline { follower: self, history: @history() })
   incumbent = @tip()
   if not @branch.has(id) and not @move_to(id, edit report, before) {
@@ -370,7 +371,7 @@ pub fn Follower.rule_out(edit self, id: M.Id) -> Change<M.Id, M.Item, M.Failure>
     :chosen | :rival => {}
   }
 
-  var report = Draft<M.Id, M.Item, M.Failure>.new()
+  var report = Draft<M, M.Failure>.new()
   before: Before<M> = proof_only(Baseline { follower: self, history: @history() })
   @unwind_past(id, edit report, before)
   @drop_rival(id, edit report, before)
@@ -398,10 +399,7 @@ pub fn Follower.rule_out(edit self, id: M.Id) -> Change<M.Id, M.Item, M.Failure>
 // Removes the waiting entries that match, and returns them in no particular order. They can be
 // added again. Nothing else removes an entry whose ancestors never arrive. `matches` is asked in no
 // particular order either, so it should judge each entry by itself.
-pub fn Follower.drop_waiting(
-  edit self,
-  matches: fn(Entry<M.Id, M.Body>) -> Bool,
-) -> List<Entry<M.Id, M.Body>> {
+pub fn Follower.drop_waiting(edit self, matches: fn(EntryOf<M>) -> Bool) -> List<EntryOf<M>> {
   claim every id: M.Id {
     if (old self).status(id) is :waiting and (old self).entry(id) is some(held) and matches(held) {
       @status(id) is :unknown and result.any(entry => identical(entry, held))
@@ -540,10 +538,10 @@ pub fn Follower.resume(take saved: Checkpoint<M>) -> (Follower<M>, Change<M.Id, 
 // The claims are written in terms of the definitions below, which no code calls.
 
 // The entries that lead from the first root to the tip, which the state is a replay of.
-pub spec fn Follower.history(self) -> [Entry<M.Id, M.Body>] { @branch.history }
+pub spec fn Follower.history(self) -> [EntryOf<M>] { @branch.history }
 
 // Those of them that are final.
-pub spec fn Follower.finals(self) -> [Entry<M.Id, M.Body>] { @history()[..@branch.final_count()] }
+pub spec fn Follower.finals(self) -> [EntryOf<M>] { @history()[..@branch.final_count()] }
 
 // Whether each entry in the running has the score that the machine makes of its parent's.
 pub spec fn Follower.is_scored(self) -> Bool { @tree.is_scored() }
@@ -557,7 +555,7 @@ pub spec fn Follower.can_build_on(self, id: M.Id) -> Bool {
 }
 
 // Whether an entry that was taken in is still held as it came, or was dropped for a good reason.
-pub spec fn Follower.accounts_for(self, entry: Entry<M.Id, M.Body>) -> Bool {
+pub spec fn Follower.accounts_for(self, entry: EntryOf<M>) -> Bool {
   match @status(entry.id) {
     :waiting | :chosen | :rival => identical(@entry(entry.id), some(entry))
     :ruled_out =>
@@ -569,7 +567,7 @@ pub spec fn Follower.accounts_for(self, entry: Entry<M.Id, M.Body>) -> Bool {
 }
 
 // Whether a replay of an entry's branch fails. That can't be told if the machine's `undo` is wrong.
-pub spec fn Follower.is_invalid(self, entry: Entry<M.Id, M.Body>) -> Bool {
+pub spec fn Follower.is_invalid(self, entry: EntryOf<M>) -> Bool {
   if is_reversible<M>() {
     replay(@branch.start, @tree.path(entry.parent) + [entry]) is none
   }
@@ -589,7 +587,7 @@ pub spec fn Follower.is_described_by(
 pub spec fn Follower.has_switched(
   self,
   change: Change<M.Id, M.Item, M.Failure>,
-  earlier: [Entry<M.Id, M.Body>],
+  earlier: [EntryOf<M>],
 ) -> Bool {
   kept = earlier.size - change.unwound.size
   if not 0 <= kept <= min(earlier.size, @history().size) { return false }
@@ -671,14 +669,14 @@ pub spec fn is_quiet<M: Machine>(change: Change<M.Id, M.Item, M.Failure>) -> Boo
 }
 
 // Whether some entries lead on from the latest final one, and a replay of them doesn't fail.
-pub spec fn Follower.is_valid_branch(self, entries: [Entry<M.Id, M.Body>]) -> Bool {
+pub spec fn Follower.is_valid_branch(self, entries: [EntryOf<M>]) -> Bool {
   (every i in 0..entries.size {
     entries[i].parent == if i == 0 { @last_final() } else { entries[i - 1].id }
   }) and replay(@branch.start, @finals() + entries) is not none
 }
 
 // The score of entries that lead on from the latest final one.
-pub spec fn Follower.score_of(self, entries: [Entry<M.Id, M.Body>]) -> M.Score? {
+pub spec fn Follower.score_of(self, entries: [EntryOf<M>]) -> M.Score? {
   last = entries.last() else return @tree.score(@last_final())
   M.score(try @score_of(entries[..entries.size - 1]), last.body)
 }
@@ -687,7 +685,7 @@ pub spec fn Follower.score_of(self, entries: [Entry<M.Id, M.Body>]) -> M.Score? 
 // added, so this covers every branch that can be made of those.
 pub proof fn no_valid_branch_scores_better<M: Machine>(
   follower: Follower<M>,
-  entries: [Entry<M.Id, M.Body>],
+  entries: [EntryOf<M>],
 ) {
   require is_reversible<M>(), follower.is_scored(), follower.is_on_best()
   require follower.is_valid_branch(entries), every entry in entries { follower.accounts_for(entry) }
@@ -716,7 +714,7 @@ pub proof fn no_rival_of_a_final_entry_competes<M: Machine>(follower: Follower<M
 pub proof fn no_descendant_of_a_ruled_out_id_competes<M: Machine>(
   follower: Follower<M>,
   id: M.Id,
-  entries: [Entry<M.Id, M.Body>],
+  entries: [EntryOf<M>],
 ) {
   require follower.status(id) is :ruled_out
   require every i in 0..entries.size {

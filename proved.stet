@@ -5,7 +5,7 @@
 import ./core/machine { is_reversible }
 import ./core/pool { too_many_arrivals }
 import ./forkchoice {
-  Change, Checkpoint, Entry, Follower, Machine, is_quiet, no_valid_branch_scores_better,
+  Change, Checkpoint, Entry, EntryOf, Follower, Machine, is_quiet, no_valid_branch_scores_better,
 }
 
 // A dial that each entry turns twice. The order of the turns matters, and either can fail.
@@ -100,8 +100,8 @@ pub fn every_resume_returns<M: Machine>(saved: Checkpoint<M>) {
 // Once that's added, the follower's own branch scores at least as well.
 pub fn add_passes_over_nothing<M: Machine>(
   edit follower: Follower<M>,
-  added: Entry<M.Id, M.Body>,
-  branch: [Entry<M.Id, M.Body>],
+  added: EntryOf<M>,
+  branch: [EntryOf<M>],
 ) {
   proved require is_reversible<M>() and follower.is_replay()
   proved require follower.is_scored() and follower.is_on_best()
@@ -120,7 +120,7 @@ pub fn add_passes_over_nothing<M: Machine>(
 pub fn rule_out_passes_over_nothing<M: Machine>(
   edit follower: Follower<M>,
   id: M.Id,
-  branch: [Entry<M.Id, M.Body>],
+  branch: [EntryOf<M>],
 ) {
   proved require follower.keeps_the_rules()
   proved require follower.status(id) is not :final and follower.is_valid_branch(branch)

@@ -1,5 +1,7 @@
 // The report of what one call did.
 
+import ./machine { Machine }
+
 // An entry that failed to apply, and what it failed with.
 pub data Rejection<Id, Reason> { id: Id, reason: Reason }
 
@@ -29,25 +31,26 @@ pub data Change<Id, Item, Reason> {
 // An entry may be dropped before the call ends, so its items are noted as it moves.
 pub data Move<Id, Item> { id: Id, items: List<Item> }
 
-// A Change that's still being made.
-pub type Draft<Id: Key + Copy + Owned, Item: Key + Copy + Owned, Reason> {
-  pub readonly unwound: List<Move<Id, Item>> = [],
-  pub readonly applied: List<Move<Id, Item>> = [],
-  pub rejected: List<Rejection<Id, Reason>> = [],
-  pub ruled_out: List<Id> = [],
-  pub finalized: List<Id> = [],
-  pub discarded: List<Id> = [],
+// A Change that's still being made. `Reason` is always `M.Failure`, but has to be passed in, since
+// neither a type nor an alias may name a set of failures.
+pub type Draft<M: Machine, Reason> {
+  pub readonly unwound: List<Move<M.Id, M.Item>> = [],
+  pub readonly applied: List<Move<M.Id, M.Item>> = [],
+  pub rejected: List<Rejection<M.Id, Reason>> = [],
+  pub ruled_out: List<M.Id> = [],
+  pub finalized: List<M.Id> = [],
+  pub discarded: List<M.Id> = [],
 }
 
-pub fn Draft.new() -> Draft<Id, Item, Reason> { Draft {} }
+pub fn Draft.new() -> Draft<M, Reason> { Draft {} }
 
 // Unwinding an entry cancels having just applied it.
-pub fn Draft.note_unwound(edit self, take id: Id, take items: List<Item>) {
+pub fn Draft.note_unwound(edit self, take id: M.Id, take items: List<M.Item>) {
   if @applied.pop() is none { @unwound.push(Move { id, items }) }
 }
 
 // Applying an entry cancels having just unwound it.
-pub fn Draft.note_applied(edit self, take id: Id, take items: List<Item>) {
+pub fn Draft.note_applied(edit self, take id: M.Id, take items: List<M.Item>) {
   if @applied.is_empty() and @unwound.last()?.id == id {
     _ = @unwound.pop()
   } else {
@@ -55,14 +58,14 @@ pub fn Draft.note_applied(edit self, take id: Id, take items: List<Item>) {
   }
 }
 
-pub fn Draft.finish(take self) -> Change<Id, Item, Reason> {
+pub fn Draft.finish(take self) -> Change<M.Id, M.Item, Reason> {
   // No item is lost or made up, and none is both handed back and adopted.
-  claim every item: Item {
+  claim every item: M.Item {
     copies((old self).unwound, item) + result.adopted.count_of(item)
       == copies((old self).applied, item) + result.displaced.count_of(item)
   }
 
-  claim every item: Item {
+  claim every item: M.Item {
     result.displaced.count_of(item) == 0 or result.adopted.count_of(item) == 0
   }
 

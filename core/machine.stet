@@ -29,6 +29,7 @@ pub trait Machine: Copy + Owned {
   undo(edit self, take record: Self.Undo) uses nothing
 }
 
+// An entry with a machine's types of id and body.
 pub type EntryOf<M: Machine> = Entry<M.Id, M.Body>
 
 // The claims are written in terms of these definitions, which no code calls.

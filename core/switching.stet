@@ -5,17 +5,12 @@ part of forkchoice
 
 // What a call's report is the difference from, which only the proofs keep. It's the follower as the
 // call began, and the history that the caller last saw. Except in a resume, that's the follower's.
-spec data Baseline<M: Machine> { follower: Follower<M>, history: List<Entry<M.Id, M.Body>> }
+spec data Baseline<M: Machine> { follower: Follower<M>, history: List<EntryOf<M>> }
 
 type Before<M: Machine> = ProofOnly<Baseline<M>>
 
 // Makes a chosen entry and its ancestors final.
-fn Follower.settle(
-  edit self,
-  id: M.Id,
-  edit report: Draft<M.Id, M.Item, M.Failure>,
-  before: Before<M>,
-) {
+fn Follower.settle(edit self, id: M.Id, edit report: Draft<M, M.Failure>, before: Before<M>) {
   proved require @branch.has(id)
   proved require @is_drafted_in(report, before)
   claim @is_drafted_in(report, before)
@@ -41,11 +36,7 @@ fn Follower.settle(
 }
 
 // Makes the oldest chosen entry final, and discards its rivals.
-fn Follower.advance_root(
-  edit self,
-  edit report: Draft<M.Id, M.Item, M.Failure>,
-  before: Before<M>,
-) {
+fn Follower.advance_root(edit self, edit report: Draft<M, M.Failure>, before: Before<M>) {
   proved require @branch.steps.size > 0
   proved require @is_drafted_in(report, before)
   claim @is_drafted_in(report, before)
@@ -92,11 +83,7 @@ fn Follower.return_to(edit self, saved_tip: M.Id) -> Change<M.Id, M.Item, M.Fail
 }
 
 // The caller last saw the saved branch, so its entries count as unwound until they apply again.
-fn Follower.draft_unwinding(
-  self,
-  saved_tip: M.Id,
-  before: Before<M>,
-) -> Draft<M.Id, M.Item, M.Failure> {
+fn Follower.draft_unwinding(self, saved_tip: M.Id, before: Before<M>) -> Draft<M, M.Failure> {
   proved require @history().is_empty() and @tree.is_ranked(saved_tip)
   proved require identical(before.follower, self)
     and identical(before.history, @tree.path(saved_tip))
@@ -105,7 +92,7 @@ fn Follower.draft_unwinding(
   claim terminates
 
   spec seen = @tree.path(saved_tip)
-  var report = Draft<M.Id, M.Item, M.Failure>.new(), id = copy saved_tip
+  var report = Draft<M, M.Failure>.new(), id = copy saved_tip
   while id != @last_final() {
     invariant @tree.is_ranked(id) and report.unwound.size <= seen.size
     invariant identical(@tree.path(id), seen[..seen.size - report.unwound.size])
@@ -141,7 +128,7 @@ fn Follower.tip_or_root(self) -> M.Id {
 fn Follower.choose(
   edit self,
   take incumbent: M.Id,
-  edit report: Draft<M.Id, M.Item, M.Failure>,
+  edit report: Draft<M, M.Failure>,
   before: Before<M>,
 ) {
   proved require @is_drafted_in(report, before)
@@ -169,7 +156,7 @@ fn Follower.choose(
 fn Follower.move_to(
   edit self,
   target: M.Id,
-  edit report: Draft<M.Id, M.Item, M.Failure>,
+  edit report: Draft<M, M.Failure>,
   before: Before<M>,
 ) -> Bool {
   proved require @tree.is_ranked(target)
@@ -233,12 +220,7 @@ fn Follower.route_to(self, target: M.Id) -> (M.Id, List<M.Id>) {
 }
 
 // Takes an entry off the chosen branch, if it's there, with all that follow it.
-fn Follower.unwind_past(
-  edit self,
-  id: M.Id,
-  edit report: Draft<M.Id, M.Item, M.Failure>,
-  before: Before<M>,
-) {
+fn Follower.unwind_past(edit self, id: M.Id, edit report: Draft<M, M.Failure>, before: Before<M>) {
   proved require @tree.status(id) is :rival
   proved require @is_drafted_in(report, before)
   claim @is_drafted_in(report, before)
@@ -264,7 +246,7 @@ fn Follower.unwind_past(
 }
 
 // Takes the tip off the chosen branch.
-fn Follower.unwind(edit self, edit report: Draft<M.Id, M.Item, M.Failure>, before: Before<M>) {
+fn Follower.unwind(edit self, edit report: Draft<M, M.Failure>, before: Before<M>) {
   proved require @branch.steps.size > 0
   proved require @is_drafted_in(report, before)
   claim @is_drafted_in(report, before)
@@ -280,7 +262,7 @@ fn Follower.unwind(edit self, edit report: Draft<M.Id, M.Item, M.Failure>, befor
 fn Follower.apply(
   edit self,
   id: M.Id,
-  edit report: Draft<M.Id, M.Item, M.Failure>,
+  edit report: Draft<M, M.Failure>,
   before: Before<M>,
 ) -> Bool {
   proved require @tree.entry(id)?.parent == @tip()
@@ -314,12 +296,7 @@ fn Follower.apply(
 }
 
 // Rules out an entry that's off the chosen branch, and its descendants.
-fn Follower.drop_rival(
-  edit self,
-  id: M.Id,
-  edit report: Draft<M.Id, M.Item, M.Failure>,
-  before: Before<M>,
-) {
+fn Follower.drop_rival(edit self, id: M.Id, edit report: Draft<M, M.Failure>, before: Before<M>) {
   proved require @status(id) is :rival
   proved require @is_drafted_in(report, before)
   claim @is_drafted_in(report, before)
@@ -341,7 +318,7 @@ fn Follower.drop_rival(
 
 fn Follower.finish(
   self,
-  take report: Draft<M.Id, M.Item, M.Failure>,
+  take report: Draft<M, M.Failure>,
   before: Before<M>,
 ) -> Change<M.Id, M.Item, M.Failure> {
   proved require @is_drafted_in(report, before)

@@ -76,7 +76,7 @@ proof fn adding_is_accounted_for<M: Machine>(
   first: Follower<M>,
   second: Follower<M>,
   third: Follower<M>,
-  added: Entry<M.Id, M.Body>,
+  added: EntryOf<M>,
   dropped: [M.Id],
 ) {
   require first.tree.status(added.id) is :unknown
@@ -95,7 +95,7 @@ proof fn adding_is_accounted_for<M: Machine>(
   dropping_is_accounted_for(second, second, third)
 }
 
-proof fn valid_branch_is_ranked<M: Machine>(follower: Follower<M>, entries: [Entry<M.Id, M.Body>]) {
+proof fn valid_branch_is_ranked<M: Machine>(follower: Follower<M>, entries: [EntryOf<M>]) {
   require is_reversible<M>(), follower.is_scored()
   require follower.is_valid_branch(entries), every entry in entries { follower.accounts_for(entry) }
   decreases entries.size
@@ -134,11 +134,7 @@ proof fn settling_spares_the_chosen<M: Machine>(first: Follower<M>, tree: Tree<M
 }
 
 // Whether a Draft has noted all that has happened since the call began.
-spec fn Follower.is_drafted_in(
-  self,
-  report: Draft<M.Id, M.Item, M.Failure>,
-  before: Baseline<M>,
-) -> Bool {
+spec fn Follower.is_drafted_in(self, report: Draft<M, M.Failure>, before: Baseline<M>) -> Bool {
   opaque
   @has_moved(report.unwound, report.applied, before.history)
     and @has_dropped(report.finalized, report.ruled_out, report.discarded, before.follower)
@@ -153,9 +149,9 @@ spec fn Follower.is_drafted_in(
 spec fn has_noted<M: Machine>(
   id: M.Id,
   first: Tree<M>,
-  old_report: Draft<M.Id, M.Item, M.Failure>,
+  old_report: Draft<M, M.Failure>,
   second: Tree<M>,
-  report: Draft<M.Id, M.Item, M.Failure>,
+  report: Draft<M, M.Failure>,
 ) -> Bool {
   now = second.status(id)
   is_dropped = first.entry(id) is not none and second.entry(id) is none
@@ -169,9 +165,9 @@ spec fn has_noted<M: Machine>(
 
 proof fn dropping_is_drafted<M: Machine>(
   first: Follower<M>,
-  old_report: Draft<M.Id, M.Item, M.Failure>,
+  old_report: Draft<M, M.Failure>,
   second: Follower<M>,
-  report: Draft<M.Id, M.Item, M.Failure>,
+  report: Draft<M, M.Failure>,
   before: Baseline<M>,
 ) {
   spec count = before.follower.branch.final_count()
@@ -196,7 +192,7 @@ spec fn Follower.has_moved(
   self,
   unwound: [Move<M.Id, M.Item>],
   applied: [Move<M.Id, M.Item>],
-  from: [Entry<M.Id, M.Body>],
+  from: [EntryOf<M>],
 ) -> Bool {
   to = @history()
   kept = from.size - unwound.size
@@ -212,13 +208,13 @@ spec fn Follower.has_moved(
     }
 }
 
-spec fn is_move_of<M: Machine>(move: Move<M.Id, M.Item>, entry: Entry<M.Id, M.Body>) -> Bool {
+spec fn is_move_of<M: Machine>(move: Move<M.Id, M.Item>, entry: EntryOf<M>) -> Bool {
   move.id == entry.id and items_in<M>(entry) == move.items
 }
 
 proof fn moves_have_the_items<M: Machine>(
   moves: [Move<M.Id, M.Item>],
-  entries: [Entry<M.Id, M.Body>],
+  entries: [EntryOf<M>],
   item: M.Item,
 ) {
   require moves.size == entries.size

@@ -41,11 +41,7 @@ proof fn chosen_branch_is_saved<M: Machine>(
   if end > follower.finals().size { chosen_branch_is_saved(follower, saved, end - 1, limit - 1) }
 }
 
-proof fn replay_goes_on<M: Machine>(
-  start: M,
-  first: [Entry<M.Id, M.Body>],
-  rest: [Entry<M.Id, M.Body>],
-) {
+proof fn replay_goes_on<M: Machine>(start: M, first: [EntryOf<M>], rest: [EntryOf<M>]) {
   decreases rest.size
   claim if replay(start, first) is some(middle) {
     identical(replay(start, first + rest), replay(middle, rest))
