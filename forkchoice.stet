@@ -421,7 +421,7 @@ pub fn Follower.drop_waiting(edit self, matches: fn(EntryOf<M>) -> Bool) -> List
 // the rest become unknown. The latest final entry and the bans are always remembered, and don't
 // count toward `keep`.
 pub fn Follower.forget_old_ids(edit self, keep: Size) {
-  claim @tree.closed_count() == min((old @tree).closed_count(), keep)
+  claim @tree.old_id_count() == min((old @tree).old_id_count(), keep)
   claim every id: M.Id {
     @status(id) == (old self).status(id) or @status(id) is :unknown
   }
@@ -429,7 +429,7 @@ pub fn Follower.forget_old_ids(edit self, keep: Size) {
   claim identical(@branch, old @branch)
   claim every id: M.Id { identical(@entry(id), (old self).entry(id)) }
 
-  @tree.forget_closed(keep)
+  @tree.forget_old_ids(keep)
 }
 
 // Returns all that it takes to resume this follower. This copies the state once, and unwinds the

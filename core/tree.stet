@@ -1,9 +1,10 @@
 // Every entry that's known, how it's related to the others, and whether it can still be chosen.
 
-import ./closed { Closed, OldId, Outcome }
+import ./closed { OldId, Outcome }
 import ./machine { Entry, EntryOf, Machine }
 import ./pool { Held, Pool }
 import ./ranking { Ranking }
+import ./remembered { Remembered }
 import ./status { Status }
 
 pub type PoolOf<M: Machine> = Pool<M.Id, M.Body>
@@ -20,10 +21,10 @@ pub type Tree<M: Machine> {
   missing: Set<M.Id>,
   // The root and its descendants. An entry that's held and isn't ranked is waiting.
   pub readonly ranking: RankingOf<M>,
-  closed: Closed<M.Id>,
+  remembered: Remembered<M.Id>,
   pub readonly paths: Paths<M.Id, M.Body>,
 }
-  claim @ranking.has(@root) and not @entries.has(@root) and @closed.get(@root) is none
+  claim @ranking.has(@root) and not @entries.has(@root) and @remembered.get(@root) is none
   claim every id: M.Id {
     if @ranking.has(id) { id == @root or @entries.has(id) }
   }
@@ -31,8 +32,8 @@ pub type Tree<M: Machine> {
   claim every id: M.Id {
     if @entries.get(id) is some(entry) {
       @ranking.has(id) == @ranking.has(entry.parent)
-        and @closed.get(id) is none
-        and @closed.get(entry.parent) is none
+        and @remembered.get(id) is none
+        and @remembered.get(entry.parent) is none
     }
   }
   claim extend_paths(@entries, @ranking, @paths)
@@ -64,7 +65,7 @@ pub fn Tree.new(root: M.Id, take score: M.Score) -> Tree<M> {
     entries: Pool.new(),
     missing: Set(),
     ranking,
-    closed: Closed.new(),
+    remembered: Remembered.new(),
     paths: proof_only(SpecMap<M.Id, ProofOnly<List<EntryOf<M>>>>()),
   }
 }
@@ -96,7 +97,7 @@ internal fn Tree.restore(
   claim result.is_scored() and result.has_parts(old entries, old_ids, bans)
 
   var tree = Tree<M>.new(root, score)
-  tree.closed = Closed.of(old_ids).with_bans(bans)
+  tree.remembered = Remembered.of(old_ids, bans)
   for at, entry in take entries {
     invariant tree.root == root and tree.score(root) == old score and tree.path(root).size == 0
     invariant tree.is_scored() and tree.has_parts((old entries)[..at], old_ids, bans)
@@ -112,7 +113,7 @@ pub fn Tree.status(self, id: M.Id) -> Status {
   if id == @root { return :final }
   if @ranking.has(id) { return :rival }
   if @entries.has(id) { return :waiting }
-  @closed.get(id) else :unknown
+  @remembered.get(id) else :unknown
 }
 
 pub fn Tree.entry(self, id: M.Id) -> read EntryOf<M>? { @entries.get(id) }
@@ -138,9 +139,9 @@ pub fn Tree.waiting_count(self) -> Size {
   @entries.size() - (@ranking.size() - 1)
 }
 
-pub fn Tree.old_ids(self) -> List<OldId<M.Id>> { @closed.oldest_first() }
+pub fn Tree.old_ids(self) -> List<OldId<M.Id>> { @remembered.old_ids() }
 
-pub fn Tree.bans(self) -> List<M.Id> { @closed.banned_ids() }
+pub fn Tree.bans(self) -> List<M.Id> { @remembered.banned_ids() }
 
 pub fn Tree.score(self, id: M.Id) -> M.Score? { @ranking.score(id) }
 
@@ -165,11 +166,11 @@ pub fn Tree.add(edit self, take entry: EntryOf<M>) -> List<M.Id> {
 
 // What becomes of a new entry with this parent, or none if it's kept.
 pub fn Tree.fate_under(self, parent: M.Id) -> Outcome? {
-  if try @closed.get(parent) is :ruled_out { :ruled_out } else { :discarded }
+  if try @remembered.get(parent) is :ruled_out { :ruled_out } else { :discarded }
 }
 
 fn Tree.add_and_keep(edit self, take entry: EntryOf<M>) {
-  proved require @status(entry.id) is :unknown and @closed.get(entry.parent) is none
+  proved require @status(entry.id) is :unknown and @remembered.get(entry.parent) is none
   claim @keeps_ranked(old self) and @has_kept(old entry, old self)
   claim if (old self).is_scored() { @is_scored() }
 
@@ -199,7 +200,7 @@ fn Tree.drop_unknown(edit self, id: M.Id, outcome: Outcome) -> List<M.Id> {
   claim if (old self).is_scored() { @is_scored() }
 
   @missing.swap_remove(id)
-  dropped = drop_subtree<M>(edit @entries, edit @ranking, edit @closed, id, outcome)
+  dropped = drop_subtree<M>(edit @entries, edit @ranking, edit @remembered, id, outcome)
   prove every i in 0..dropped.size { not (old @ranking).has(dropped[i]) }
   prove every other: M.Id { @ranking.agrees_on(other, old @ranking) }
 
@@ -311,7 +312,7 @@ pub fn Tree.rule_out(edit self, id: M.Id) -> List<M.Id> {
     if result.has(other) { @status(other) is :ruled_out } else { @agrees_on(other, old self) }
   }
 
-  dropped = drop_subtree<M>(edit @entries, edit @ranking, edit @closed, id, :ruled_out)
+  dropped = drop_subtree<M>(edit @entries, edit @ranking, edit @remembered, id, :ruled_out)
   prove every i in 0..dropped.size { (old @ranking).has(dropped[i]) }
 
   // Without this step, the search reaches its limit for some types of id.
@@ -343,7 +344,7 @@ pub fn Tree.ban(edit self, id: M.Id) {
   claim @is_banned(id) and @only_bans(id, old self)
   claim if (old self).is_banned(id) { identical(self, old self) }
 
-  @closed.ban(id)
+  @remembered.ban(id)
 }
 
 // Makes a child of the root the new root. Drops its rivals, and returns their ids.
@@ -370,8 +371,8 @@ pub fn Tree.advance_root(edit self, id: M.Id) -> List<M.Id> {
   _ = @entries.remove(id)
   former = replace(edit @root, id)
   @ranking.remove(former)
-  @closed.add(former, :final)
-  discarded = discard_children<M>(edit @entries, edit @ranking, edit @closed, former)
+  @remembered.add_old_id(former, :final)
+  discarded = discard_children<M>(edit @entries, edit @ranking, edit @remembered, former)
   prove every other: M.Id {
     if @missing.has(other) { not discarded.has(other) and other != former and other != id }
   }
@@ -437,46 +438,46 @@ fn Tree.release_waiting(edit self, id: M.Id) -> EntryOf<M> {
   entry
 }
 
-pub fn Tree.forget_closed(edit self, keep: Size) {
-  claim identical(self, Tree { ..old self, closed: @closed })
-  claim @closed_count() == min((old self).closed_count(), keep)
+pub fn Tree.forget_old_ids(edit self, keep: Size) {
+  claim identical(self, Tree { ..old self, remembered: @remembered })
+  claim @old_id_count() == min((old self).old_id_count(), keep)
   claim every id: M.Id {
     @status(id) == (old self).status(id) or @status(id) is :unknown
   }
 
-  @closed.forget(keep)
+  @remembered.forget_old_ids(keep)
 }
 
 // Drops all that descend from an entry that's no longer held, and returns their ids.
 fn discard_children<M: Machine>(
   edit entries: PoolOf<M>,
   edit ranking: RankingOf<M>,
-  edit closed: Closed<M.Id>,
+  edit remembered: Remembered<M.Id>,
   parent: M.Id,
 ) -> List<M.Id> {
   proved require not entries.has(parent)
-  proved require every id: M.Id { not entries.has(id) or closed.get(id) is none }
+  proved require every id: M.Id { not entries.has(id) or remembered.get(id) is none }
   claim every id: M.Id {
     result.has(id)
       == ((old entries).get(id) is some(entry)
         and (entry.parent == parent or result.has(entry.parent)))
   }
 
-  claim entries.arrivals == old entries.arrivals and closed.has_bans_of(old closed)
+  claim entries.arrivals == old entries.arrivals and remembered.has_bans_of(old remembered)
   claim every id: M.Id {
     if result.has(id) {
-      not entries.has(id) and not ranking.has(id) and closed.get(id) == :discarded
+      not entries.has(id) and not ranking.has(id) and remembered.get(id) == :discarded
     } else {
       entries.agrees_on(id, old entries)
         and ranking.agrees_on(id, old ranking)
-        and closed.get(id) == (old closed).get(id)
+        and remembered.get(id) == (old remembered).get(id)
     }
   }
 
   var discarded = List<M.Id>()
   children = entries.children(parent)
   for at, child in children {
-    invariant entries.arrivals == old entries.arrivals and closed.has_bans_of(old closed)
+    invariant entries.arrivals == old entries.arrivals and remembered.has_bans_of(old remembered)
     invariant every id: M.Id {
       discarded.has(id)
         == ((old entries).get(id) is some(entry)
@@ -485,15 +486,17 @@ fn discard_children<M: Machine>(
 
     invariant every id: M.Id {
       if discarded.has(id) {
-        not entries.has(id) and not ranking.has(id) and closed.get(id) == :discarded
+        not entries.has(id) and not ranking.has(id) and remembered.get(id) == :discarded
       } else {
         entries.agrees_on(id, old entries)
           and ranking.agrees_on(id, old ranking)
-          and closed.get(id) == (old closed).get(id)
+          and remembered.get(id) == (old remembered).get(id)
       }
     }
 
-    discarded.append(drop_subtree<M>(edit entries, edit ranking, edit closed, child, :discarded))
+    discarded.append(
+      drop_subtree<M>(edit entries, edit ranking, edit remembered, child, :discarded)
+    )
   }
 
   discarded
@@ -503,47 +506,47 @@ fn discard_children<M: Machine>(
 fn drop_subtree<M: Machine>(
   edit entries: PoolOf<M>,
   edit ranking: RankingOf<M>,
-  edit closed: Closed<M.Id>,
+  edit remembered: Remembered<M.Id>,
   top: M.Id,
   outcome: Outcome,
 ) -> List<M.Id> {
-  proved require closed.get(top) is none
-  proved require every id: M.Id { not entries.has(id) or closed.get(id) is none }
+  proved require remembered.get(top) is none
+  proved require every id: M.Id { not entries.has(id) or remembered.get(id) is none }
   claim (old entries).is_subtree(result, top)
   claim every id: M.Id {
     result.has(id)
       == (id == top or (old entries).get(id) is some(entry) and result.has(entry.parent))
   }
 
-  claim entries.arrivals == old entries.arrivals and closed.has_bans_of(old closed)
+  claim entries.arrivals == old entries.arrivals and remembered.has_bans_of(old remembered)
   claim if (old entries).has(top) { entries.size() < (old entries).size() }
   claim every id: M.Id {
     if result.has(id) {
-      not entries.has(id) and not ranking.has(id) and closed.get(id) == outcome
+      not entries.has(id) and not ranking.has(id) and remembered.get(id) == outcome
     } else {
       entries.agrees_on(id, old entries)
         and ranking.agrees_on(id, old ranking)
-        and closed.get(id) == (old closed).get(id)
+        and remembered.get(id) == (old remembered).get(id)
     }
   }
 
   ids = entries.subtree(top)
   for at, member in ids {
-    invariant entries.arrivals == old entries.arrivals and closed.has_bans_of(old closed)
+    invariant entries.arrivals == old entries.arrivals and remembered.has_bans_of(old remembered)
     invariant if (old entries).has(top) { entries.size() == (old entries).size() - at }
     invariant every id: M.Id {
       if ids[..at].has(id) {
-        not entries.has(id) and not ranking.has(id) and closed.get(id) == outcome
+        not entries.has(id) and not ranking.has(id) and remembered.get(id) == outcome
       } else {
         entries.agrees_on(id, old entries)
           and ranking.agrees_on(id, old ranking)
-          and closed.get(id) == (old closed).get(id)
+          and remembered.get(id) == (old remembered).get(id)
       }
     }
 
     _ = entries.remove(member)
     ranking.remove(member)
-    closed.add(member, outcome)
+    remembered.add_old_id(member, outcome)
   }
 
   ids
@@ -618,7 +621,7 @@ pub spec fn Tree.path(self, id: M.Id) -> [EntryOf<M>] { path_in(@paths, id) }
 pub spec fn Tree.agrees_on(self, id: M.Id, other: Tree<M>) -> Bool {
   @entries.agrees_on(id, other.entries)
     and @ranking.agrees_on(id, other.ranking)
-    and @closed.get(id) == other.closed.get(id)
+    and @remembered.get(id) == other.remembered.get(id)
 }
 
 // Whether the root is the same, and all that was ranked still is, with the same score and path.
@@ -656,7 +659,9 @@ pub spec fn Tree.only_bans(self, banned: M.Id, earlier: Tree<M>) -> Bool {
     and identical(@ranking, earlier.ranking)
     and @has_paths_of(earlier)
     and @status(banned) == earlier.status(banned)
-    and every id: M.Id { id == banned or @closed.get(id) == earlier.closed.get(id) }
+    and every id: M.Id {
+      id == banned or @remembered.get(id) == earlier.remembered.get(id)
+    }
 }
 
 // Whether the only change is that some entries have become final, and their rivals are discarded.
@@ -669,8 +674,8 @@ pub spec fn Tree.only_settles(self, earlier: Tree<M>) -> Bool {
     and every id: M.Id {
       if earlier.entry(id) is some(entry) {
         match @status(id) {
-          :final => @closed.get(entry.parent) == :final
-          :discarded => @closed.get(entry.parent) is some(:final | :discarded)
+          :final => @remembered.get(entry.parent) == :final
+          :discarded => @remembered.get(entry.parent) is some(:final | :discarded)
           else => @agrees_on(id, earlier)
         }
       } else {
@@ -692,14 +697,14 @@ pub proof fn settling_carries_over<M: Machine>(first: Tree<M>, second: Tree<M>, 
   claim third.only_settles(first)
 
   prove every id: M.Id {
-    if second.closed.get(id) is some(outcome) { third.closed.get(id) == outcome }
+    if second.remembered.get(id) is some(outcome) { third.remembered.get(id) == outcome }
   }
 }
 
 // Whether this holds one more entry, and has dropped none.
 pub spec fn Tree.has_kept(self, added: EntryOf<M>, earlier: Tree<M>) -> Bool {
   identical(@entry(added.id), some(added))
-    and identical(@closed, earlier.closed)
+    and identical(@remembered, earlier.remembered)
     and every id: M.Id { id == added.id or identical(@entry(id), earlier.entry(id)) }
 }
 
@@ -729,11 +734,11 @@ pub spec fn Tree.has_parts(
   bans: [M.Id],
 ) -> Bool {
   (every entry in entries { identical(@entry(entry.id), some(entry)) })
-    and (every old_id in old_ids { @closed.get(old_id.id) == old_id.status })
+    and (every old_id in old_ids { @remembered.get(old_id.id) == old_id.status })
     and (every id: M.Id { @entries.has(id) == entries.any(entry => entry.id == id) })
     and (every id: M.Id { @is_banned(id) == bans.has(id) })
     and every id: M.Id {
-      (@closed.get(id) is not none and not @is_banned(id)) == old_ids.any(old_id => old_id.id == id)
+      @remembered.is_old_id(id) == old_ids.any(old_id => old_id.id == id)
     }
 }
 
@@ -748,7 +753,7 @@ pub spec fn Tree.held_count(self) -> Int { @entries.size() }
 pub spec fn Tree.is_best(self, id: M.Id) -> Bool { @ranking.is_best(id) }
 
 pub spec fn Tree.knows(self, id: M.Id) -> Bool {
-  id == @root or @ranking.has(id) or @entries.has(id) or @closed.get(id) is not none
+  id == @root or @ranking.has(id) or @entries.has(id) or @remembered.get(id) is not none
 }
 
 pub spec fn Tree.knows_all_of(self, earlier: Tree<M>) -> Bool {
@@ -761,8 +766,10 @@ pub spec fn Tree.keeps_ruled_out(self, earlier: Tree<M>) -> Bool {
   }
 }
 
-pub spec fn Tree.closed_count(self) -> Int { @closed.size() }
+pub spec fn Tree.old_id_count(self) -> Int { @remembered.old_id_count() }
 
-pub spec fn Tree.is_banned(self, id: M.Id) -> Bool { @closed.is_banned(id) }
+pub spec fn Tree.is_banned(self, id: M.Id) -> Bool { @remembered.is_banned(id) }
 
-pub spec fn Tree.has_bans_of(self, other: Tree<M>) -> Bool { @closed.has_bans_of(other.closed) }
+pub spec fn Tree.has_bans_of(self, other: Tree<M>) -> Bool {
+  @remembered.has_bans_of(other.remembered)
+}

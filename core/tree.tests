@@ -10,9 +10,9 @@ test "a tree that's kept pruned holds nothing but its root" {
   }
 
   _ = tree.drop_waiting(_ => true)
-  tree.forget_closed(0)
+  tree.forget_old_ids(0)
   expect tree.entries.size() == 0 and tree.missing.is_empty()
-  expect tree.closed == Closed.new() and tree.ranking.size() == 1
+  expect tree.remembered == Remembered.new() and tree.ranking.size() == 1
 }
 
 fn holding(links: [(Text, Text)]) -> Tree<Typist> {
