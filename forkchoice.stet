@@ -488,7 +488,7 @@ pub fn Follower.resume(take saved: Checkpoint<M>) -> (Follower<M>, Change<M.Id, 
       and every id: M.Id {
         id == given.last_final
           or given.entry(id) is not none
-          or given.has_old_id(id)
+          or given.is_old_or_banned(id)
           or resumed.status(id) is :unknown
       }
   }

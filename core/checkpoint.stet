@@ -52,7 +52,7 @@ fn check<M: Machine>(saved: Checkpoint<M>) fails BadCheckpoint<M.Id> {
   claim never panics
   claim terminates
 
-  var parents = Map<M.Id, M.Id>(), old_ids = Set<M.Id>()
+  var parents = Map<M.Id, M.Id>(), remembered = Set<M.Id>()
   for at, entry in saved.entries {
     invariant saved.entries[..at].all_distinct(one => one.id) and not parents.has(saved.last_final)
     invariant every one in saved.entries[..at] { parents.get(one.id) == one.parent }
@@ -64,39 +64,23 @@ fn check<M: Machine>(saved: Checkpoint<M>) fails BadCheckpoint<M.Id> {
     parents[entry.id] = entry.parent
   }
 
-  for at, OldId { id, .. } in saved.old_ids {
-    invariant saved.old_ids[..at].all_distinct(one => one.id)
-    invariant every other in old_ids { other != saved.last_final and not parents.has(other) }
-    invariant every other: M.Id {
-      old_ids.has(other) == saved.old_ids[..at].any(one => one.id == other)
-    }
+  old_or_banned = saved.old_ids.map(one => one.id) + saved.bans
+  spec ids = old_or_banned
+  for at, id in take old_or_banned {
+    invariant ids[..at].all_distinct(one => one)
+    invariant every other in remembered { other != saved.last_final and not parents.has(other) }
+    invariant every other: M.Id { remembered.has(other) == ids[..at].has(other) }
 
-    if id == saved.last_final or parents.has(id) or old_ids.has(id) { fail :repeated_id(id) }
-    old_ids.add(id)
-  }
-
-  var bans = Set<M.Id>()
-  for at, id in saved.bans {
-    invariant saved.bans[..at].all_distinct(one => one)
-    invariant every other in bans {
-      other != saved.last_final and not parents.has(other) and not old_ids.has(other)
-    }
-
-    invariant every other: M.Id { bans.has(other) == saved.bans[..at].has(other) }
-
-    if id == saved.last_final or parents.has(id) or old_ids.has(id) or bans.has(id) {
-      fail :repeated_id(id)
-    }
-
-    bans.add(id)
+    if id == saved.last_final or parents.has(id) or remembered.has(id) { fail :repeated_id(id) }
+    remembered.add(id)
   }
 
   prove saved.has_distinct_ids()
   for entry in saved.entries {
-    if old_ids.has(entry.parent) or bans.has(entry.parent) { fail :old_parent(entry.id) }
+    if remembered.has(entry.parent) { fail :old_parent(entry.id) }
   }
 
-  prove saved.has_no_old_parent()
+  prove saved.has_no_old_or_banned_parent()
 
   // A walk with more steps than there are entries is in a cycle.
   var ancestor = copy saved.tip, steps_left = saved.entries.size
@@ -112,7 +96,7 @@ fn check<M: Machine>(saved: Checkpoint<M>) fails BadCheckpoint<M.Id> {
 
 // Whether none of the reasons for a refusal holds.
 pub spec fn Checkpoint.is_sound(self) -> Bool {
-  @has_distinct_ids() and @has_no_old_parent() and @chosen() is not none
+  @has_distinct_ids() and @has_no_old_or_banned_parent() and @chosen() is not none
 }
 
 // Whether a refusal gives the first reason that holds, and an id that's at fault.
@@ -124,9 +108,9 @@ pub spec fn Checkpoint.deserves(self, refusal: BadCheckpoint<M.Id>) -> Bool {
         + @bans.count(one => one == id)
       > 1
     :old_parent(id) =>
-      @has_distinct_ids() and @entries.any(one => one.id == id and @has_old_id(one.parent))
+      @has_distinct_ids() and @entries.any(one => one.id == id and @is_old_or_banned(one.parent))
     :unconnected_tip(id) =>
-      @has_distinct_ids() and @has_no_old_parent() and id == @tip and @chosen() is none
+      @has_distinct_ids() and @has_no_old_or_banned_parent() and id == @tip and @chosen() is none
   }
 }
 
@@ -134,10 +118,12 @@ pub spec fn Checkpoint.entry(self, id: M.Id) -> EntryOf<M>? {
   @entries.first_where(one => one.id == id)
 }
 
-// A ban counts as one here.
-pub spec fn Checkpoint.has_old_id(self, id: M.Id) -> Bool {
+pub spec fn Checkpoint.is_old_or_banned(self, id: M.Id) -> Bool {
   @old_ids.any(one => one.id == id) or @bans.has(id)
 }
+
+// An earlier name for `is_old_or_banned`. It's only kept because users' claims may call it.
+pub spec fn Checkpoint.has_old_id(self, id: M.Id) -> Bool { @is_old_or_banned(id) }
 
 // The saved chosen branch, oldest first, or none if the tip doesn't lead back to the final entry.
 pub spec fn Checkpoint.chosen(self) -> [EntryOf<M>]? { @branch_to(@tip, @entries.size) }
@@ -155,10 +141,10 @@ spec fn Checkpoint.has_distinct_ids(self) -> Bool {
     and @old_ids.all_distinct(one => one.id)
     and @bans.all_distinct(id => id)
     and (every one in @old_ids { not @bans.has(one.id) })
-    and not @has_old_id(@last_final)
-    and every entry in @entries { entry.id != @last_final and not @has_old_id(entry.id) }
+    and not @is_old_or_banned(@last_final)
+    and every entry in @entries { entry.id != @last_final and not @is_old_or_banned(entry.id) }
 }
 
-spec fn Checkpoint.has_no_old_parent(self) -> Bool {
-  every entry in @entries { not @has_old_id(entry.parent) }
+spec fn Checkpoint.has_no_old_or_banned_parent(self) -> Bool {
+  every entry in @entries { not @is_old_or_banned(entry.parent) }
 }
