@@ -93,42 +93,26 @@ fn discard_children<M: Machine>(
 ) -> List<M.Id> {
   proved require not entries.has(parent)
   proved require every id: M.Id { not entries.has(id) or remembered.get(id) is none }
+
+  spec before = old Parts<M> { entries, ranking, remembered }
   claim every id: M.Id {
     result.has(id)
       == ((old entries).get(id) is some(entry)
         and (entry.parent == parent or result.has(entry.parent)))
   }
 
-  claim entries.arrivals == old entries.arrivals and remembered.has_bans_of(old remembered)
-  claim every id: M.Id {
-    if result.has(id) {
-      not entries.has(id) and not ranking.has(id) and remembered.get(id) == :discarded
-    } else {
-      entries.agrees_on(id, old entries)
-        and ranking.agrees_on(id, old ranking)
-        and remembered.get(id) == (old remembered).get(id)
-    }
-  }
+  claim Parts<M> { entries, ranking, remembered }.only_drops(result, :discarded, before)
 
   var discarded = List<M.Id>()
   children = entries.children(parent)
   for at, child in children {
-    invariant entries.arrivals == old entries.arrivals and remembered.has_bans_of(old remembered)
     invariant every id: M.Id {
       discarded.has(id)
         == ((old entries).get(id) is some(entry)
           and (children[..at].has(id) or discarded.has(entry.parent)))
     }
 
-    invariant every id: M.Id {
-      if discarded.has(id) {
-        not entries.has(id) and not ranking.has(id) and remembered.get(id) == :discarded
-      } else {
-        entries.agrees_on(id, old entries)
-          and ranking.agrees_on(id, old ranking)
-          and remembered.get(id) == (old remembered).get(id)
-      }
-    }
+    invariant Parts<M> { entries, ranking, remembered }.only_drops(discarded, :discarded, before)
 
     discarded.append(
       drop_subtree<M>(edit entries, edit ranking, edit remembered, child, :discarded)
@@ -148,37 +132,21 @@ fn drop_subtree<M: Machine>(
 ) -> List<M.Id> {
   proved require remembered.get(top) is none
   proved require every id: M.Id { not entries.has(id) or remembered.get(id) is none }
+
+  spec before = old Parts<M> { entries, ranking, remembered }
   claim (old entries).is_subtree(result, top)
   claim every id: M.Id {
     result.has(id)
       == (id == top or (old entries).get(id) is some(entry) and result.has(entry.parent))
   }
 
-  claim entries.arrivals == old entries.arrivals and remembered.has_bans_of(old remembered)
   claim if (old entries).has(top) { entries.size() < (old entries).size() }
-  claim every id: M.Id {
-    if result.has(id) {
-      not entries.has(id) and not ranking.has(id) and remembered.get(id) == outcome
-    } else {
-      entries.agrees_on(id, old entries)
-        and ranking.agrees_on(id, old ranking)
-        and remembered.get(id) == (old remembered).get(id)
-    }
-  }
+  claim Parts<M> { entries, ranking, remembered }.only_drops(result, outcome, before)
 
   ids = entries.subtree(top)
   for at, member in ids {
-    invariant entries.arrivals == old entries.arrivals and remembered.has_bans_of(old remembered)
     invariant if (old entries).has(top) { entries.size() == (old entries).size() - at }
-    invariant every id: M.Id {
-      if ids[..at].has(id) {
-        not entries.has(id) and not ranking.has(id) and remembered.get(id) == outcome
-      } else {
-        entries.agrees_on(id, old entries)
-          and ranking.agrees_on(id, old ranking)
-          and remembered.get(id) == (old remembered).get(id)
-      }
-    }
+    invariant Parts<M> { entries, ranking, remembered }.only_drops(ids[..at], outcome, before)
 
     _ = entries.remove(member)
     ranking.remove(member)

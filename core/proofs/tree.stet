@@ -4,6 +4,28 @@ part of tree
 
 // What holds among a tree's parts.
 
+// The parts that change when entries are dropped.
+spec data Parts<M: Machine> {
+  entries: PoolOf<M>,
+  ranking: RankingOf<M>,
+  remembered: Remembered<M.Id>,
+}
+
+// Whether the only change is that these ids have been dropped, with this outcome.
+spec fn Parts.only_drops(self, ids: [M.Id], outcome: Outcome, earlier: Parts<M>) -> Bool {
+  @entries.arrivals == earlier.entries.arrivals
+    and @remembered.has_bans_of(earlier.remembered)
+    and every id: M.Id {
+      if ids.has(id) {
+        not @entries.has(id) and not @ranking.has(id) and @remembered.get(id) == outcome
+      } else {
+        @entries.agrees_on(id, earlier.entries)
+          and @ranking.agrees_on(id, earlier.ranking)
+          and @remembered.get(id) == earlier.remembered.get(id)
+      }
+    }
+}
+
 pub spec fn path_in<Id: Key, Body>(paths: Paths<Id, Body>, id: Id) -> [Entry<Id, Body>] {
   paths.get(id) else []
 }
