@@ -104,7 +104,7 @@ internal fn Tree.restore(
     invariant tree.root == root and tree.score(root) == old score and tree.path(root).size == 0
     invariant tree.is_scored() and tree.has_parts((old entries)[..at], old_ids, bans)
 
-    tree.add_and_keep(entry)
+    tree.hold(entry)
   }
 
   tree
@@ -158,11 +158,11 @@ pub fn Tree.best(self, incumbent: M.Id) -> M.Id {
 // that were waiting for it, and returns their ids.
 pub fn Tree.add(edit self, take entry: EntryOf<M>) -> List<M.Id> {
   require @status(entry.id) is :unknown
-  claim @knows(old entry.id) and @knows_all_of(old self)
+  claim @status(old entry.id) is not :unknown and @knows_all_of(old self)
   claim @has_added(old entry, result, old self)
 
   if @fate_under(entry.parent) is some(outcome) { return @drop_unknown(entry.id, outcome) }
-  @add_and_keep(entry)
+  @hold(entry)
   []
 }
 
@@ -171,9 +171,10 @@ pub fn Tree.fate_under(self, parent: M.Id) -> Outcome? {
   if try @remembered.get(parent) is :ruled_out { :ruled_out } else { :discarded }
 }
 
-fn Tree.add_and_keep(edit self, take entry: EntryOf<M>) {
+// Holds a new entry. If its parent is ranked, this ranks it with all that were waiting for it.
+fn Tree.hold(edit self, take entry: EntryOf<M>) {
   proved require @status(entry.id) is :unknown and @remembered.get(entry.parent) is none
-  claim @keeps_ranked(old self) and @has_kept(old entry, old self)
+  claim @keeps_ranked(old self) and @holds_one_more(old entry, old self)
   claim if (old self).is_scored() { @is_scored() }
 
   id = copy entry.id
@@ -197,7 +198,7 @@ fn Tree.add_and_keep(edit self, take entry: EntryOf<M>) {
 fn Tree.drop_unknown(edit self, id: M.Id, outcome: Outcome) -> List<M.Id> {
   proved require @status(id) is :unknown
   claim @has_bans_of(old self)
-  claim @keeps_ranked(old self) and @has_dropped(id, result, outcome, old self)
+  claim @keeps_ranked(old self) and @has_dropped_unknown(id, result, outcome, old self)
   claim every other: M.Id { @ranking.agrees_on(other, old @ranking) }
   claim if (old self).is_scored() { @is_scored() }
 

@@ -81,10 +81,6 @@ pub spec fn Tree.path(self, id: M.Id) -> [EntryOf<M>] { path_in(@paths, id) }
 
 pub spec fn Tree.is_banned(self, id: M.Id) -> Bool { @remembered.is_banned(id) }
 
-pub spec fn Tree.knows(self, id: M.Id) -> Bool {
-  id == @root or @ranking.has(id) or @entries.has(id) or @remembered.get(id) is not none
-}
-
 pub spec fn Tree.held_count(self) -> Int { @entries.size() }
 
 pub spec fn Tree.old_id_count(self) -> Int { @remembered.old_id_count() }
@@ -121,7 +117,9 @@ pub spec fn Tree.has_bans_of(self, other: Tree<M>) -> Bool {
 }
 
 pub spec fn Tree.knows_all_of(self, earlier: Tree<M>) -> Bool {
-  every id: M.Id { @knows(id) or not earlier.knows(id) }
+  every id: M.Id {
+    @status(id) is not :unknown or earlier.status(id) is :unknown
+  }
 }
 
 // Whether the root is the same, and all that was ranked still is, with the same score and path.
@@ -144,20 +142,20 @@ pub spec fn Tree.keeps_ruled_out(self, earlier: Tree<M>) -> Bool {
 // Whether this has taken in one entry, and kept it or dropped it as its parent dictates.
 pub spec fn Tree.has_added(self, added: EntryOf<M>, dropped: [M.Id], earlier: Tree<M>) -> Bool {
   @keeps_ranked(earlier) and match earlier.fate_under(added.parent) {
-    some(outcome) => @has_dropped(added.id, dropped, outcome, earlier)
-    none => dropped.is_empty() and @has_kept(added, earlier)
+    some(outcome) => @has_dropped_unknown(added.id, dropped, outcome, earlier)
+    none => dropped.is_empty() and @holds_one_more(added, earlier)
   }
 }
 
 // Whether this holds one more entry, and has dropped none.
-pub spec fn Tree.has_kept(self, added: EntryOf<M>, earlier: Tree<M>) -> Bool {
+pub spec fn Tree.holds_one_more(self, added: EntryOf<M>, earlier: Tree<M>) -> Bool {
   identical(@entry(added.id), some(added))
     and identical(@remembered, earlier.remembered)
     and every id: M.Id { id == added.id or identical(@entry(id), earlier.entry(id)) }
 }
 
 // Whether this has dropped an unknown id and some of its descendants, and nothing else.
-pub spec fn Tree.has_dropped(
+pub spec fn Tree.has_dropped_unknown(
   self,
   top: M.Id,
   ids: [M.Id],
