@@ -367,7 +367,7 @@ pub fn Follower.rule_out(edit self, id: M.Id) -> Change<M.Id, M.Item, M.Failure>
       return Change {}
     }
     :unknown | :waiting => {
-      ruled_out = @tree.rule_out_unranked(id)
+      ruled_out = @tree.cut_off_unranked(id)
       @tree.ban(id)
       return Change { ruled_out }
     }
@@ -377,7 +377,7 @@ pub fn Follower.rule_out(edit self, id: M.Id) -> Change<M.Id, M.Item, M.Failure>
   var report = Draft<M, M.Failure>.new()
   before: Before<M> = proof_only(Baseline { follower: self, history: @history() })
   @unwind_past(id, edit report, before)
-  @drop_rival(id, edit report, before)
+  @cut_off_rival(id, edit report, before)
   prove @tip() == (old self).tip() or @tree.status((old self).tip()) is :ruled_out by {
     ruling_out_reaches_the_end(old self, @tree, id, (old self).history().size)
   }

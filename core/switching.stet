@@ -286,7 +286,7 @@ fn Follower.apply(
     report.rejected.push(Rejection { id, reason })
     spec failed = self
     prove if @is_replay() { @is_invalid(entry) }
-    @drop_rival(id, edit report, before)
+    @cut_off_rival(id, edit report, before)
     proof fairness_carries_over(old self, failed, self)
     return false
   }
@@ -296,7 +296,12 @@ fn Follower.apply(
 }
 
 // Rules out an entry that's off the chosen branch, and its descendants.
-fn Follower.drop_rival(edit self, id: M.Id, edit report: Draft<M, M.Failure>, before: Before<M>) {
+fn Follower.cut_off_rival(
+  edit self,
+  id: M.Id,
+  edit report: Draft<M, M.Failure>,
+  before: Before<M>,
+) {
   proved require @status(id) is :rival
   proved require @is_drafted_in(report, before)
   claim @is_drafted_in(report, before)
@@ -305,7 +310,7 @@ fn Follower.drop_rival(edit self, id: M.Id, edit report: Draft<M, M.Failure>, be
   claim if (old self).is_scored() { @is_scored() }
   claim never panics
 
-  ruled_out = @tree.rule_out(id)
+  ruled_out = @tree.cut_off_rival(id)
   prove every i in @branch.final_count()..@branch.history.size {
     not ruled_out.has(@branch.history[i].id)
   }

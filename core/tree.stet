@@ -220,8 +220,9 @@ fn Tree.drop_unknown(edit self, id: M.Id, outcome: Outcome) -> List<M.Id> {
   dropped
 }
 
-// Drops a descendant of the root and its own descendants, and returns their ids.
-pub fn Tree.rule_out(edit self, id: M.Id) -> List<M.Id> {
+// Cuts off a descendant of the root: it and its own descendants become old ids that are ruled out.
+// This bans none of them, and returns their ids.
+pub fn Tree.cut_off_rival(edit self, id: M.Id) -> List<M.Id> {
   require @status(id) is :rival
   claim @only_rules_out(old self) and @held_count() < (old self).held_count()
   claim every other: M.Id {
@@ -246,7 +247,7 @@ pub fn Tree.rule_out(edit self, id: M.Id) -> List<M.Id> {
 }
 
 // The same for an entry that's waiting, or that hasn't arrived.
-pub fn Tree.rule_out_unranked(edit self, id: M.Id) -> List<M.Id> {
+pub fn Tree.cut_off_unranked(edit self, id: M.Id) -> List<M.Id> {
   require @status(id) is :waiting | :unknown
   claim @keeps_ranked(old self) and @only_cuts_off(id, old self)
   claim every other: M.Id { @ranking.agrees_on(other, old @ranking) }
