@@ -338,16 +338,7 @@ pub fn Follower.rule_out(edit self, id: M.Id) -> Change<M.Id, M.Item, M.Failure>
   claim @last_final() == (old self).last_final() and identical(@finals(), (old self).finals())
 
   // Any other entry is kept as it came, unless it's invalid or its parent is ruled out.
-  claim if (old self).is_replay() {
-    every other: M.Id {
-      other == id
-        or if (old self).entry(other) is some(held) {
-          @accounts_for(held) and @status(other) is not :final | :discarded
-        } else {
-          @status(other) == (old self).status(other)
-        }
-    }
-  }
+  claim if (old self).is_replay() { @accounts_for_all_but(id, old self) }
 
   claim if succeeds { @is_described_by(result, old self) }
 
@@ -359,44 +350,16 @@ pub fn Follower.rule_out(edit self, id: M.Id) -> Change<M.Id, M.Item, M.Failure>
     @tip() == entry.parent
   }
 
-  match @tree.status(id) {
+  change: Change<M.Id, M.Item, M.Failure> = match @tree.status(id) {
     :final => fail AlreadyFinal { id }
     :discarded => return Change {}
-    :ruled_out => {
-      @tree.ban(id)
-      return Change {}
-    }
-    :unknown | :waiting => {
-      ruled_out = @tree.cut_off_unranked(id)
-      @tree.ban(id)
-      return Change { ruled_out }
-    }
-    :chosen | :rival => {}
-  }
-
-  var report = Draft<M, M.Failure>.new()
-  before: Before<M> = proof_only(Baseline { follower: self, history: @history() })
-  @unwind_past(id, edit report, before)
-  @cut_off_rival(id, edit report, before)
-  prove @tip() == (old self).tip() or @tree.status((old self).tip()) is :ruled_out by {
-    ruling_out_reaches_the_end(old self, @tree, id, (old self).history().size)
+    :ruled_out => Change {}
+    :unknown | :waiting => Change { ruled_out: @tree.cut_off_unranked(id) }
+    :chosen | :rival => @cut_off_and_choose(id)
   }
 
   @tree.ban(id)
-  spec cut = self
-  prove every other: M.Id {
-    @is_banned(other) == (other == id or (old self).is_banned(other))
-  }
-
-  prove @tree.only_cuts_off(id, old @tree) and @tree.keeps_ruled_out(old @tree)
-  prove @tip() == (old self).tip() or @tree.status((old self).tip()) is :ruled_out
-  @choose(@tip_or_root(), edit report, before)
-  prove @tree.has_bans_of(cut.tree)
-  proof a_best_tip_is_not_beaten(cut, self)
-  prove if @tree.is_best(cut.tip()) { @tip() == cut.tip() }
-  prove @tree.keeps_ruled_out(cut.tree) and cut.tree.keeps_ruled_out(old @tree)
-  proof dropping_is_accounted_for(cut, cut, self)
-  @finish(report, before)
+  change
 }
 
 // Removes the waiting entries that match, and returns them in no particular order. They can be

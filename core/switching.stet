@@ -113,6 +113,42 @@ fn Follower.draft_unwinding(self, saved_tip: M.Id, before: Before<M>) -> Draft<M
   report
 }
 
+// Cuts off an entry that's chosen or a rival, and moves to the best valid branch that's left.
+fn Follower.cut_off_and_choose(edit self, id: M.Id) -> Change<M.Id, M.Item, M.Failure> {
+  proved require @tree.status(id) is :rival
+  claim @is_on_best() and @is_described_by(result, old self)
+  claim if (old self).is_replay() { @is_replay() and @accounts_for_all_but(id, old self) }
+  claim if (old self).is_scored() { @is_scored() }
+  claim @tree.status(id) is :ruled_out and @tree.only_rules_out(old @tree)
+  claim @branch.has_same_finals(old @branch)
+  claim if @tree.is_best((old self).tip()) { @tip() == (old self).tip() }
+  claim if (old @branch).has(id) and @tree.is_best((old @tree).held(id).parent) {
+    @tip() == (old @tree).held(id).parent
+  }
+
+  var report = Draft<M, M.Failure>.new()
+  before: Before<M> = proof_only(Baseline { follower: self, history: @history() })
+  @unwind_past(id, edit report, before)
+  @cut_off_rival(id, edit report, before)
+  spec cut = self
+  @choose(@tip_or_root(), edit report, before)
+
+  proof {
+    // If the old tip was unwound, it's ruled out, and so has no tie to keep.
+    prove cut.tip() == (old self).tip() or cut.tree.status((old self).tip()) is :ruled_out by {
+      ruling_out_reaches_the_end(old self, cut.tree, id, (old self).history().size)
+    }
+
+    // The root only takes over the ties of a tip that can't be the best.
+    a_best_tip_is_not_beaten(cut, self)
+
+    // Choosing drops only invalid entries and their descendants.
+    dropping_is_accounted_for(cut, cut, self)
+  }
+
+  @finish(report, before)
+}
+
 // Who keeps ties once the chosen branch has been cut short. That's the tip, unless the root beats
 // it. The root can't be left to its turn of arrival, since a checkpoint doesn't record that.
 fn Follower.tip_or_root(self) -> M.Id {

@@ -43,6 +43,18 @@ pub spec fn Follower.accounts_for(self, entry: EntryOf<M>) -> Bool {
   }
 }
 
+// Whether each entry but one is kept as it came, unless it's invalid or its parent is ruled out.
+spec fn Follower.accounts_for_all_but(self, id: M.Id, earlier: Follower<M>) -> Bool {
+  every other: M.Id {
+    other == id
+      or if earlier.entry(other) is some(held) {
+        @accounts_for(held) and @status(other) is not :final | :discarded
+      } else {
+        @status(other) == earlier.status(other)
+      }
+  }
+}
+
 // Whether a replay of an entry's branch fails. That can't be told if the machine's `undo` is wrong.
 pub spec fn Follower.is_invalid(self, entry: EntryOf<M>) -> Bool {
   if is_reversible<M>() {
