@@ -2,7 +2,7 @@
 
 // Where an entry stands.
 pub type Status =
-  // It hasn't been added.
+  // It hasn't been added, or it was removed while it waited, or its id has been forgotten.
   | unknown
   // It's held until its missing ancestors arrive.
   | waiting

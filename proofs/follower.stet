@@ -1,4 +1,4 @@
-// The definitions and lemmas behind Follower's claims.
+// The definitions and lemmas that lead from the steps in core/switching.stet to Follower's claims.
 
 part of forkchoice
 
@@ -13,6 +13,11 @@ spec fn Follower.rules_out_fairly(self, earlier: Follower<M>) -> Bool {
         @tree.status(entry.parent) is :ruled_out or earlier.is_invalid(entry)
       }
     }
+}
+
+// No rival is tried, and so none is ruled out, while the entry that was the best is in the running.
+spec fn Follower.has_spared_rivals(self, incumbent: M.Id, earlier: Tree<M>) -> Bool {
+  if earlier.is_best(incumbent) and @tree.is_ranked(incumbent) { identical(@tree, earlier) }
 }
 
 proof fn fairness_carries_over<M: Machine>(

@@ -144,8 +144,3 @@ proof fn restart_is_exact<M: Machine>(
   prove if change.ruled_out.first() is some(id) { change.ruled_out.has(id) }
   prove if change.discarded.first() is some(id) { change.discarded.has(id) }
 }
-
-// No rival is tried, and so none is ruled out, while the entry that was the best is in the running.
-spec fn Follower.has_spared_rivals(self, incumbent: M.Id, earlier: Tree<M>) -> Bool {
-  if earlier.is_best(incumbent) and @tree.is_ranked(incumbent) { identical(@tree, earlier) }
-}

@@ -2,8 +2,8 @@
 
 part of forkchoice
 
-// Rule 3, in terms of whole branches. `add` and `finalize` account for every entry that was held or
-// added, so this covers every branch that can be made of those.
+// No valid branch scores better than the chosen one. `add` and `finalize` account for every entry
+// that was held or added, so this covers every branch that can be made of those.
 pub proof fn no_valid_branch_scores_better<M: Machine>(
   follower: Follower<M>,
   entries: [EntryOf<M>],
@@ -15,7 +15,7 @@ pub proof fn no_valid_branch_scores_better<M: Machine>(
   valid_branch_is_ranked(follower, entries)
 }
 
-// Rule 2, in terms of whole branches. Whatever can be chosen descends from every final entry.
+// Whatever can be chosen descends from every final entry.
 pub proof fn no_rival_of_a_final_entry_competes<M: Machine>(follower: Follower<M>, id: M.Id) {
   require follower.can_build_on(id)
   decreases follower.tree.path(id).size
@@ -29,9 +29,9 @@ pub proof fn no_rival_of_a_final_entry_competes<M: Machine>(follower: Follower<M
   }
 }
 
-// Rule 12, in terms of whole branches. Take any entries that lead on from a ruled-out id, whether
-// or not they're held. None is in the running, unless the line passes through the latest final
-// entry, or the follower holds a different entry under one of their ids.
+// Take any entries that lead on from a ruled-out id, whether or not they're held. None is in the
+// running, unless the line passes through the latest final entry, or the follower holds a different
+// entry under one of their ids.
 pub proof fn no_descendant_of_a_ruled_out_id_competes<M: Machine>(
   follower: Follower<M>,
   id: M.Id,
@@ -55,7 +55,7 @@ pub proof fn no_descendant_of_a_ruled_out_id_competes<M: Machine>(
   }
 }
 
-// Rule 15. A ban keeps its id ruled out, and so out of the running with its descendants.
+// A ban keeps its id ruled out, and so out of the running with its descendants.
 pub proof fn a_banned_id_is_ruled_out<M: Machine>(follower: Follower<M>, id: M.Id) {
   claim if follower.is_banned(id) { follower.status(id) is :ruled_out }
 }
