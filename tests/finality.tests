@@ -117,3 +117,20 @@ test message {
   :failed(Report {}) => "the entry to be made final, or an ancestor, failed to apply"
   :discarded         => "the entry to be made final competes with one that already is"
 }
+
+fn refusal_to_finalize(edit follower: Follower<Typist>, id: Text) -> Text {
+  _ = follower.finalize(id) catch refusal { return "{refusal}" }
+  panic("{id} was made final")
+}
+
+test "a refusal only says that an entry failed to apply if it did so in that call" {
+  var follower = following([entry("a1", "root", "a"), entry("a2", "a1", "a")])
+  _ = follower.rule_out("a1")
+  expect refusal_to_finalize(edit follower, each("a1", "a2"))
+    == "the entry to be made final is ruled out"
+
+  for one in [entry("b1", "root", "b"), entry("c1", "root", "c!")] { _ = follower.add(one) }
+  expect refusal_to_finalize(edit follower, "c1")
+    == "the entry to be made final, or an ancestor, failed to apply"
+  expect refusal_to_finalize(edit follower, "c1") == "the entry to be made final is ruled out"
+}

@@ -1,5 +1,5 @@
 import forkchoice { AlreadyFinal, Follower, Rejection }
-import ./hall { Hall, Report, Taken, entry, following, one_of_each }
+import ./hall { Report, Taken, entry, following, one_of_each }
 
 test "an applied entry is unwound with all that follow it, and the best branch is chosen" {
   var follower = following([
@@ -114,21 +114,4 @@ test "a final id that's been forgotten is taken for one that hasn't arrived" {
   expect follower.rule_out("start") == Report { ruled_out: ["start"] }
   expect follower.last_final() == "a1" and follower.state().seats() == [1, 2, 3]
   expect Follower.resume(follower.checkpoint()).1 == Report {}
-}
-
-fn refusal_to_finalize(edit follower: Follower<Hall>, id: Text) -> Text {
-  _ = follower.finalize(id) catch refusal { return "{refusal}" }
-  panic("{id} was made final")
-}
-
-test "a refusal only says that an entry failed to apply if it did so in that call" {
-  var follower = following([entry("a1", "start", [1]), entry("a2", "a1", [2])])
-  _ = follower.rule_out("a1")
-  expect refusal_to_finalize(edit follower, each("a1", "a2"))
-    == "the entry to be made final is ruled out"
-
-  for one in [entry("b1", "start", [3]), entry("c1", "start", [4, 4])] { _ = follower.add(one) }
-  expect refusal_to_finalize(edit follower, "c1")
-    == "the entry to be made final, or an ancestor, failed to apply"
-  expect refusal_to_finalize(edit follower, "c1") == "the entry to be made final is ruled out"
 }

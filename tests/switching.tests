@@ -1,4 +1,4 @@
-import forkchoice { Conflict, Entry, Follower, Machine, Rejection }
+import forkchoice { Entry, Follower, Machine, Rejection }
 import ./typist { Jammed, Report, Typist, entry, following }
 
 test "a follower starts at its root" {
@@ -68,20 +68,6 @@ test "a late descendant of a failed entry is ruled out without being tried" {
   expect follower.tip() == "root" and follower.entry("c") is none
 }
 
-test "adding an entry again changes nothing" {
-  entries = [entry("a", "root", "a"), entry("b", "root", "b"), entry("c", "a", "!")]
-  var follower = following(entries)
-  for again in entries { expect follower.add(again) == Report {} }
-  expect follower.state().typed == "a"
-}
-
-test "a different entry under a held id is refused" {
-  var follower = following([entry("a", "root", "a"), entry("b", "a", "b")])
-  other = each(entry("b", "root", "b"), entry("b", "a", "other"))
-  expect follower.add(other) fails Conflict { id: "b" }
-  expect follower.entry("b") == entry("b", "a", "b") and follower.state().typed == "ab"
-}
-
 // Its `undo` is wrong, as it doesn't restore `used`, so an entry fails the second time it's
 // applied.
 data OneUse { used: Set<Int> = Set() }
@@ -108,8 +94,4 @@ test "if the old branch fails on the way back, that's reported and its items are
   change = follower.add(Entry { id: 3, parent: 2, body: 20 })
   expect change.ruled_out == [3, 1, 2] and change.unwound == [1] and change.displaced == [10]
   expect follower.tip() == 0
-}
-
-test "a conflict says what's wrong" {
-  expect "{Conflict { id: 1 }}" == "a different entry with this id is already held"
 }

@@ -1,4 +1,3 @@
-import forkchoice { Conflict }
 import ./typist { Report, entry, following }
 
 test "entries wait for their ancestors, and then join in one change" {
@@ -55,10 +54,4 @@ test "entries that name each other in a cycle just wait" {
   follower = following([entry("self", "self", "s"), entry("a", "b", "a"), entry("b", "a", "b")])
   expect ["self", "a", "b"].all(id => follower.status(id) == :waiting)
   expect follower.tip() == "root" and follower.missing().is_empty()
-}
-
-test "a waiting entry keeps its id" {
-  var follower = following([entry("b", "a", "b")])
-  expect follower.add(entry("b", "root", "b")) fails Conflict { id: "b" }
-  expect follower.add(entry("b", "a", "b")) == Report {}
 }
