@@ -60,6 +60,11 @@ fn Pair.drop_waiting(edit self, id: Text) {
   @check_statuses()
 }
 
+fn Pair.forget_old_ids(edit self, keep: Size) {
+  @follower.forget_old_ids(keep)
+  @has_forgotten = true
+}
+
 fn Pair.check(self, before: Pair, change: Report) {
   expect @follower.tip() == @model.tip and @follower.last_final() == @model.final
   expect @model.replay(@model.tip) == @follower.state().typed
@@ -89,7 +94,7 @@ fn Pair.check(self, before: Pair, change: Report) {
   failed = @model.entries.filter(
     one => change.ruled_out.has(one.id)
       and @model.replay(one.parent) is not none
-      and not @model.is_barred(one.id)
+      and not @model.is_at_or_after_a_ban(one.id)
   )
   expect change.rejected.map(rejection => rejection.id).sorted()
     == failed.map(one => one.id).sorted()
@@ -120,7 +125,7 @@ fn crossed_off(items: [Char], others: [Char]) -> List<Char> {
 }
 
 fn Pair.newly(self, status: Status, before: Pair) -> List<Text> {
-  ids = Set.of(@model.entries.map(one => one.id) + @model.barred).keys()
+  ids = Set.of(@model.entries.map(one => one.id) + @model.bans).keys()
   ids.filter(id => @follower.status(id) == status and before.follower.status(id) != status).sorted()
 }
 
@@ -136,13 +141,13 @@ fn Pair.check_statuses(self) {
     }
   }
 
-  expect @model.barred.all(id => @follower.status(id) == :ruled_out)
+  expect @model.bans.all(id => @follower.status(id) == :ruled_out)
   expect Set.of(@follower.missing()) == missing and @follower.waiting_count() == waiting
 }
 
 // An invalid entry is only found out if it's tried, so it may have either of two statuses.
 fn Pair.allowed_statuses(self, id: Str) -> List<Status> {
-  if @model.is_barred(id) { return [:ruled_out] }
+  if @model.is_at_or_after_a_ban(id) { return [:ruled_out] }
   if @model.history(id) is none { return [:waiting] }
   if id == @model.final { return [:final] }
   if @model.can_choose(id) {
@@ -171,44 +176,42 @@ fn random_log(edit rng: random.Rng, size: Size) -> List<Entry<Text, Line>> {
   })
 }
 
-test "a follower agrees with the model on shuffled logs" (seed: u32, forgets: Bool) {
-  set_time_limit(120s)
+type Call = add | finalize | drop_waiting | forget_old_ids | rule_out | rule_out_tip
+
+// Makes calls that are drawn from a list, on the entries of a random log.
+fn check_random_calls(seed: u32, calls: [Call], log_size: Size, steps: Size) {
   var rng = random.new(seed), pair = Pair {}
-  log = random_log(edit rng, 16)
-  for step in 0..48 {
+  log = random_log(edit rng, log_size)
+  for step in 0..steps {
     // Entries come roughly in order, with repeats, so that forks appear before and after finality.
     one = log[rng.below(min(log.size, 4 + step / 2))]
-    match rng.below(12) {
-      0 | 1 => pair.finalize(one.id)
-      2 => pair.drop_waiting(one.id)
-      3 if forgets => {
-        pair.follower.forget_old_ids(rng.below(4))
-        pair.has_forgotten = true
-      }
-      else => pair.add(one)
+    match calls[rng.below(calls.size)] {
+      :add => pair.add(one)
+      :finalize => pair.finalize(one.id)
+      :drop_waiting => pair.drop_waiting(one.id)
+      :forget_old_ids => pair.forget_old_ids(rng.below(4))
+      :rule_out => pair.rule_out(one.id)
+      :rule_out_tip => pair.rule_out(pair.follower.tip())
     }
 
     pair.check_checkpoint()
   }
 }
 
+test "a follower agrees with the model on shuffled logs" (seed: u32, forgets: Bool) {
+  set_time_limit(120s)
+  var calls: List<Call> = [:finalize, :finalize, :drop_waiting]
+  if forgets { calls.push(:forget_old_ids) }
+  calls.grow_to(12, :add)
+  check_random_calls(seed, calls, log_size: 16, steps: 48)
+}
+
 // The model never forgets an id, so hostile.tests mixes this call with forgetting.
 test "a follower agrees with the model when entries are ruled out" (seed: u32) {
   set_time_limit(120s)
-  var rng = random.new(seed), pair = Pair {}
-  log = random_log(edit rng, 24)
-  for step in 0..64 {
-    one = log[rng.below(min(log.size, 4 + step / 2))]
-    match rng.below(24) {
-      0 => pair.finalize(one.id)
-      1 => pair.drop_waiting(one.id)
-      2 | 3 => pair.rule_out(one.id)
-      4 => pair.rule_out(pair.follower.tip())
-      else => pair.add(one)
-    }
-
-    pair.check_checkpoint()
-  }
+  var calls: List<Call> = [:finalize, :drop_waiting, :rule_out, :rule_out, :rule_out_tip]
+  calls.grow_to(24, :add)
+  check_random_calls(seed, calls, log_size: 24, steps: 64)
 }
 
 test "a follower agrees with the model on every log of three entries, in every order" {

@@ -10,7 +10,7 @@ pub data Model {
   final: Text = "root",
   tip: Text = "root",
   // The ids that the caller has ruled out.
-  barred: List<Text> = [],
+  bans: List<Text> = [],
 }
 
 pub fn Model.has(self, id: Str) -> Bool { id == "root" or @entries.any(one => one.id == id) }
@@ -44,10 +44,10 @@ pub fn Model.replay(self, id: Str) -> Text? {
 pub fn Model.score(self, id: Str) -> Int { (@history(id) else []).sum(one => one.body.weight) }
 
 // Whether the caller has ruled out this id, or one of the ancestors that it's known to have.
-pub fn Model.is_barred(self, id: Str) -> Bool {
+pub fn Model.is_at_or_after_a_ban(self, id: Str) -> Bool {
   var at: Text = id
   for _ in 0..=@entries.size {
-    if @barred.has(at) { return true }
+    if @bans.has(at) { return true }
     at = @entries.first_where(one => one.id == at)?.parent else return false
   }
 
@@ -55,7 +55,7 @@ pub fn Model.is_barred(self, id: Str) -> Bool {
 }
 
 pub fn Model.can_choose(self, id: Str) -> Bool {
-  @is_at_or_after(id, @final) and @replay(id) is not none and not @is_barred(id)
+  @is_at_or_after(id, @final) and @replay(id) is not none and not @is_at_or_after_a_ban(id)
 }
 
 pub fn Model.add(edit self, entry: Entry<Text, Line>) {
@@ -70,13 +70,13 @@ pub fn Model.finalize(edit self, id: Str) {
 
 // This leaves alone an entry that's final, or that competes with one.
 pub fn Model.rule_out(edit self, id: Str) {
-  if @history(id) is none or (id != @final and @is_at_or_after(id, @final)) { @barred.push(id) }
-  @tip = @path(@tip).last_where(one => not @is_barred(one)) else "root"
+  if @history(id) is none or (id != @final and @is_at_or_after(id, @final)) { @bans.push(id) }
+  @tip = @path(@tip).last_where(one => not @is_at_or_after_a_ban(one)) else "root"
   @choose(next_in_line: copy @final)
 }
 
 pub fn Model.drop_waiting(edit self, id: Str) {
-  if @history(id) is none and not @is_barred(id) { @entries.retain(one => one.id != id) }
+  if @history(id) is none and not @is_at_or_after_a_ban(id) { @entries.retain(one => one.id != id) }
 }
 
 // What's left of the saved branch is the current one, and then the best is chosen as usual.
