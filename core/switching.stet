@@ -142,8 +142,8 @@ fn Follower.cut_off_and_choose(edit self, id: M.Id) -> Change<M.Id, M.Item, M.Fa
     // The root only takes over the ties of a tip that can't be the best.
     a_best_tip_is_not_beaten(cut, self)
 
-    // Choosing drops only invalid entries and their descendants.
-    dropping_is_accounted_for(cut, cut, self)
+    // Any other entry that's gone was invalid, or went with its parent.
+    cutting_off_is_accounted_for(old self, cut, self, id)
   }
 
   @finish(report, before)

@@ -100,6 +100,19 @@ proof fn adding_is_accounted_for<M: Machine>(
   dropping_is_accounted_for(second, second, third)
 }
 
+proof fn cutting_off_is_accounted_for<M: Machine>(
+  first: Follower<M>,
+  second: Follower<M>,
+  third: Follower<M>,
+  id: M.Id,
+) {
+  require second.tree.only_rules_out(first.tree), second.tree.only_cuts_off(id, first.tree)
+  require third.rules_out_fairly(second)
+  claim if second.is_replay() { third.accounts_for_all_but(id, first) }
+
+  dropping_is_accounted_for(second, second, third)
+}
+
 proof fn valid_branch_is_ranked<M: Machine>(follower: Follower<M>, entries: [EntryOf<M>]) {
   require is_reversible<M>(), follower.is_scored()
   require follower.is_valid_branch(entries), every entry in entries { follower.accounts_for(entry) }
