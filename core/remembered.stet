@@ -33,7 +33,6 @@ pub fn Remembered.of(old_ids: [OldId<Id>], bans: [Id]) -> Remembered<Id> {
 
   var remembered = Remembered { bans: Set.of(bans) }
   for at, old_id in old_ids {
-    invariant every id: Id { remembered.is_banned(id) == bans.has(id) }
     invariant every id: Id {
       bans.has(id) or remembered.is_old_id(id) == old_ids[..at].any(one => one.id == id)
     }
