@@ -64,13 +64,15 @@ fn check<M: Machine>(saved: Checkpoint<M>) fails BadCheckpoint<M.Id> {
     parents[entry.id] = entry.parent
   }
 
-  old_or_banned = saved.old_ids.map(one => one.id) + saved.bans
-  spec ids = old_or_banned
-  for at, id in take old_or_banned {
+  // Only the proof joins the two lists, since building that would slow a resume.
+  spec ids = saved.old_ids.map(one => one.id) + saved.bans
+  old_count = saved.old_ids.size
+  for at in 0..old_count + saved.bans.size {
     invariant ids[..at].all_distinct(one => one)
     invariant every other in remembered { other != saved.last_final and not parents.has(other) }
     invariant every other: M.Id { remembered.has(other) == ids[..at].has(other) }
 
+    id = if at < old_count { saved.old_ids[at].id } else { saved.bans[at - old_count] }
     if id == saved.last_final or parents.has(id) or remembered.has(id) { fail :repeated_id(id) }
     remembered.add(id)
   }

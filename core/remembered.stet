@@ -31,18 +31,20 @@ pub fn Remembered.of(old_ids: [OldId<Id>], bans: [Id]) -> Remembered<Id> {
     }
   }
 
-  var remembered = Remembered { bans: Set.of(bans) }
+  var remembered = Remembered<Id>.new()
   for at, old_id in old_ids {
     invariant every id: Id {
-      bans.has(id) or remembered.is_old_id(id) == old_ids[..at].any(one => one.id == id)
+      remembered.is_old_id(id) == old_ids[..at].any(one => one.id == id)
     }
 
     invariant if old_ids.all_distinct(one => one.id) {
-      every one in old_ids[..at] { bans.has(one.id) or remembered.get(one.id) == one.status }
+      every one in old_ids[..at] { remembered.get(one.id) == one.status }
     }
 
     remembered.add_old_id(old_id.id, old_id.status)
   }
+
+  for banned in bans { remembered.ban(banned) }
 
   remembered
 }
