@@ -285,4 +285,4 @@ The proofs are about the package, and use a stand-in for your machine. They're r
 
 `stet add` warns of some calls of `panic`, guards and loops, since it doesn't read the proofs. It's proved that no entry can trip them. `stet prove deps` repeats the proofs in your project, but not for your machine, so it passes even if your `undo` is wrong.
 
-If your program has nothing of its own to prove, its release proves none of the package's claims, whatever your types. If it has a claim, Stet also proves about 60 of the package's again for your machine, which takes about half a minute the first time. **For some types, that search could reach its limit, and stop your release.** test/release.sh tries several types of id and score, and slow/release_with_claims.sh gives each of those programs a claim of its own.
+If your program has nothing of its own to prove, its release proves none of the package's claims, whatever your types. If it has a claim, Stet also proves about 50 to 70 of the package's again for your machine, which takes about half a minute the first time. **For some types, that search could reach its limit, and stop your release.** test/release.sh tries several types of id and score, and slow/release_with_claims.sh gives each of those programs a claim of its own.
